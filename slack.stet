@@ -1,0 +1,35 @@
+// The fraction by which a heap's span may exceed its live bytes, and the sizes that follow from it.
+
+pub data Slack { numerator: u32, denominator: u32 } where denominator > 0
+
+// `Slack(1, 8)` allows an eighth.
+pub fn Slack.new(numerator: u32, denominator: u32) -> Slack {
+  require denominator > 0
+
+  Slack { numerator, denominator }
+}
+
+pub fn Slack.percent(percent: u32) -> Slack { Slack(percent, 100) }
+
+// Whether `span` is at most `live` plus this fraction of it.
+pub spec fn Slack.allows(self, span: Int, live: Int) -> Bool {
+  (span - live) * @denominator <= live * @numerator
+}
+
+// Returns the most live bytes that fit in a region together with their slack.
+pub fn Slack.capacity_of(self, region_size: Size) -> Size {
+  claim result * (@denominator + @numerator) <= region_size * @denominator
+  claim (result + 1) * (@denominator + @numerator) > region_size * @denominator
+
+  Int(i128(region_size) * @denominator / (i128(@denominator) + @numerator))
+}
+
+// Returns the size of the buffer that follows a payload. For a slack of e, that's e / (2 + e) of
+// the payload. A buffer counts against the slack twice: once for its own room, and once for the
+// holes that it may record.
+pub fn Slack.buffer_for(self, payload_size: Size) -> Size {
+  claim @allows(span: payload_size + result, live: payload_size - result)
+  claim not @allows(span: payload_size + result + 1, live: payload_size - result - 1)
+
+  Int(i128(payload_size) * @numerator / (2 * i128(@denominator) + @numerator))
+}
