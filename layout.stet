@@ -1,0 +1,133 @@
+// Decides where the size groups lie in the region, which buffer takes each new block or deletion,
+// and which groups are rebuilt when none has room. It deals only in sizes, and never sees a block.
+//
+//   | payload 1 | buffer 1 | payload 2 | buffer 2 | payload 3 | buffer 3 |   unused
+//   0                                                                   span
+
+import ./slack { Slack }
+
+// Group n is for sizes from 2^(n-1) up to, but not including, 2^n. Group 0 is for empty blocks.
+pub type GroupNumber = Int where 0 <= it < 64
+
+pub fn group_of(size: Size) -> GroupNumber { size.bit_width() }
+
+pub data Group {
+  start: Size,
+  payload_size: Size = 0,
+  buffer_size: Size = 0,
+
+  // The live bytes of this group's size that are in its payload, and those in any group's buffer.
+  settled: Size = 0,
+  buffered: Size = 0,
+
+  // The buffer's bytes that were handed to blocks, and those set against holes in payloads.
+  filled: Size = 0,
+  recorded: Size = 0,
+
+  // The smallest group whose blocks or holes the buffer has taken, or else its own.
+  lowest: GroupNumber,
+}
+
+pub fn Group.buffer_start(self) -> Size { @start + @payload_size }
+pub fn Group.end(self) -> Size { @buffer_start() + @buffer_size }
+pub fn Group.room(self) -> Int { @buffer_size - @filled - @recorded }
+
+pub type Layout {
+  pub readonly slack: Slack,
+  pub readonly capacity: Size,
+  pub readonly live: Size,
+  pub readonly groups: List<Group>,
+}
+
+// Where a new block goes: in a buffer, or at the end of its payload once the groups from `first` up
+// have been rebuilt.
+pub type Placement =
+  | buffered(holder: GroupNumber, offset: Size)
+  | rebuilt(first: GroupNumber, offset: Size)
+
+pub fn Layout.new(region_size: Size, slack: Slack) -> Layout {
+  capacity = slack.capacity_of(region_size)
+  groups = List.filled_by(group_of(capacity) + 1, number => Group { start: 0, lowest: number })
+  Layout { slack, capacity, live: 0, groups }
+}
+
+// Returns where the last buffer ends.
+pub fn Layout.span(self) -> Size { @groups[@groups.size - 1].end() }
+
+pub fn Layout.available(self) -> Size { @capacity - @live }
+
+// Makes room for a new block.
+pub fn Layout.add(edit self, size: Size) -> Placement {
+  require size <= @available()
+
+  own = group_of(size)
+  @live += size
+  @groups[own].buffered += size
+  if buffer_with_room(@groups, own, size) is some(holder) {
+    edit group = @groups[holder]
+    offset = group.buffer_start() + group.filled
+    group.filled += size
+    group.lowest = min(group.lowest, own)
+    return :buffered(holder, offset)
+  }
+
+  first = first_affected(@groups, own)
+  lay_out(edit @groups, first, @slack)
+  :rebuilt(first, @groups[own].buffer_start() - size)
+}
+
+// Forgets a block that's in a buffer. Its room there stays taken, and so is its own record.
+pub fn Layout.remove_buffered(edit self, size: Size) {
+  @live -= size
+  @groups[group_of(size)].buffered -= size
+}
+
+// Forgets a block that's in a payload, and records its hole in a buffer. If none has room, it
+// returns the first of the groups that it has laid out afresh.
+pub fn Layout.remove_settled(edit self, size: Size) -> GroupNumber? {
+  own = group_of(size)
+  @live -= size
+  @groups[own].settled -= size
+  if buffer_with_room(@groups, own, size) is some(holder) {
+    edit group = @groups[holder]
+    group.recorded += size
+    group.lowest = min(group.lowest, own)
+    return none
+  }
+
+  first = first_affected(@groups, own)
+  lay_out(edit @groups, first, @slack)
+  first
+}
+
+// Returns the earliest group, from `own` up, whose buffer has room for `size` bytes.
+fn buffer_with_room(groups: [Group], own: GroupNumber, size: Size) -> GroupNumber? {
+  for number in own..groups.size {
+    if groups[number].room() >= size { return number }
+  }
+
+  none
+}
+
+// Returns the group at which a rebuild has to start after an overflow in `own`. Emptying a buffer
+// affects each group that it took something from, whose own buffer may affect still smaller ones.
+fn first_affected(groups: [Group], own: GroupNumber) -> GroupNumber {
+  var first = own
+  for number in reverse 0..groups.size {
+    if number < first { break }
+    first = min(first, groups[number].lowest)
+  }
+
+  first
+}
+
+// Gives each group from `first` up a payload that just holds its live bytes, and an empty buffer.
+fn lay_out(edit groups: [Group], first: GroupNumber, slack: Slack) {
+  var start = groups[first].start
+  for number in first..groups.size {
+    live = groups[number].settled + groups[number].buffered
+    buffer_size = slack.buffer_for(live)
+    groups[number] = Group { start, payload_size: live, buffer_size, settled: live, lowest: number }
+    start = groups[number].end()
+  }
+}
