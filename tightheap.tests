@@ -1,0 +1,45 @@
+test "a block can be written, read and freed" {
+  var heap = TightHeap(1000, Slack.percent(10))
+  handle = heap.allocate(3)
+  if edit heap.bytes(handle) is some(bytes) { bytes[1] = 7 }
+  expect heap.bytes(handle) == [0, 7, 0]
+  expect heap.live_bytes() == 3 and heap.block_count() == 1
+  expect heap.free(handle)
+  expect heap.bytes(handle) is none and not heap.free(handle)
+  expect heap.live_bytes() == 0 and heap.span() == 0
+}
+
+test "blocks keep their contents as others come and go below them" {
+  var heap = TightHeap(1000, Slack.percent(each(0, 10, 100)))
+  long = heap.store("a rather longer block than the others")
+  short = heap.store("ab")
+  middle = heap.store("middling")
+  tiny = heap.store("c")
+  expect heap.free(short) and heap.free(middle)
+  expect heap.bytes(long) == "a rather longer block than the others".bytes
+  expect heap.bytes(tiny) == "c".bytes
+}
+
+test "a new block shows nothing of a freed one" {
+  var heap = TightHeap(1000, Slack.percent(10))
+  _ = heap.free(heap.store("secret"))
+  expect heap.bytes(heap.allocate(6)) == [0, 0, 0, 0, 0, 0]
+}
+
+test "a block is refused only if it wouldn't leave room for the slack" {
+  var heap = TightHeap(1100, Slack.percent(10))
+  _ = heap.allocate(600)
+  expect heap.allocate(401) fails :no_room(401, 400)
+  expect heap.allocate(1 << 56) fails :no_room(_, 400)
+  _ = heap.allocate(400)
+  expect heap.store("x") fails :no_room(1, 0)
+  expect heap.live_bytes() == 1000 and heap.block_count() == 2
+}
+
+test "an empty block takes no room, even in an empty region" {
+  var heap = TightHeap(0, Slack.percent(10))
+  first = heap.allocate(0)
+  second = heap.store([])
+  expect first != second and heap.bytes(first)?.size == 0 and heap.span() == 0
+  expect heap.free(first) and heap.bytes(first) is none and heap.bytes(second) is not none
+}
