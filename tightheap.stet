@@ -27,6 +27,30 @@ Refusal is Shown {
   }
 }
 
+// What has happened to a size group since its heap was made. A move is one copy of one block, and
+// counts for the block's own group, wherever it was buffered.
+pub data Counts { moves: Int = 0, bytes_copied: Int = 0, rebuilds: Int = 0 }
+
+fn Counts.add_move(edit self, size: Size) {
+  @moves += 1
+  @bytes_copied += size
+}
+
+// A size group as it is now. Its payload begins at `start`, and its buffer follows that.
+pub data GroupReport {
+  smallest_size: Size,
+  largest_size: Size,
+  live_bytes: Size,
+  start: Size,
+  payload_size: Size,
+  buffer_size: Size,
+  buffer_used: Size,
+  counts: Counts,
+}
+
+// Where a block is now. `buffered_in` is the group whose buffer holds it, if one does.
+pub data Location { offset: Size, size: Size, group: Int, buffered_in: Int? }
+
 // It's unique so that a whole region can't be copied by accident.
 pub unique type TightHeap {
   region: List<u8>,
@@ -36,6 +60,7 @@ pub unique type TightHeap {
   // These have an item for each size group.
   payloads: List<Roster>,
   buffers: List<Roster>,
+  counts: List<Counts>,
 }
 
 // Sets aside a region of `region_size` bytes. After every call, the span that's occupied is at most
@@ -46,6 +71,7 @@ pub fn TightHeap.new(region_size: Size, slack: Slack) -> TightHeap {
     region: List.filled(region_size, u8(0)),
     payloads: List.filled(layout.groups.size, Roster()),
     buffers: List.filled(layout.groups.size, Roster()),
+    counts: List.filled(layout.groups.size, Counts {}),
     layout,
     blocks: Blocks(),
   }
@@ -68,6 +94,36 @@ pub fn TightHeap.block_count(self) -> Size { @blocks.count }
 pub fn TightHeap.bytes(self, handle: Handle) -> edit [u8]? {
   block = try @blocks.get(handle)
   @region[block.offset..block.offset + block.size]
+}
+
+// Returns where a block is, or none if it has been freed. Any call that adds or frees a block may
+// change that.
+pub fn TightHeap.location(self, handle: Handle) -> Location? {
+  block = try @blocks.get(handle)
+  Location {
+    offset: block.offset,
+    size: block.size,
+    group: group_of(block.size),
+    buffered_in: block.buffered_in.map(holder => Int(holder)),
+  }
+}
+
+// Reports on every size group that the region is large enough for, from small to large. Item n is
+// for the sizes that take n bits to write.
+pub fn TightHeap.groups(self) -> List<GroupReport> {
+  List.filled_by(@counts.size, number => {
+    group = @layout.groups[number]
+    GroupReport {
+      smallest_size: (1 << number) / 2,
+      largest_size: (1 << number) - 1,
+      live_bytes: group.settled + group.buffered,
+      start: group.start,
+      payload_size: group.payload_size,
+      buffer_size: group.buffer_size,
+      buffer_used: group.filled + group.recorded,
+      counts: @counts[number],
+    }
+  })
 }
 
 // Adds a block of zeros.
@@ -130,11 +186,14 @@ fn TightHeap.rebuild(edit self, first: GroupNumber, old_span: Size) {
     edit block = @blocks.get(handle) else panic("only live blocks are lifted")
     own = group_of(block.size)
     @region.copy_items(block.offset, ends[own], block.size)
+    @counts[own].add_move(block.size)
     block.offset = ends[own]
     block.buffered_in = none
     ends[own] += block.size
     @payloads[own].push(handle)
   }
+
+  for edit counts in @counts[first..] { counts.rebuilds += 1 }
 }
 
 // Empties the buffers from group `first` up into the space from `start`, and returns their blocks.
@@ -144,6 +203,7 @@ fn TightHeap.lift_buffers(edit self, first: GroupNumber, start: Size) -> List<Ha
     var buffer = replace(edit @buffers[number], Roster())
     buffer.walk(edit @blocks, (handle, edit block) => {
       @region.copy_items(block.offset, end, block.size)
+      @counts[group_of(block.size)].add_move(block.size)
       block.offset = end
       end += block.size
       lifted.push(handle)
@@ -162,6 +222,7 @@ fn TightHeap.close_holes(edit self, first: GroupNumber) -> [Size; 64] {
     @payloads[number].walk(edit @blocks, (_, edit block) => {
       if block.offset != end {
         add_run(edit runs, Run { from: block.offset, to: end, size: block.size })
+        @counts[number].add_move(block.size)
         block.offset = end
       }
 

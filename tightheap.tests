@@ -43,3 +43,29 @@ test "an empty block takes no room, even in an empty region" {
   expect first != second and heap.bytes(first)?.size == 0 and heap.span() == 0
   expect heap.free(first) and heap.bytes(first) is none and heap.bytes(second) is not none
 }
+
+test "each group counts the moves of its own blocks" {
+  // A slack of 2/9 makes each buffer a tenth of its payload.
+  var heap = TightHeap(10_000, Slack(2, 9))
+  _ = heap.allocate(100)
+  large = heap.allocate(1000)
+  small = heap.allocate(70)
+  expect heap.location(small) == Location { offset: 1110, size: 70, group: 7, buffered_in: 10 }
+  expect heap.groups().all(group => group.counts.moves == 0)
+
+  // This overflows. The first block is already in place, and the buffered one is copied twice.
+  _ = heap.allocate(80)
+  expect heap.location(small) == Location { offset: 100, size: 70, group: 7, buffered_in: none }
+  expect heap.location(large)?.offset == 275
+  expect heap.groups()[10].counts == Counts { moves: 1, bytes_copied: 1000, rebuilds: 3 }
+  expect heap.groups()[7] == GroupReport {
+    smallest_size: 64,
+    largest_size: 127,
+    live_bytes: 250,
+    start: 0,
+    payload_size: 250,
+    buffer_size: 25,
+    buffer_used: 0,
+    counts: Counts { moves: 2, bytes_copied: 140, rebuilds: 2 },
+  }
+}
