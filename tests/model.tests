@@ -1,0 +1,126 @@
+// A plain version of the heap, which shares no code with it. It keeps each block's bytes apart, and
+// works out every offset afresh from the order of the blocks.
+
+pub data Item { id: Int, size: Int }
+
+// What takes up a buffer's room: a block, live or not, or the record of a hole in a payload.
+type Entry = block(Item) | deletion(Item)
+
+fn Entry.item(self) -> Item {
+  match self {
+    :block(item) | :deletion(item) => item
+  }
+}
+
+pub type Group {
+  payload: List<Item> = [],
+  buffer: List<Entry> = [],
+  pub buffer_size: Int = 0,
+  pub moves: Int = 0,
+  pub bytes_copied: Int = 0,
+  pub rebuilds: Int = 0,
+}
+
+pub fn Group.payload_size(self) -> Int { @payload.sum(item => item.size) }
+pub fn Group.buffer_used(self) -> Int { @buffer.sum(entry => entry.item().size) }
+
+pub data Spot { offset: Int, buffered_in: Int? }
+
+pub type Model { percent: Int, pub groups: List<Group>, pub contents: Map<Int, List<u8>> }
+
+pub fn Model.new(percent: Int, group_count: Size) -> Model {
+  Model { percent, groups: List.filled(group_count, Group {}), contents: Map() }
+}
+
+pub fn size_group(size: Int) -> Int {
+  var number = 0, limit = 1
+  while size >= limit {
+    number += 1
+    limit *= 2
+  }
+
+  number
+}
+
+// Returns where each block lies, by id. That includes freed ones whose room hasn't been reclaimed.
+pub fn Model.spots(self) -> Map<Int, Spot> {
+  var spots = Map<Int, Spot>(), offset = 0
+  for number, group in @groups {
+    for item in group.payload {
+      spots[item.id] = Spot { offset, buffered_in: none }
+      offset += item.size
+    }
+
+    end = offset + group.buffer_size
+    for entry in group.buffer {
+      :block(item) = entry else continue
+      spots[item.id] = Spot { offset, buffered_in: number }
+      offset += item.size
+    }
+
+    offset = end
+  }
+
+  spots
+}
+
+pub fn Model.add(edit self, id: Int, bytes: [u8]) {
+  @contents[id] = copy bytes
+  item = Item { id, size: bytes.size }
+  if not @absorb(:block(item)) { @rebuild(size_group(item.size), [item]) }
+}
+
+pub fn Model.remove(edit self, id: Int) -> Bool {
+  bytes = @contents.swap_remove(id) else return false
+  item = Item { id, size: bytes.size }
+  own = size_group(item.size)
+  if @groups[own].payload.has(item) and not @absorb(:deletion(item)) { @rebuild(own, []) }
+  true
+}
+
+fn Model.absorb(edit self, entry: Entry) -> Bool {
+  for edit group in @groups[size_group(entry.item().size)..] {
+    if group.buffer_used() + entry.item().size <= group.buffer_size {
+      group.buffer.push(entry)
+      return true
+    }
+  }
+
+  false
+}
+
+fn Model.rebuild(edit self, overflowed: Int, incoming: [Item]) {
+  var first = overflowed
+  while @groups[first..].any(g => g.buffer.any(entry => size_group(entry.item().size) < first)) {
+    first -= 1
+  }
+
+  before = @spots()
+  var arrivals = List<Item>()
+  for edit group in @groups[first..] {
+    for entry in group.buffer {
+      if entry is :block(item) { arrivals.push(item) }
+    }
+
+    group.buffer = []
+  }
+
+  arrivals.extend(incoming)
+  for number in first..@groups.size {
+    edit group = @groups[number]
+    group.payload.append(arrivals.filter(item => size_group(item.size) == number))
+    group.payload.retain(item => @contents.has(item.id))
+    group.buffer_size = group.payload_size() * @percent / (200 + @percent)
+    group.rebuilds += 1
+  }
+
+  after = @spots()
+  for edit group in @groups[first..] {
+    for item in group.payload {
+      was = before.get(item.id) else continue
+      copies = if was.buffered_in is not none { 2 } else { Int(after.get(item.id) != was) }
+      group.moves += copies
+      group.bytes_copied += copies * item.size
+    }
+  }
+}

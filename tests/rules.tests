@@ -1,0 +1,150 @@
+// Drives a heap through its public calls, and after each one checks the rules in NOTES.md and
+// compares it with the plain version.
+
+import random
+import tightheap { GroupReport, Handle, Location, Slack, TightHeap }
+import ./model { Model, size_group }
+
+type Bits = Int where 0 <= it <= 11
+
+// A pick chooses among the live blocks, or for `free_again` among all that there have been.
+type Step =
+  | store(bits: Bits, seed: u16)
+  | allocate(bits: Bits, seed: u16)
+  | overwrite(pick: u16, seed: u16)
+  | free(pick: u16)
+  | free_again(pick: u16)
+
+// A block's id in the model is its position in `handles`.
+type Trial { heap: TightHeap, model: Model, handles: List<Handle>, percent: Int, region_size: Int }
+
+fn Trial.new(region_size: Size, percent: u32) -> Trial {
+  heap = TightHeap(region_size, Slack.percent(percent))
+  model = Model(percent, heap.groups().size)
+  Trial { heap, model, handles: [], percent, region_size }
+}
+
+fn noise(size: Size, seed: u16) -> List<u8> {
+  var rng = random.new(seed)
+  rng.bytes(size)
+}
+
+fn Trial.live_bytes(self) -> Int { @model.contents.values().sum(bytes => bytes.size) }
+
+fn Trial.pick_live(self, pick: u16) -> Int? {
+  ids = @model.contents.keys()
+  if ids.is_empty() { none } else { ids[pick % ids.size] }
+}
+
+fn Trial.add(edit self, bytes: [u8], is_stored: Bool) {
+  fits = (@live_bytes() + bytes.size) * (100 + @percent) <= @region_size * 100
+  handle = (if is_stored { @heap.store(bytes) } else { @heap.allocate(bytes.size) }) catch _ {
+    expect not fits
+    return
+  }
+
+  expect fits and not @handles.has(handle)
+  @model.add(@handles.size, bytes)
+  @handles.push(handle)
+}
+
+fn Trial.free(edit self, id: Int) { expect @heap.free(@handles[id]) == @model.remove(id) }
+
+fn Trial.run(edit self, step: Step) {
+  groups = @heap.groups()
+  locations = @handles.map(handle => @heap.location(handle))
+  match step {
+    :store(bits, seed) => @add(noise(seed % (1 << bits), seed), is_stored: true)
+    :allocate(bits, seed) => @add(List.filled(seed % (1 << bits), u8(0)), is_stored: false)
+    :overwrite(pick, seed) => if @pick_live(pick) is some(id) {
+      edit bytes = @heap.bytes(@handles[id]) else panic("a live block is missing")
+      bytes.copy_from(noise(bytes.size, seed))
+      @model.contents[id] = noise(bytes.size, seed)
+    }
+    :free(pick) => if @pick_live(pick) is some(id) { @free(id) }
+    :free_again(pick) => if not @handles.is_empty() { @free(pick % @handles.size) }
+  }
+
+  @check_packing()
+  @check_earlier_groups(groups, locations)
+  @check_against_model()
+}
+
+// The span is tight, and the blocks lie apart inside it, each where its size allows.
+fn Trial.check_packing(self) {
+  expect @heap.span() * 100 <= @live_bytes() * (100 + @percent)
+  groups = @heap.groups()
+  var end = 0
+  for at in @handles.filter_map(h => @heap.location(h)).sorted_by(at => (at.offset, at.size)) {
+    expect at.offset >= end and at.group == size_group(at.size)
+    end = at.offset + at.size
+    holder = groups[at.buffered_in else at.group]
+    buffer_start = holder.start + holder.payload_size
+    if at.buffered_in is some(number) {
+      expect number >= at.group
+      expect buffer_start <= at.offset and end <= buffer_start + holder.buffer_size
+    } else {
+      expect holder.start <= at.offset and end <= buffer_start
+    }
+  }
+
+  expect end <= @heap.span()
+}
+
+// No block of a group that wasn't rebuilt has moved, and after a rebuild those groups are as they
+// were.
+fn Trial.check_earlier_groups(self, groups: [GroupReport], locations: [Location?]) {
+  now = @heap.groups()
+  var first = now.size
+  while first > 0 and now[first - 1].counts.rebuilds > groups[first - 1].counts.rebuilds {
+    first -= 1
+  }
+
+  if first < now.size { expect now[..first] == groups[..first] }
+  for id, was in locations {
+    if @heap.location(@handles[id]) is some(at) and at.group < first { expect was == at }
+  }
+}
+
+fn Trial.check_against_model(self) {
+  expect @heap.live_bytes() == @live_bytes() and @heap.block_count() == @model.contents.size
+  spots = @model.spots()
+  for id, handle in @handles {
+    if @model.contents.get(id) is some(bytes) {
+      expect @heap.bytes(handle) == bytes[..]
+      expect @heap.location(handle) is some(at)
+        and spots.get(id) is some(spot)
+        and at.offset == spot.offset
+        and at.buffered_in == spot.buffered_in
+    } else {
+      expect @heap.bytes(handle) is none and @heap.location(handle) is none
+    }
+  }
+
+  for number, group in @heap.groups() {
+    plain = @model.groups[number]
+    expect (group.payload_size, group.buffer_size, group.buffer_used)
+      == (plain.payload_size(), plain.buffer_size, plain.buffer_used())
+    expect (group.counts.moves, group.counts.bytes_copied, group.counts.rebuilds)
+      == (plain.moves, plain.bytes_copied, plain.rebuilds)
+  }
+}
+
+test "any calls keep the rules" (region_size: u16, percent: u8, steps: List<Step>) {
+  var trial = Trial(region_size, percent)
+  for step in steps { trial.run(step) }
+}
+
+// Generated runs are short, so these fill the region, churn while it's full, and then empty it.
+test "long runs in a full region keep the rules" {
+  percent = u32(each(0, 1, 10, 50, 100, 1000))
+  most_bits = each(3, 7, 11)
+  var trial = Trial((4 << most_bits) * (100 + percent) / 100, percent), rng = random.new(percent)
+  for _ in 0..400 {
+    seed = u16(rng.below(1 << 16))
+    trial.run(if rng.chance(0.6) { :store(rng.between(1, most_bits), seed) } else { :free(seed) })
+  }
+
+  while trial.heap.block_count() > 0 { trial.run(:free(u16(rng.below(1 << 16)))) }
+  expect trial.heap.span() == 0
+}
