@@ -60,6 +60,19 @@ pub fn Layout.available(self) -> Size { @capacity - @live }
 pub fn Layout.add(edit self, size: Size) -> Placement {
   require size <= @available()
 
+  // A block is buffered only in its own size group or a larger one, inside that group's buffer and
+  // past whatever it had handed out.
+  claim if result is :buffered(holder, offset) {
+    size.bit_width() <= holder < old @groups.size
+      and offset >= (old @groups)[holder].buffer_start() + (old @groups)[holder].filled
+      and offset + size <= (old @groups)[holder].end()
+  }
+
+  // There's a rebuild exactly when all of those buffers are too full, and it spares earlier groups.
+  claim (result is :rebuilt(_, _)) == overflows(old @groups, size.bit_width(), size)
+  claim if result is :rebuilt(first, _) { spares(old @groups, @groups, first) }
+  claim @live == old @live + size
+
   own = group_of(size)
   @live += size
   @groups[own].buffered += size
@@ -78,6 +91,8 @@ pub fn Layout.add(edit self, size: Size) -> Placement {
 
 // Forgets a block that's in a buffer. Its room there stays taken, and so is its own record.
 pub fn Layout.remove_buffered(edit self, size: Size) {
+  claim @live == old @live - size
+
   @live -= size
   @groups[group_of(size)].buffered -= size
 }
@@ -85,6 +100,10 @@ pub fn Layout.remove_buffered(edit self, size: Size) {
 // Forgets a block that's in a payload, and records its hole in a buffer. If none has room, it
 // returns the first of the groups that it has laid out afresh.
 pub fn Layout.remove_settled(edit self, size: Size) -> GroupNumber? {
+  claim (result is not none) == overflows(old @groups, size.bit_width(), size)
+  claim if result is some(first) { spares(old @groups, @groups, first) }
+  claim @live == old @live - size
+
   own = group_of(size)
   @live -= size
   @groups[own].settled -= size
@@ -102,6 +121,11 @@ pub fn Layout.remove_settled(edit self, size: Size) -> GroupNumber? {
 
 // Returns the earliest group, from `own` up, whose buffer has room for `size` bytes.
 fn buffer_with_room(groups: [Group], own: GroupNumber, size: Size) -> GroupNumber? {
+  claim (result is none) == overflows(groups, own, size)
+  claim if result is some(holder) {
+    own <= holder < groups.size and groups[holder].room() >= size
+  }
+
   for number in own..groups.size {
     if groups[number].room() >= size { return number }
   }
@@ -112,6 +136,11 @@ fn buffer_with_room(groups: [Group], own: GroupNumber, size: Size) -> GroupNumbe
 // Returns the group at which a rebuild has to start after an overflow in `own`. Emptying a buffer
 // affects each group that it took something from, whose own buffer may affect still smaller ones.
 fn first_affected(groups: [Group], own: GroupNumber) -> GroupNumber {
+  claim result <= own and is_boundary(groups, result)
+
+  // No rebuild is larger than it has to be.
+  claim every later in result + 1..=own { not is_boundary(groups, later) }
+
   var first = own
   for number in reverse 0..groups.size {
     if number < first { break }
@@ -123,6 +152,8 @@ fn first_affected(groups: [Group], own: GroupNumber) -> GroupNumber {
 
 // Gives each group from `first` up a payload that just holds its live bytes, and an empty buffer.
 fn lay_out(edit groups: [Group], first: GroupNumber, slack: Slack) {
+  claim spares(old groups, groups, first)
+
   var start = groups[first].start
   for number in first..groups.size {
     live = groups[number].settled + groups[number].buffered
@@ -130,4 +161,20 @@ fn lay_out(edit groups: [Group], first: GroupNumber, slack: Slack) {
     groups[number] = Group { start, payload_size: live, buffer_size, settled: live, lowest: number }
     start = groups[number].end()
   }
+}
+
+// Whether no buffer from group `own` up has room for `size` bytes.
+pub spec fn overflows(groups: [Group], own: Int, size: Int) -> Bool {
+  every number in 0..groups.size { number < own or groups[number].room() < size }
+}
+
+// Whether no buffer from group `first` up has taken anything from a group below that.
+spec fn is_boundary(groups: [Group], first: Int) -> Bool {
+  every number in 0..groups.size { number < first or groups[number].lowest >= first }
+}
+
+// Whether the groups below `first` are as they were.
+pub spec fn spares(before: [Group], after: [Group], first: Int) -> Bool {
+  after.size == before.size
+    and every number in 0..before.size { number >= first or after[number] == before[number] }
 }
