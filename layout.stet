@@ -38,6 +38,10 @@ pub type Layout {
   pub readonly live: Size,
   pub readonly groups: List<Group>,
 }
+  claim @live <= @capacity and @live == @groups.sum(group => group.settled + group.buffered)
+  claim are_in_line(@groups) and buffers_are_sound(@groups, @slack)
+  claim holes_are_recorded(@groups)
+  claim every method { @slack == old @slack and @capacity == old @capacity }
 
 // Where a new block goes: in a buffer, or at the end of its payload once the groups from `first` up
 // have been rebuilt.
@@ -46,13 +50,21 @@ pub type Placement =
   | rebuilt(first: GroupNumber, offset: Size)
 
 pub fn Layout.new(region_size: Size, slack: Slack) -> Layout {
+  claim result.slack == slack and result.live == 0
+  claim result.capacity == slack.capacity_of(region_size)
+
   capacity = slack.capacity_of(region_size)
   groups = List.filled_by(group_of(capacity) + 1, number => Group { start: 0, lowest: number })
   Layout { slack, capacity, live: 0, groups }
 }
 
 // Returns where the last buffer ends.
-pub fn Layout.span(self) -> Size { @groups[@groups.size - 1].end() }
+pub fn Layout.span(self) -> Size {
+  claim @slack.allows(span: result, live: @live)
+
+  proof span_is_tight(@groups, @slack, @groups.size)
+  @groups[@groups.size - 1].end()
+}
 
 pub fn Layout.available(self) -> Size { @capacity - @live }
 
@@ -153,9 +165,20 @@ fn first_affected(groups: [Group], own: GroupNumber) -> GroupNumber {
 // Gives each group from `first` up a payload that just holds its live bytes, and an empty buffer.
 fn lay_out(edit groups: [Group], first: GroupNumber, slack: Slack) {
   claim spares(old groups, groups, first)
+  claim every number in first..groups.size {
+    is_fresh(groups[number], (old groups)[number], number, slack)
+  }
+
+  claim if are_in_line(old groups) { are_in_line(groups) }
 
   var start = groups[first].start
   for number in first..groups.size {
+    invariant if number == first {
+      start == (old groups)[first].start
+    } else {
+      groups[first].start == (old groups)[first].start
+    }
+
     live = groups[number].settled + groups[number].buffered
     buffer_size = slack.buffer_for(live)
     groups[number] = Group { start, payload_size: live, buffer_size, settled: live, lowest: number }
@@ -177,4 +200,64 @@ spec fn is_boundary(groups: [Group], first: Int) -> Bool {
 pub spec fn spares(before: [Group], after: [Group], first: Int) -> Bool {
   after.size == before.size
     and every number in 0..before.size { number >= first or after[number] == before[number] }
+}
+
+// Whether the groups lie end to end from offset 0.
+spec fn are_in_line(groups: [Group]) -> Bool {
+  groups.size > 0 and groups[0].start == 0 and every number in 1..groups.size {
+    groups[number].start
+      == groups[number - 1].start + groups[number - 1].payload_size + groups[number - 1].buffer_size
+  }
+}
+
+// Whether each buffer holds no more than its size, and is small enough for its payload.
+spec fn buffers_are_sound(groups: [Group], slack: Slack) -> Bool {
+  every group in groups {
+    group.filled + group.recorded <= group.buffer_size
+      and slack.allows(
+        span: group.payload_size + group.buffer_size,
+        live: group.payload_size - group.buffer_size,
+      )
+  }
+}
+
+// Whether the holes below each boundary are recorded below it, so that no rebuild can lose their
+// records.
+spec fn holes_are_recorded(groups: [Group]) -> Bool {
+  every first in 0..=groups.size {
+    not is_boundary(groups, first) or unrecorded(groups, first) <= 0
+  }
+}
+
+// Returns the holes in the first `count` payloads, less those that their buffers have recorded.
+spec fn unrecorded(groups: [Group], count: Int) -> Int {
+  if count <= 0 or count > groups.size { return 0 }
+  group = groups[count - 1]
+  unrecorded(groups, count - 1) + group.payload_size - group.settled - group.recorded
+}
+
+// Whether a group has just been laid out, with all the live bytes that it had in its payload.
+spec fn is_fresh(group: Group, was: Group, number: Int, slack: Slack) -> Bool {
+  group.payload_size == was.settled + was.buffered
+    and group.settled == group.payload_size
+    and group.buffered == 0
+    and group.filled == 0
+    and group.recorded == 0
+    and group.lowest == number
+    and slack.allows(
+      span: group.payload_size + group.buffer_size,
+      live: group.payload_size - group.buffer_size,
+    )
+}
+
+// The span of the first `count` groups is within the slack of what their live bytes would be if
+// each hole were recorded exactly once.
+proof fn span_is_tight(groups: [Group], slack: Slack, count: Int) {
+  require are_in_line(groups), buffers_are_sound(groups, slack), 1 <= count <= groups.size
+  claim slack.allows(
+    span: groups[count - 1].start + groups[count - 1].payload_size + groups[count - 1].buffer_size,
+    live: groups[..count].sum(group => group.settled + group.buffered) + unrecorded(groups, count),
+  )
+
+  if count > 1 { span_is_tight(groups, slack, count - 1) }
 }

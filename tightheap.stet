@@ -62,10 +62,16 @@ pub unique type TightHeap {
   buffers: List<Roster>,
   counts: List<Counts>,
 }
+  claim every pub method except [bytes] {
+    @layout.slack == old @layout.slack and @layout.capacity == old @layout.capacity
+  }
 
 // Sets aside a region of `region_size` bytes. After every call, the span that's occupied is at most
 // the live bytes plus `slack` of them. A smaller slack costs more copying.
 pub fn TightHeap.new(region_size: Size, slack: Slack) -> TightHeap {
+  claim result.layout.slack == slack and result.live_bytes() == 0
+  claim result.available_bytes() == slack.capacity_of(region_size)
+
   layout = Layout(region_size, slack)
   TightHeap {
     region: List.filled(region_size, u8(0)),
@@ -81,7 +87,11 @@ pub fn TightHeap.new(region_size: Size, slack: Slack) -> TightHeap {
 pub fn TightHeap.live_bytes(self) -> Size { @layout.live }
 
 // Returns how far up the region is occupied, by blocks, holes and buffers.
-pub fn TightHeap.span(self) -> Size { @layout.span() }
+pub fn TightHeap.span(self) -> Size {
+  claim @layout.slack.allows(span: result, live: @live_bytes())
+
+  @layout.span()
+}
 
 // Returns the largest size that can be allocated now. It depends only on the live bytes, and not on
 // how they came to be there.
@@ -128,6 +138,13 @@ pub fn TightHeap.groups(self) -> List<GroupReport> {
 
 // Adds a block of zeros.
 pub fn TightHeap.allocate(edit self, size: Size) -> Handle fails Refusal {
+  claim fails == (old self).refuses(size)
+  claim if fails {
+    identical(self, old self)
+  } else {
+    @live_bytes() == (old self).live_bytes() + size
+  }
+
   (handle, offset) = @place(size)
   @region[offset..offset + size].fill(0)
   handle
@@ -135,6 +152,13 @@ pub fn TightHeap.allocate(edit self, size: Size) -> Handle fails Refusal {
 
 // Adds a block that holds a copy of `contents`.
 pub fn TightHeap.store(edit self, contents: [u8]) -> Handle fails Refusal {
+  claim fails == (old self).refuses(contents.size)
+  claim if fails {
+    identical(self, old self)
+  } else {
+    @live_bytes() == (old self).live_bytes() + contents.size
+  }
+
   (handle, offset) = @place(contents.size)
   @region[offset..offset + contents.size].copy_from(contents)
   handle
@@ -142,6 +166,12 @@ pub fn TightHeap.store(edit self, contents: [u8]) -> Handle fails Refusal {
 
 // Frees a block. It returns false, and does nothing, if the block had already been freed.
 pub fn TightHeap.free(edit self, handle: Handle) -> Bool {
+  claim if (old @blocks).get(handle) is some(block) {
+    result and @live_bytes() == (old self).live_bytes() - block.size
+  } else {
+    not result and identical(self, old self)
+  }
+
   block = @blocks.remove(handle) else return false
   if block.buffered_in is some(holder) {
     @buffers[holder].note_freed(edit @blocks)
@@ -234,4 +264,9 @@ fn TightHeap.close_holes(edit self, first: GroupNumber) -> [Size; 64] {
 
   slide.slide(edit @region, runs)
   ends
+}
+
+// Whether a block of this size is turned away. How the live bytes are arranged plays no part.
+pub spec fn TightHeap.refuses(self, size: Int) -> Bool {
+  @layout.live + size > @layout.capacity or @blocks.is_full()
 }
