@@ -13,3 +13,14 @@
 5. My handle finds my block until I free it, and finds nothing ever after.
 6. The counts of moves and bytes copied are what really happened.
 7. A call that's refused changes nothing, and freeing a live block is never refused.
+
+## Other rules
+- The span runs to the end of the last buffer, so it counts buffers' unused room too. It's 0 when no bytes are live.
+- A slack of 0 is allowed, and keeps the blocks perfectly packed. So is one above 100%.
+- A block may be empty. Empty blocks are group 0, take no room, and are reported as in that group's buffer.
+- Offsets aren't aligned.
+- A block that's freed while in a buffer keeps its room there until a rebuild, and needs no other record. So freeing it never starts one.
+- A rebuild keeps the order of a payload's blocks, and puts buffered ones after them. A payload's block that's already in place isn't copied or counted, and nor is the new block that set the rebuild off.
+- A group's count of rebuilds includes those that passed over it while it was empty.
+- A freed block's bytes aren't wiped, but no call can read them.
+- A heap can't be copied.
