@@ -3,9 +3,9 @@
 
 import random
 import tightheap { GroupReport, Handle, Location, Slack, TightHeap }
-import ./model { Model, size_group }
+import ./model { Fraction, Model, size_group }
 
-type Bits = Int where 0 <= it <= 11
+type Bits = Int where 0 <= it <= 20
 
 // A pick chooses among the live blocks, or for `free_again` among all that there have been.
 type Step =
@@ -16,50 +16,61 @@ type Step =
   | free_again(pick: u16)
 
 // A block's id in the model is its position in `handles`.
-type Trial { heap: TightHeap, model: Model, handles: List<Handle>, percent: Int, region_size: Int }
-
-fn Trial.new(region_size: Size, percent: u32) -> Trial {
-  heap = TightHeap(region_size, Slack.percent(percent))
-  model = Model(percent, heap.groups().size)
-  Trial { heap, model, handles: [], percent, region_size }
+type Trial {
+  heap: TightHeap,
+  model: Model,
+  contents: Map<Int, List<u8>>,
+  handles: List<Handle>,
+  region_size: Int,
 }
+
+fn Trial.new(region_size: Size, slack: Fraction) -> Trial {
+  heap = TightHeap(region_size, Slack(slack.numerator, slack.denominator))
+  model = Model(slack, heap.groups().size)
+  Trial { heap, model, contents: Map(), handles: [], region_size }
+}
+
+// Spreads the seeds over all the sizes that take up to `bits` bits to write.
+fn size_of(bits: Bits, seed: u16) -> Size { Int(seed) * 17 % (1 << bits) }
 
 fn noise(size: Size, seed: u16) -> List<u8> {
   var rng = random.new(seed)
   rng.bytes(size)
 }
 
-fn Trial.live_bytes(self) -> Int { @model.contents.values().sum(bytes => bytes.size) }
-
 fn Trial.pick_live(self, pick: u16) -> Int? {
-  ids = @model.contents.keys()
+  ids = @contents.keys()
   if ids.is_empty() { none } else { ids[pick % ids.size] }
 }
 
 fn Trial.add(edit self, bytes: [u8], is_stored: Bool) {
-  fits = (@live_bytes() + bytes.size) * (100 + @percent) <= @region_size * 100
+  fits = @model.has_room(bytes.size, @region_size)
   handle = (if is_stored { @heap.store(bytes) } else { @heap.allocate(bytes.size) }) catch _ {
     expect not fits
     return
   }
 
   expect fits and not @handles.has(handle)
-  @model.add(@handles.size, bytes)
+  @model.add(@handles.size, bytes.size)
+  @contents[@handles.size] = copy bytes
   @handles.push(handle)
 }
 
-fn Trial.free(edit self, id: Int) { expect @heap.free(@handles[id]) == @model.remove(id) }
+fn Trial.free(edit self, id: Int) {
+  expect @heap.free(@handles[id]) == @model.remove(id)
+  _ = @contents.swap_remove(id)
+}
 
 fn Trial.run(edit self, step: Step) {
   groups = @heap.groups()
   locations = @handles.map(handle => @heap.location(handle))
   match step {
-    :store(bits, seed) => @add(noise(seed % (1 << bits), seed), is_stored: true)
-    :allocate(bits, seed) => @add(List.filled(seed % (1 << bits), u8(0)), is_stored: false)
+    :store(bits, seed) => @add(noise(size_of(bits, seed), seed), is_stored: true)
+    :allocate(bits, seed) => @add(List.filled(size_of(bits, seed), u8(0)), is_stored: false)
     :overwrite(pick, seed) => if @pick_live(pick) is some(id) {
       edit bytes = @heap.bytes(@handles[id]) else panic("a live block is missing")
       bytes.copy_from(noise(bytes.size, seed))
-      @model.contents[id] = noise(bytes.size, seed)
+      @contents[id] = noise(bytes.size, seed)
     }
     :free(pick) => if @pick_live(pick) is some(id) { @free(id) }
     :free_again(pick) => if not @handles.is_empty() { @free(pick % @handles.size) }
@@ -72,7 +83,7 @@ fn Trial.run(edit self, step: Step) {
 
 // The span is tight, and the blocks lie apart inside it, each where its size allows.
 fn Trial.check_packing(self) {
-  expect @heap.span() * 100 <= @live_bytes() * (100 + @percent)
+  expect @model.allows(@heap.span())
   groups = @heap.groups()
   var end = 0
   for at in @handles.filter_map(h => @heap.location(h)).sorted_by(at => (at.offset, at.size)) {
@@ -107,10 +118,10 @@ fn Trial.check_earlier_groups(self, groups: [GroupReport], locations: [Location?
 }
 
 fn Trial.check_against_model(self) {
-  expect @heap.live_bytes() == @live_bytes() and @heap.block_count() == @model.contents.size
+  expect @heap.live_bytes() == @model.live_bytes() and @heap.block_count() == @contents.size
   spots = @model.spots()
   for id, handle in @handles {
-    if @model.contents.get(id) is some(bytes) {
+    if @contents.get(id) is some(bytes) {
       expect @heap.bytes(handle) == bytes[..]
       expect @heap.location(handle) is some(at)
         and spots.get(id) is some(spot)
@@ -131,15 +142,25 @@ fn Trial.check_against_model(self) {
 }
 
 test "any calls keep the rules" (region_size: u16, percent: u8, steps: List<Step>) {
-  var trial = Trial(region_size, percent)
+  var trial = Trial(region_size, Fraction { numerator: percent, denominator: 100 })
   for step in steps { trial.run(step) }
 }
 
-// Generated runs are short, so these fill the region, churn while it's full, and then empty it.
-test "long runs in a full region keep the rules" {
-  percent = u32(each(0, 1, 10, 50, 100, 1000))
-  most_bits = each(3, 7, 11)
-  var trial = Trial((4 << most_bits) * (100 + percent) / 100, percent), rng = random.new(percent)
+type LargerRegion = Int where 0 <= it <= 8 << 20
+
+test "any calls keep the rules, at any fraction" (
+  region_size: LargerRegion,
+  slack: Fraction,
+  steps: List<Step>,
+) {
+  var trial = Trial(region_size, slack)
+  for step in steps { trial.run(step) }
+}
+
+// Generated runs are short, so this fills the region, churns while it's full, and then empties it.
+fn run_long(slack: Fraction, most_bits: Bits) {
+  capacity = 4 << most_bits
+  var trial = Trial(capacity + slack.of_bytes(capacity), slack), rng = random.new(slack.numerator)
   for _ in 0..400 {
     seed = u16(rng.below(1 << 16))
     trial.run(if rng.chance(0.6) { :store(rng.between(1, most_bits), seed) } else { :free(seed) })
@@ -147,4 +168,16 @@ test "long runs in a full region keep the rules" {
 
   while trial.heap.block_count() > 0 { trial.run(:free(u16(rng.below(1 << 16)))) }
   expect trial.heap.span() == 0
+}
+
+test "long runs in a full region keep the rules" {
+  percent = u32(each(0, 1, 10, 50, 100, 1000))
+  run_long(Fraction { numerator: percent, denominator: 100 }, each(3, 7, 11))
+}
+
+test "so do long runs at odd fractions, with blocks of up to a megabyte" {
+  most = Int(u32.max_value())
+  (numerator, denominator) =
+    each((1, 3), (1, 1001), (7, 2), (1, most), (most, most - 1), (most / 7, most))
+  run_long(Fraction { numerator: u32(numerator), denominator: u32(denominator) }, each(5, 20))
 }

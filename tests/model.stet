@@ -1,5 +1,5 @@
-// A plain version of the heap, which shares no code with it. It keeps each block's bytes apart, and
-// works out every offset afresh from the order of the blocks.
+// A plain version of the heap, which shares no code with it. It works out every offset afresh from
+// the order of the blocks. It holds none of their bytes, so they can be of any size.
 
 pub data Item { id: Int, size: Int }
 
@@ -26,10 +26,29 @@ pub fn Group.buffer_used(self) -> Int { @buffer.sum(entry => entry.item().size) 
 
 pub data Spot { offset: Int, buffered_in: Int? }
 
-pub type Model { percent: Int, pub groups: List<Group>, pub contents: Map<Int, List<u8>> }
+pub data Fraction { numerator: u32, denominator: u32 } where denominator > 0
 
-pub fn Model.new(percent: Int, group_count: Size) -> Model {
-  Model { percent, groups: List.filled(group_count, Group {}), contents: Map() }
+// Returns this fraction of `bytes`, rounded up.
+pub fn Fraction.of_bytes(self, bytes: Int) -> Int {
+  Int((i128(bytes) * @numerator + @denominator - 1) / @denominator)
+}
+
+// `sizes` has the live blocks, by id.
+pub type Model { slack: Fraction, pub groups: List<Group>, pub sizes: Map<Int, Int> }
+
+pub fn Model.new(slack: Fraction, group_count: Size) -> Model {
+  Model { slack, groups: List.filled(group_count, Group {}), sizes: Map() }
+}
+
+pub fn Model.live_bytes(self) -> Int { @sizes.values().sum() }
+
+pub fn Model.has_room(self, size: Int, region_size: Int) -> Bool {
+  live = @live_bytes() + size
+  live + @slack.of_bytes(live) <= region_size
+}
+
+pub fn Model.allows(self, span: Int) -> Bool {
+  i128(span - @live_bytes()) * @slack.denominator <= i128(@live_bytes()) * @slack.numerator
 }
 
 pub fn size_group(size: Int) -> Int {
@@ -64,15 +83,15 @@ pub fn Model.spots(self) -> Map<Int, Spot> {
   spots
 }
 
-pub fn Model.add(edit self, id: Int, bytes: [u8]) {
-  @contents[id] = copy bytes
-  item = Item { id, size: bytes.size }
+pub fn Model.add(edit self, id: Int, size: Int) {
+  @sizes[id] = size
+  item = Item { id, size }
   if not @absorb(:block(item)) { @rebuild(size_group(item.size), [item]) }
 }
 
 pub fn Model.remove(edit self, id: Int) -> Bool {
-  bytes = @contents.swap_remove(id) else return false
-  item = Item { id, size: bytes.size }
+  size = @sizes.swap_remove(id) else return false
+  item = Item { id, size }
   own = size_group(item.size)
   if @groups[own].payload.has(item) and not @absorb(:deletion(item)) { @rebuild(own, []) }
   true
@@ -109,8 +128,11 @@ fn Model.rebuild(edit self, overflowed: Int, incoming: [Item]) {
   for number in first..@groups.size {
     edit group = @groups[number]
     group.payload.append(arrivals.filter(item => size_group(item.size) == number))
-    group.payload.retain(item => @contents.has(item.id))
-    group.buffer_size = group.payload_size() * @percent / (200 + @percent)
+    group.payload.retain(item => @sizes.has(item.id))
+    group.buffer_size = Int(
+      i128(group.payload_size()) * @slack.numerator
+        / (2 * i128(@slack.denominator) + @slack.numerator)
+    )
     group.rebuilds += 1
   }
 
