@@ -1,0 +1,101 @@
+// Compares a heap with the plain version after every call, where sizes, offsets and counts of bytes
+// don't fit in 32 bits. It needs 6 GB.
+
+import tightheap { Handle, Slack, TightHeap }
+import ../tests/model { Fraction, Model }
+
+const mib = 1 << 20
+const gib = 1 << 30
+
+// Only one byte in this many is marked. It's prime, so no power of two leads from a mark to
+// another.
+const mark_spacing = 65_521
+
+data Broken { rule: Text }
+
+// A block's id in the model is its position in `handles`.
+type Trial { heap: TightHeap, model: Model, handles: List<Handle> = [] }
+
+fn check(holds: Bool, rule: Str) {
+  if not holds { fail Broken { rule } }
+}
+
+fn marked_places(size: Size) -> List<Int> {
+  List.filled_by(size.ceil_div(mark_spacing), n => n * mark_spacing) + [size - 1]
+}
+
+fn mark(id: Int, at: Int) -> u8 { u8(1 + (31 * id + at) % 251) }
+
+fn Trial.add(edit self, size: Size) -> Int {
+  id = @handles.size
+  @handles.push(@heap.allocate(size))
+  @model.add(id, size)
+  edit bytes = @heap.bytes(@handles[id]) else fail Broken { rule: "a new block is found" }
+  places = marked_places(size)
+  check(places.all(at => bytes[at] == 0), "a new block is zeros")
+  for at in places { bytes[at] = mark(id, at) }
+  @compare()
+  id
+}
+
+fn Trial.free(edit self, id: Int) {
+  check(@heap.free(@handles[id]) and @model.remove(id), "a live block can be freed")
+  @compare()
+}
+
+fn Trial.offset(self, id: Int) -> Int {
+  @heap.location(@handles[id])?.offset else fail Broken { rule: "a live block is found" }
+}
+
+fn Trial.compare(self) {
+  check(@heap.live_bytes() == @model.live_bytes(), "the live bytes are exact")
+  check(@model.allows(@heap.span()), "the span is within the slack")
+  spots = @model.spots()
+  for id, size in @model.sizes {
+    bytes = @heap.bytes(@handles[id]) else fail Broken { rule: "a live block is found" }
+    check(spots.get(id)?.offset == @offset(id), "a block is where the plain version has it")
+    check(bytes.size == size, "a block keeps its size")
+    check(marked_places(size).all(at => bytes[at] == mark(id, at)), "a block keeps its contents")
+  }
+
+  for number, group in @heap.groups() {
+    plain = @model.groups[number]
+    check(
+      (group.counts.moves, group.counts.bytes_copied, group.counts.rebuilds)
+        == (plain.moves, plain.bytes_copied, plain.rebuilds),
+      "the counts are exact",
+    )
+  }
+}
+
+// One block of over 4 GiB slides up and down, and others are lifted out of the buffer past it.
+fn move_a_huge_block(edit trial: Trial) {
+  huge = trial.add(4 * gib + 12_345)
+  small = trial.add(1000)
+  middling = trial.add(150 * mib)
+  check(trial.offset(small) > 4 * gib, "a block is buffered past 4 GiB")
+
+  other = trial.add(100 * mib)
+  check(trial.offset(huge) > 250 * mib, "the huge block has moved up")
+  trial.free(middling)
+  trial.free(other)
+  check(trial.offset(huge) < mib, "the huge block has moved down")
+  trial.free(huge)
+  trial.free(small)
+}
+
+// A payload's last block starts past 4 GiB, and slides down when the first is freed.
+fn move_from_a_high_offset(edit trial: Trial) {
+  ids = List.filled_by(5, n => trial.add(gib + n))
+  check(trial.offset(ids[4]) > 4 * gib, "a payload has a block past 4 GiB")
+  trial.free(ids[0])
+  check(trial.offset(ids[4]) < 4 * gib, "that block has moved down")
+}
+
+fn main() {
+  heap = TightHeap(6 * gib, Slack(1, 9))
+  model = Model(Fraction { numerator: 1, denominator: 9 }, heap.groups().size)
+  var trial = Trial { heap, model }
+  move_a_huge_block(edit trial)
+  move_from_a_high_offset(edit trial)
+}
