@@ -7,11 +7,11 @@ pub type Handle { index: u32, generation: u32 }
 Handle is Equal
 
 pub type Block {
-  pub offset: Size,
+  pub readonly offset: Size,
   pub readonly size: Size,
 
   // The group whose buffer holds the block, or none if it's in its own group's payload.
-  pub buffered_in: u8?,
+  pub readonly buffered_in: u8?,
 
   // This is even while the block is live, and odd while its slot is vacant.
   generation: u32,
@@ -24,8 +24,8 @@ pub type Blocks { slots: List<Block> = [], vacant: List<u32> = [], pub readonly 
 
 pub fn Blocks.new() -> Blocks { Blocks {} }
 
-pub fn Blocks.get(self, handle: Handle) -> edit Block? {
-  edit block = try @slots.get(handle.index)
+pub fn Blocks.get(self, handle: Handle) -> Block? {
+  block = try @slots.get(handle.index)
   if block.generation == handle.generation { block } else { none }
 }
 
@@ -49,6 +49,13 @@ pub fn Blocks.add(edit self, offset: Size, size: Size, buffered_in: u8?) -> Hand
 
   @slots.push(Block { offset, size, buffered_in, generation: 0 })
   Handle { index: u32(@slots.size - 1), generation: 0 }
+}
+
+// Notes that a live block is now somewhere else.
+pub fn Blocks.move(edit self, handle: Handle, offset: Size, buffered_in: u8?) {
+  edit block = @slots[handle.index]
+  block.offset = offset
+  block.buffered_in = buffered_in
 }
 
 // Returns the block as it was, or none if the handle finds nothing.

@@ -1,41 +1,63 @@
 // Lists the blocks of one payload or buffer, in the order of their offsets.
 
-import ./blocks { Block, Blocks, Handle }
+import ./blocks { Blocks, Handle }
+import ./counts { Counts }
+import ./layout { group_of }
+import ./slide { Run, add_run }
 
-// How many handles ahead a walk starts loading. A roster's blocks are scattered over their table.
-const look_ahead = 16
+// How many handles ahead a loop starts loading. A roster's blocks are scattered over their table.
+const prefetch_distance = 16
 
-// A freed block's handle stays until the next walk, so that freeing needs no search.
-pub type Roster { handles: List<Handle> = [], freed: Size = 0 }
+// A freed block's handle stays for a while, so that freeing needs no search.
+pub type Roster { pub readonly handles: List<Handle> = [], freed: Size = 0 }
 
 pub fn Roster.new() -> Roster { Roster {} }
 
 pub fn Roster.push(edit self, handle: Handle) { @handles.push(handle) }
 
+// Starts loading an entry that will soon be reached by a loop that's now at position `at`.
+pub inline fn Roster.look_ahead(self, at: Size, blocks: Blocks) {
+  if @handles.get(at + prefetch_distance) is some(coming) { blocks.prefetch(coming) }
+}
+
 // Notes that one of the blocks has left `blocks`. A large buffer can see millions of small blocks
 // come and go between rebuilds, so freed handles are never allowed to outnumber live ones.
-pub fn Roster.note_freed(edit self, edit blocks: Blocks) {
+pub fn Roster.note_freed(edit self, blocks: Blocks) {
   @freed += 1
-  if 2 * @freed > @handles.size {
-    @walk(edit blocks, (_, edit _) => {})
+  if @freed > @handles.size / 2 {
+    @handles.retain(handle => blocks.has(handle))
+    @handles.shrink_to_fit()
+    @freed = 0
   }
 }
 
-// Visits each live block in order, and drops the handles of the freed ones.
-pub fn Roster.walk(edit self, edit blocks: Blocks, visit: fn(Handle, edit Block)) {
-  var kept = 0
+// Lays the live blocks end to end from `start`, in order, and returns where they end. It only plans
+// the copying, which is done when `runs` slide. It also drops the handles of the freed blocks.
+pub fn Roster.pack(
+  edit self,
+  edit blocks: Blocks,
+  start: Size,
+  edit runs: List<Run>,
+  edit counts: [Counts],
+) -> Size {
+  var kept = 0, end = start
   for at in 0..@handles.size {
-    if @handles.get(at + look_ahead) is some(coming) { blocks.prefetch(coming) }
+    @look_ahead(at, blocks)
     handle = @handles[at]
-    edit block = blocks.get(handle) else continue
-    visit(handle, edit block)
+    block = blocks.get(handle) else continue
+    add_run(edit runs, Run { from: block.offset, to: end, size: block.size })
+    if block.offset != end { counts[group_of(block.size)].add_move(block.size) }
+    blocks.move(handle, end, block.buffered_in)
+    end += block.size
     @handles[kept] = handle
     kept += 1
   }
 
-  if @freed > 0 {
+  if kept < @handles.size {
     @handles.truncate(kept)
     @handles.shrink_to_fit()
-    @freed = 0
   }
+
+  @freed = 0
+  end
 }
