@@ -1,8 +1,11 @@
 // The table that leads from a stable handle to wherever its block is now.
 
+import ./layout { GroupNumber, group_of }
+
 // Names a block for as long as it's live. Nothing ties it to one heap, so use it only with the heap
 // that it came from.
 pub type Handle { index: u32, generation: u32 }
+  claim @generation % 2 == 0
 
 Handle is Equal
 
@@ -21,8 +24,21 @@ pub type Block {
 const last_generation: u32 = 0xffff_ffff
 
 pub type Blocks { slots: List<Block> = [], vacant: List<u32> = [], pub readonly count: Size = 0 }
+  claim @slots.size <= 1 << 32 and @count == @slots.count(slot => slot.is_live())
+  claim every index in @vacant {
+    index < @slots.size
+      and not @slots[index].is_live()
+      and @slots[index].generation < last_generation
+  }
+  claim every later in 0..@vacant.size {
+    every earlier in 0..later { @vacant[earlier] != @vacant[later] }
+  }
 
-pub fn Blocks.new() -> Blocks { Blocks {} }
+pub fn Blocks.new() -> Blocks {
+  claim every handle: Handle { not result.has(handle) }
+
+  Blocks {}
+}
 
 pub fn Blocks.get(self, handle: Handle) -> Block? {
   block = try @slots.get(handle.index)
@@ -37,8 +53,17 @@ pub fn Blocks.prefetch(self, handle: Handle) { @slots.prefetch(handle.index) }
 // Whether all 2^32 slots are taken.
 pub fn Blocks.is_full(self) -> Bool { @vacant.is_empty() and @slots.size > u32.max_value() }
 
+// Adds a block, under a handle that has never been given out before.
 pub fn Blocks.add(edit self, offset: Size, size: Size, buffered_in: u8?) -> Handle {
   require not @is_full()
+  claim never panics
+  claim not (old self).has(result) and not (old self).has_freed(result)
+  claim @get(result) is some(block)
+    and block.offset == offset
+    and block.size == size
+    and block.buffered_in == buffered_in
+  claim only_changes(old self, self, result) and @count == old @count + 1
+  claim totals_gain(old self, self, size, buffered_in, size)
 
   @count += 1
   if @vacant.pop() is some(index) {
@@ -53,6 +78,17 @@ pub fn Blocks.add(edit self, offset: Size, size: Size, buffered_in: u8?) -> Hand
 
 // Notes that a live block is now somewhere else.
 pub fn Blocks.move(edit self, handle: Handle, offset: Size, buffered_in: u8?) {
+  proved require @has(handle)
+  claim never panics
+  claim @has(handle) and @at(handle).offset == offset and @at(handle).buffered_in == buffered_in
+  claim only_changes(old self, self, handle) and only_moves(old self, self)
+  claim every group: GroupNumber {
+    @settled_bytes(group)
+      == (old self).settled_bytes(group)
+        - (old self).at(handle).settled_in(group)
+        + @at(handle).settled_in(group)
+  }
+
   edit block = @slots[handle.index]
   block.offset = offset
   block.buffered_in = buffered_in
@@ -60,9 +96,94 @@ pub fn Blocks.move(edit self, handle: Handle, offset: Size, buffered_in: u8?) {
 
 // Returns the block as it was, or none if the handle finds nothing.
 pub fn Blocks.remove(edit self, handle: Handle) -> Block? {
+  claim never panics
+  claim result == (old self).get(handle)
+  claim if result is none {
+    identical(self, old self)
+  } else {
+    @has_freed(handle) and @count == old @count - 1
+  }
+
+  claim only_changes(old self, self, handle)
+  claim if result is some(block) {
+    totals_gain(old self, self, block.size, block.buffered_in, -block.size)
+  }
+
   removed = try @get(handle)
   @slots[handle.index].generation += 1
   if @slots[handle.index].generation < last_generation { @vacant.push(handle.index) }
   @count -= 1
   removed
+}
+
+spec fn Block.is_live(self) -> Bool { @generation % 2 == 0 }
+
+// Whether a handle's slot has moved on to a later generation, so that it finds nothing.
+pub spec fn Blocks.has_freed(self, handle: Handle) -> Bool {
+  handle.index < @slots.size and handle.generation < @slots[handle.index].generation
+}
+
+// Whether every other handle finds what it did, and all that had been freed still are.
+pub spec fn only_changes(before: Blocks, after: Blocks, changed: Handle) -> Bool {
+  every handle: Handle {
+    (handle == changed or after.get(handle) == before.get(handle))
+      and (not before.has_freed(handle) or after.has_freed(handle))
+  }
+}
+
+// Returns a live block.
+pub spec fn Blocks.at(self, handle: Handle) -> Block {
+  require @has(handle)
+
+  @slots[handle.index]
+}
+
+// Whether the same handles are live or freed as before, and their blocks are of the same sizes.
+pub spec fn only_moves(before: Blocks, after: Blocks) -> Bool {
+  after.count == before.count
+    and after.is_full() == before.is_full()
+    and after.live_bytes() == before.live_bytes()
+    and (every group: GroupNumber { after.group_bytes(group) == before.group_bytes(group) })
+    and every handle: Handle {
+      after.has(handle) == before.has(handle)
+        and after.has_freed(handle) == before.has_freed(handle)
+        and (not before.has(handle) or after.at(handle).size == before.at(handle).size)
+    }
+}
+
+// The total size of the live blocks, of those of one size group, and of those in its payload.
+pub spec fn Blocks.live_bytes(self) -> Int { @slots.sum(slot => slot.live_size()) }
+pub spec fn Blocks.group_bytes(self, group: Int) -> Int { @slots.sum(slot => slot.size_in(group)) }
+
+pub spec fn Blocks.settled_bytes(self, group: Int) -> Int {
+  @slots.sum(slot => slot.settled_in(group))
+}
+
+spec fn Block.live_size(self) -> Int {
+  if @is_live() { @size } else { 0 }
+}
+
+spec fn Block.size_in(self, group: Int) -> Int {
+  if group_of(@size) == group { @live_size() } else { 0 }
+}
+
+pub spec fn Block.settled_in(self, group: Int) -> Int {
+  if @buffered_in is none { @size_in(group) } else { 0 }
+}
+
+// Whether `gain` has been added to just those totals that count a block like this one.
+pub spec fn totals_gain(
+  before: Blocks,
+  after: Blocks,
+  size: Size,
+  buffered_in: u8?,
+  gain: Int,
+) -> Bool {
+  after.live_bytes() == before.live_bytes() + gain and every group: GroupNumber {
+    after.group_bytes(group)
+        == before.group_bytes(group) + (if group == group_of(size) { gain } else { 0 })
+      and after.settled_bytes(group)
+        == before.settled_bytes(group)
+          + (if group == group_of(size) and buffered_in is none { gain } else { 0 })
+  }
 }
