@@ -4,6 +4,10 @@
 //   | payload 1 | buffer 1 | payload 2 | buffer 2 | payload 3 | buffer 3 |   unused
 //   0                                                                   span
 
+must only panic explicitly
+
+part proofs/layout
+
 import ./slack { Slack }
 
 // Group n is for sizes from 2^(n-1) up to, but not including, 2^n. Group 0 is for empty blocks.
@@ -28,20 +32,24 @@ pub data Group {
   lowest: GroupNumber,
 }
 
-pub fn Group.buffer_start(self) -> Size { @start + @payload_size }
-pub fn Group.end(self) -> Size { @buffer_start() + @buffer_size }
+pub fn Group.buffer_start(self) -> Int { @start + @payload_size }
+pub fn Group.end(self) -> Int { @buffer_start() + @buffer_size }
 pub fn Group.room(self) -> Int { @buffer_size - @filled - @recorded }
 
 pub type Layout {
   pub readonly slack: Slack,
+  pub readonly region_size: Size,
   pub readonly capacity: Size,
   pub readonly live: Size,
   pub readonly groups: List<Group>,
 }
-  claim @live <= @capacity and @live == @groups.sum(group => group.settled + group.buffered)
+  claim @slack.fits(@capacity, @region_size) and @groups.size == group_of(@capacity) + 1
+  claim @live <= @capacity and @live == live_below(@groups, @groups.size)
   claim are_in_line(@groups) and buffers_are_sound(@groups, @slack)
   claim holes_are_recorded(@groups)
-  claim every method { @slack == old @slack and @capacity == old @capacity }
+  claim every method {
+    @slack == old @slack and @region_size == old @region_size and @capacity == old @capacity
+  }
 
 // Where a new block goes: in a buffer, or at the end of its payload once the groups from `first` up
 // have been rebuilt.
@@ -50,19 +58,22 @@ pub type Placement =
   | rebuilt(first: GroupNumber, offset: Size)
 
 pub fn Layout.new(region_size: Size, slack: Slack) -> Layout {
-  claim result.slack == slack and result.live == 0
+  claim result.slack == slack and result.region_size == region_size and result.live == 0
+  claim every group in result.groups { group.settled == 0 and group.buffered == 0 }
   claim result.capacity == slack.capacity_of(region_size)
 
   capacity = slack.capacity_of(region_size)
   groups = List.filled_by(group_of(capacity) + 1, number => Group { start: 0, lowest: number })
-  Layout { slack, capacity, live: 0, groups }
+  Layout { slack, region_size, capacity, live: 0, groups }
 }
 
 // Returns where the last buffer ends.
 pub fn Layout.span(self) -> Size {
   claim @slack.allows(span: result, live: @live)
+  claim result == @groups[@groups.size - 1].end() and result <= @region_size
 
   proof span_is_tight(@groups, @slack, @groups.size)
+  proof @slack.span_fits(@groups[@groups.size - 1].end(), @live, @capacity, @region_size)
   @groups[@groups.size - 1].end()
 }
 
@@ -85,7 +96,28 @@ pub fn Layout.add(edit self, size: Size) -> Placement {
   claim if result is :rebuilt(first, _) { spares(old @groups, @groups, first) }
   claim @live == old @live + size
 
+  // What the blocks need in order to follow.
+  claim gains(old @groups, @groups, size, size)
+  claim match result {
+    :buffered(holder, offset) => (old self).first_rebuilt(size) == @groups.size
+      and offset == (old @groups)[holder].buffer_start() + (old @groups)[holder].filled
+      and keeps_places(old @groups, @groups)
+      and @groups[holder].lowest <= group_of(size)
+      and every number, group in @groups {
+        group.settled == (old @groups)[number].settled
+          and group.filled
+            == (old @groups)[number].filled + (if number == holder { size } else { 0 })
+      }
+    :rebuilt(first, offset) => first == (old self).first_rebuilt(size)
+      and first <= group_of(size) < @groups.size
+      and is_rebuilt(old @groups, @groups, first)
+      and offset + size == @groups[group_of(size)].buffer_start()
+  }
+
   own = group_of(size)
+  proof groups_ascend(size, @capacity)
+  proof live_grows(@groups, own, @groups.size)
+  proof lie_in_region(self)
   @live += size
   @groups[own].buffered += size
   if buffer_with_room(@groups, own, size) is some(holder) {
@@ -97,14 +129,21 @@ pub fn Layout.add(edit self, size: Size) -> Placement {
   }
 
   first = first_affected(@groups, own)
+  proof span_is_tight(old @groups, @slack, first)
+  proof @slack.less_fits(@live, @capacity, @region_size)
   lay_out(edit @groups, first, @slack)
+  proof lie_in_region(self)
   :rebuilt(first, @groups[own].buffer_start() - size)
 }
 
 // Forgets a block that's in a buffer. Its room there stays taken, and so is its own record.
 pub fn Layout.remove_buffered(edit self, size: Size) {
+  proved require group_of(size) < @groups.size and size <= @groups[group_of(size)].buffered
   claim @live == old @live - size
+  claim gains(old @groups, @groups, size, -size) and keeps_places(old @groups, @groups)
+  claim every number, group in @groups { group.settled == (old @groups)[number].settled }
 
+  proof live_grows(@groups, group_of(size), @groups.size)
   @live -= size
   @groups[group_of(size)].buffered -= size
 }
@@ -112,11 +151,23 @@ pub fn Layout.remove_buffered(edit self, size: Size) {
 // Forgets a block that's in a payload, and records its hole in a buffer. If none has room, it
 // returns the first of the groups that it has laid out afresh.
 pub fn Layout.remove_settled(edit self, size: Size) -> GroupNumber? {
+  proved require group_of(size) < @groups.size and size <= @groups[group_of(size)].settled
   claim (result is not none) == overflows(old @groups, size.bit_width(), size)
   claim if result is some(first) { spares(old @groups, @groups, first) }
   claim @live == old @live - size
 
+  // What the blocks need in order to follow.
+  claim gains(old @groups, @groups, size, -size)
+  claim (result else @groups.size) == (old self).first_rebuilt(size)
+  claim if result is some(first) {
+    first <= group_of(size) and is_rebuilt(old @groups, @groups, first)
+  } else {
+    keeps_places(old @groups, @groups)
+      and every number, group in @groups { group.buffered == (old @groups)[number].buffered }
+  }
+
   own = group_of(size)
+  proof live_grows(@groups, own, @groups.size)
   @live -= size
   @groups[own].settled -= size
   if buffer_with_room(@groups, own, size) is some(holder) {
@@ -127,12 +178,15 @@ pub fn Layout.remove_settled(edit self, size: Size) -> GroupNumber? {
   }
 
   first = first_affected(@groups, own)
+  proof span_is_tight(old @groups, @slack, first)
+  proof @slack.less_fits(@live, @capacity, @region_size)
   lay_out(edit @groups, first, @slack)
   first
 }
 
 // Returns the earliest group, from `own` up, whose buffer has room for `size` bytes.
 fn buffer_with_room(groups: [Group], own: GroupNumber, size: Size) -> GroupNumber? {
+  proved require groups.size <= 64
   claim (result is none) == overflows(groups, own, size)
   claim if result is some(holder) {
     own <= holder < groups.size and groups[holder].room() >= size
@@ -152,6 +206,7 @@ fn first_affected(groups: [Group], own: GroupNumber) -> GroupNumber {
 
   // No rebuild is larger than it has to be.
   claim every later in result + 1..=own { not is_boundary(groups, later) }
+  claim result == last_boundary(groups, own)
 
   var first = own
   for number in reverse 0..groups.size {
@@ -164,6 +219,9 @@ fn first_affected(groups: [Group], own: GroupNumber) -> GroupNumber {
 
 // Gives each group from `first` up a payload that just holds its live bytes, and an empty buffer.
 fn lay_out(edit groups: [Group], first: GroupNumber, slack: Slack) {
+  proved require first < groups.size <= 64
+  proved require slack.fits(live_below(groups, groups.size), Size.largest())
+  proved require slack.allows(span: groups[first].start, live: live_below(groups, first))
   claim spares(old groups, groups, first)
   claim every number in first..groups.size {
     is_fresh(groups[number], (old groups)[number], number, slack)
@@ -179,8 +237,17 @@ fn lay_out(edit groups: [Group], first: GroupNumber, slack: Slack) {
       groups[first].start == (old groups)[first].start
     }
 
+    invariant slack.allows(span: start, live: live_below(old groups, number))
+
+    proof live_grows(old groups, number, groups.size)
     live = groups[number].settled + groups[number].buffered
     buffer_size = slack.buffer_for(live)
+    proof slack.span_fits(
+      start + live + buffer_size,
+      live_below(old groups, number + 1),
+      live_below(old groups, groups.size),
+      Size.largest(),
+    )
     groups[number] = Group { start, payload_size: live, buffer_size, settled: live, lowest: number }
     start = groups[number].end()
   }
@@ -192,8 +259,64 @@ pub spec fn overflows(groups: [Group], own: Int, size: Int) -> Bool {
 }
 
 // Whether no buffer from group `first` up has taken anything from a group below that.
-spec fn is_boundary(groups: [Group], first: Int) -> Bool {
+pub spec fn is_boundary(groups: [Group], first: Int) -> Bool {
   every number in 0..groups.size { number < first or groups[number].lowest >= first }
+}
+
+// Returns the last boundary that's at or below group `own`.
+spec fn last_boundary(groups: [Group], own: Int) -> Int {
+  claim result >= 0 and (own < 0 or result <= own) and is_boundary(groups, result)
+  claim every later in result + 1..=own { not is_boundary(groups, later) }
+
+  if own <= 0 { 0 } else if is_boundary(groups, own) { own } else { last_boundary(groups, own - 1) }
+}
+
+// Returns the first group that's rebuilt to find room for a new block or a hole of this size, or
+// the number of groups if a buffer has room.
+pub spec fn Layout.first_rebuilt(self, size: Size) -> Int {
+  own = group_of(size)
+  if overflows(@groups, own, size) { last_boundary(@groups, own) } else { @groups.size }
+}
+
+// Whether the live bytes of the group for `size` have changed by `gain`, and no other group's have.
+pub spec fn gains(before: [Group], after: [Group], size: Size, gain: Int) -> Bool {
+  after.size == before.size and every number, group in after {
+    group.settled + group.buffered
+      == before[number].settled
+        + before[number].buffered
+        + (if number == group_of(size) { gain } else { 0 })
+  }
+}
+
+// Whether each payload and buffer is where it was, and still has room for what it held.
+pub spec fn keeps_places(before: [Group], after: [Group]) -> Bool {
+  after.size == before.size and every number, group in after {
+    was = before[number]
+    group.start == was.start
+      and group.payload_size == was.payload_size
+      and group.buffer_size == was.buffer_size
+      and group.filled >= was.filled
+      and group.lowest <= was.lowest
+  }
+}
+
+// Whether just the groups from the boundary `first` up have been laid out afresh.
+pub spec fn is_rebuilt(before: [Group], after: [Group], first: Int) -> Bool {
+  0 <= first < after.size
+    and is_boundary(before, first)
+    and spares(before, after, first)
+    and after[first].start == before[first].start
+    and every number in first..after.size {
+      group = after[number]
+      group.payload_size == group.settled and group.buffered == 0 and group.recorded == 0
+    }
+}
+
+// Returns the live bytes of the first `count` groups.
+spec fn live_below(groups: [Group], count: Int) -> Int {
+  require 0 <= count <= groups.size
+
+  groups[..count].sum(group => group.settled + group.buffered)
 }
 
 // Whether the groups below `first` are as they were.
@@ -203,22 +326,21 @@ pub spec fn spares(before: [Group], after: [Group], first: Int) -> Bool {
 }
 
 // Whether the groups lie end to end from offset 0.
-spec fn are_in_line(groups: [Group]) -> Bool {
+pub spec fn are_in_line(groups: [Group]) -> Bool {
   groups.size > 0 and groups[0].start == 0 and every number in 1..groups.size {
     groups[number].start
       == groups[number - 1].start + groups[number - 1].payload_size + groups[number - 1].buffer_size
   }
 }
 
-// Whether each buffer holds no more than its size, and is small enough for its payload.
 spec fn buffers_are_sound(groups: [Group], slack: Slack) -> Bool {
-  every group in groups {
-    group.filled + group.recorded <= group.buffer_size
-      and slack.allows(
-        span: group.payload_size + group.buffer_size,
-        live: group.payload_size - group.buffer_size,
-      )
-  }
+  every group in groups { group.is_sound(slack) }
+}
+
+// Whether a buffer holds no more than its size, and is small enough for its payload.
+spec fn Group.is_sound(self, slack: Slack) -> Bool {
+  @filled + @recorded <= @buffer_size
+    and slack.allows(span: @payload_size + @buffer_size, live: @payload_size - @buffer_size)
 }
 
 // Whether the holes below each boundary are recorded below it, so that no rebuild can lose their
@@ -248,16 +370,4 @@ spec fn is_fresh(group: Group, was: Group, number: Int, slack: Slack) -> Bool {
       span: group.payload_size + group.buffer_size,
       live: group.payload_size - group.buffer_size,
     )
-}
-
-// The span of the first `count` groups is within the slack of what their live bytes would be if
-// each hole were recorded exactly once.
-proof fn span_is_tight(groups: [Group], slack: Slack, count: Int) {
-  require are_in_line(groups), buffers_are_sound(groups, slack), 1 <= count <= groups.size
-  claim slack.allows(
-    span: groups[count - 1].start + groups[count - 1].payload_size + groups[count - 1].buffer_size,
-    live: groups[..count].sum(group => group.settled + group.buffered) + unrecorded(groups, count),
-  )
-
-  if count > 1 { span_is_tight(groups, slack, count - 1) }
 }

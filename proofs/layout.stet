@@ -1,0 +1,171 @@
+// Lemmas about the layout's numbers.
+
+part of layout
+
+// A larger block is never in a smaller group.
+proof fn groups_ascend(small: Size, large: Size) {
+  require small <= large
+  claim group_of(small) <= group_of(large)
+}
+
+proof fn live_grows(groups: [Group], number: Int, count: Int) {
+  require 0 <= number < count <= groups.size
+  claim live_below(groups, number + 1)
+    == live_below(groups, number) + groups[number].settled + groups[number].buffered
+  claim live_below(groups, number) >= 0
+    and live_below(groups, number + 1) <= live_below(groups, count)
+}
+
+// The span of the first `count` groups is within the slack of what their live bytes would be if
+// each hole were recorded exactly once.
+proof fn span_is_tight(groups: [Group], slack: Slack, count: Int) {
+  require are_in_line(groups), buffers_are_sound(groups, slack), 0 <= count <= groups.size
+  claim slack.allows(
+    span: end_below(groups, count),
+    live: live_below(groups, count) + unrecorded(groups, count),
+  )
+
+  if count > 0 { span_is_tight(groups, slack, count - 1) }
+}
+
+// Whether each group ends before every later one starts, and at or below `top`.
+pub spec fn lie_apart(groups: [Group], top: Int) -> Bool {
+  every later in 0..groups.size {
+    groups[later].end() <= top
+      and groups[later].filled <= groups[later].buffer_size
+      and every earlier in 0..later { groups[earlier].end() <= groups[later].start }
+  }
+}
+
+proof fn starts_ascend(groups: [Group], earlier: Int, later: Int) {
+  require are_in_line(groups), 0 <= earlier < later < groups.size
+  claim groups[earlier].end() <= groups[later].start
+
+  if earlier + 1 < later { starts_ascend(groups, earlier, later - 1) }
+}
+
+pub proof fn lie_in_region(layout: Layout) {
+  groups = layout.groups
+  span = groups[groups.size - 1].end()
+  claim lie_apart(groups, span) and span <= layout.region_size
+
+  span_is_tight(groups, layout.slack, groups.size)
+  layout.slack.span_fits(span, layout.live, layout.capacity, layout.region_size)
+  prove every later in 0..groups.size {
+    every earlier in 0..later { groups[earlier].end() <= groups[later].start }
+  } by {
+    starts_ascend(groups, earlier, later)
+  }
+}
+
+// Returns the bytes that were handed to blocks by the buffers from group `first` up to `count`.
+pub spec fn filled_between(groups: [Group], first: Int, count: Int) -> Int {
+  claim result >= 0
+
+  if count <= first or count <= 0 or count > groups.size { return 0 }
+  filled_between(groups, first, count - 1) + groups[count - 1].filled
+}
+
+// All that the emptied buffers held fits in the region above both the old layout and the new one.
+pub proof fn lifted_blocks_fit(before: Layout, after: Layout, first: Int) {
+  count = before.groups.size
+
+  require before.slack == after.slack,
+    before.region_size == after.region_size,
+    before.capacity == after.capacity
+  require is_rebuilt(before.groups, after.groups, first)
+
+  claim before.groups[count - 1].end() + filled_between(before.groups, first, count)
+    <= after.region_size
+  claim after.groups[count - 1].end() + filled_between(before.groups, first, count)
+    <= after.region_size
+
+  lifted = filled_between(before.groups, first, count)
+  room_above_old(before.groups, before.slack, first, count)
+  before.slack.span_fits(
+    before.groups[count - 1].end() + lifted,
+    before.live + unrecorded(before.groups, count),
+    before.capacity,
+    before.region_size,
+  )
+  room_above_new(before.groups, after.groups, before.slack, first, count)
+  before.slack.halves_fit(
+    after.groups[count - 1].end() + lifted,
+    after.live + unrecorded(after.groups, count),
+    before.live + unrecorded(before.groups, count),
+    before.capacity,
+  )
+  before.slack.span_fits(
+    after.groups[count - 1].end() + lifted,
+    before.capacity,
+    before.capacity,
+    before.region_size,
+  )
+}
+
+// A buffer's room that went to blocks wasn't needed for holes, so it's left over from the slack.
+proof fn room_above_old(groups: [Group], slack: Slack, first: Int, count: Int) {
+  require are_in_line(groups), buffers_are_sound(groups, slack), 0 <= count <= groups.size
+  claim slack.allows(
+    span: end_below(groups, count) + filled_between(groups, first, count),
+    live: live_below(groups, count) + unrecorded(groups, count),
+  )
+
+  if count > 0 { room_above_old(groups, slack, first, count - 1) }
+}
+
+// A fresh buffer takes under half of the new layout's slack, and what the old one held takes under
+// half of the old layout's.
+proof fn room_above_new(before: [Group], after: [Group], slack: Slack, first: Int, count: Int) {
+  require are_in_line(after), buffers_are_sound(before, slack), buffers_are_sound(after, slack)
+  require is_rebuilt(before, after, first), 0 <= count <= after.size
+  claim slack.allows_between(
+    span: end_below(after, count) + filled_between(before, first, count),
+    live: live_below(after, count) + unrecorded(after, count),
+    other: live_below(before, count) + unrecorded(before, count),
+  )
+
+  if count > 0 {
+    room_above_new(before, after, slack, first, count - 1)
+    live_grows(before, count - 1, count)
+    live_grows(after, count - 1, count)
+    add_group(
+      slack,
+      end_below(after, count - 1) + filled_between(before, first, count - 1),
+      live_below(after, count - 1) + unrecorded(after, count - 1),
+      live_below(before, count - 1) + unrecorded(before, count - 1),
+      before[count - 1],
+      after[count - 1],
+      count > first,
+    )
+  }
+}
+
+proof fn add_group(
+  slack: Slack,
+  span: Int,
+  live: Int,
+  other: Int,
+  was: Group,
+  now: Group,
+  is_emptied: Bool,
+) {
+  require slack.allows_between(span, live, other), was.is_sound(slack), now.is_sound(slack)
+  require if is_emptied { now.recorded == 0 } else { now == was }
+  claim slack.allows_between(
+    span: span + now.payload_size + now.buffer_size + (if is_emptied { was.filled } else { 0 }),
+    live: live + now.buffered + now.payload_size - now.recorded,
+    other: other + was.buffered + was.payload_size - was.recorded,
+  )
+
+  prove 2 * was.buffer_size * slack.denominator
+    <= (was.buffered + was.payload_size - was.recorded) * slack.numerator
+  prove 2 * now.buffer_size * slack.denominator
+    <= (now.buffered + now.payload_size - now.recorded) * slack.numerator
+  prove was.filled * slack.denominator <= was.buffer_size * slack.denominator
+  prove now.recorded * slack.denominator <= now.buffer_size * slack.denominator
+}
+
+spec fn end_below(groups: [Group], count: Int) -> Int {
+  if 0 < count <= groups.size { groups[count - 1].end() } else { 0 }
+}
