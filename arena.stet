@@ -3,7 +3,7 @@
 import ./blocks { Block, Blocks, Handle }
 import ./counts { Counts }
 import ./layout { Group, GroupNumber, group_of }
-import ./roster { Roster }
+import ./roster { Roster, Stretch }
 import ./slide { Run, slide }
 
 pub type Arena {
@@ -68,7 +68,13 @@ pub fn Arena.rebuild(edit self, groups: [Group], first: GroupNumber, top: Size) 
 fn Arena.lift_buffers(edit self, first: GroupNumber, top: Size) {
   var runs = List<Run>(), end = top
   for number in first..@buffers.size {
-    end = @buffers[number].pack(edit @blocks, end, edit runs, edit @counts)
+    end = @buffers[number].pack(
+      edit @blocks,
+      end,
+      edit runs,
+      edit @counts,
+      proof_only(Stretch { start: 0, end: 0 }),
+    )
   }
 
   slide(edit @region, runs)
@@ -79,8 +85,13 @@ fn Arena.lift_buffers(edit self, first: GroupNumber, top: Size) {
 fn Arena.close_holes(edit self, groups: [Group], first: GroupNumber) -> [Size; 64] {
   var ends: [Size; 64] = [0; 64], runs = List<Run>()
   for number in first..@payloads.size {
-    ends[number] =
-      @payloads[number].pack(edit @blocks, groups[number].start, edit runs, edit @counts)
+    ends[number] = @payloads[number].pack(
+      edit @blocks,
+      groups[number].start,
+      edit runs,
+      edit @counts,
+      proof_only(Stretch { start: 0, end: 0 }),
+    )
   }
 
   slide(edit @region, runs)

@@ -116,6 +116,8 @@ pub fn Blocks.remove(edit self, handle: Handle) -> Block? {
   removed
 }
 
+pub spec fn Block.end(self) -> Int { @offset + @size }
+pub spec fn Block.group(self) -> Int { group_of(@size) }
 spec fn Block.is_live(self) -> Bool { @generation % 2 == 0 }
 
 // Whether a handle's slot has moved on to a later generation, so that it finds nothing.
@@ -136,6 +138,10 @@ pub spec fn Blocks.at(self, handle: Handle) -> Block {
   require @has(handle)
 
   @slots[handle.index]
+}
+
+pub spec fn Blocks.size_of(self, handle: Handle) -> Int {
+  if @has(handle) { @at(handle).size } else { 0 }
 }
 
 // Whether the same handles are live or freed as before, and their blocks are of the same sizes.

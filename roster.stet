@@ -1,17 +1,26 @@
 // Lists the blocks of one payload or buffer, in the order of their offsets.
 
-import ./blocks { Blocks, Handle }
+must only panic explicitly
+
+part proofs/roster
+
+import ./blocks { Blocks, Handle, only_moves }
 import ./counts { Counts }
-import ./layout { group_of }
-import ./slide { Run, add_run }
+import ./layout { GroupNumber, group_of }
+import ./slide { Run, add_run, are_in_order, carries, end_by, land_from }
 
 // How many handles ahead a loop starts loading. A roster's blocks are scattered over their table.
 const prefetch_distance = 16
 
 // A freed block's handle stays for a while, so that freeing needs no search.
 pub type Roster { pub readonly handles: List<Handle> = [], freed: Size = 0 }
+  claim @freed <= @handles.size / 2
 
-pub fn Roster.new() -> Roster { Roster {} }
+pub fn Roster.new() -> Roster {
+  claim result.handles.is_empty()
+
+  Roster {}
+}
 
 pub fn Roster.push(edit self, handle: Handle) { @handles.push(handle) }
 
@@ -23,6 +32,8 @@ pub inline fn Roster.look_ahead(self, at: Size, blocks: Blocks) {
 // Notes that one of the blocks has left `blocks`. A large buffer can see millions of small blocks
 // come and go between rebuilds, so freed handles are never allowed to outnumber live ones.
 pub fn Roster.note_freed(edit self, blocks: Blocks) {
+  claim @handles == old @handles or @handles == (old @handles).filter(handle => blocks.has(handle))
+
   @freed += 1
   if @freed > @handles.size / 2 {
     @handles.retain(handle => blocks.has(handle))
@@ -39,20 +50,98 @@ pub fn Roster.pack(
   start: Size,
   edit runs: List<Run>,
   edit counts: [Counts],
+  source: ProofOnly<Stretch>,
 ) -> Size {
+  spec listed = old @handles
+  spec was = old blocks
+
+  proved require ascend(@handles, blocks), lie_within(@handles, blocks, source)
+  proved require are_in_order(runs), end_by(runs, source.start, start)
+  proved require start + total_size(@handles, blocks) <= Size.largest()
+  proved require every handle in @handles {
+    not blocks.has(handle) or blocks.at(handle).group() < counts.size
+  }
+
+  claim result == start + total_size(listed, was)
+  claim @handles == listed.filter(handle => was.has(handle)) and ascend(@handles, blocks)
+  claim only_moves(was, blocks)
+  claim every group: GroupNumber { blocks.settled_bytes(group) == was.settled_bytes(group) }
+  claim every handle: Handle {
+    if was.has(handle) {
+      if listed.has(handle) {
+        is_planned(handle, was, blocks, runs, start, result)
+      } else {
+        blocks.at(handle) == was.at(handle)
+      }
+    }
+  }
+
+  claim are_in_order(runs) and end_by(runs, source.end, result)
+  claim every part: Run {
+    if carries(old runs, part) { carries(runs, part) }
+  }
+
+  claim every low: Size {
+    if land_from(old runs, low) and low <= start { land_from(runs, low) }
+  }
+
+  claim every number in 0..counts.size {
+    counts[number].rebuilds == (old counts)[number].rebuilds
+      and (counts[number] == (old counts)[number]
+        or any handle in listed { was.has(handle) and was.at(handle).group() == number })
+  }
+
   var kept = 0, end = start
+  spec var read_to = source.start
   for at in 0..@handles.size {
+    invariant kept <= at and @handles.size == listed.size
+    invariant every later in at..listed.size { @handles[later] == listed[later] }
+    invariant @handles[..kept] == listed[..at].filter(handle => was.has(handle))
+    invariant end == start + total_size(listed[..at], was)
+    invariant only_moves(was, blocks)
+    invariant every group: GroupNumber { blocks.settled_bytes(group) == was.settled_bytes(group) }
+    invariant every handle: Handle {
+      if was.has(handle) and not listed[..at].has(handle) { blocks.at(handle) == was.at(handle) }
+    }
+
+    invariant every earlier in 0..at {
+      if was.has(listed[earlier]) { is_planned(listed[earlier], was, blocks, runs, start, end) }
+    }
+
+    invariant ascend(listed[..at], blocks)
+    invariant read_to <= source.end and every later in at..listed.size {
+      if was.has(listed[later]) { read_to <= was.at(listed[later]).offset }
+    }
+
+    invariant are_in_order(runs) and end_by(runs, read_to, end)
+    invariant every part: Run {
+      if carries(old runs, part) { carries(runs, part) }
+    }
+
+    invariant every low: Size {
+      if land_from(old runs, low) and low <= start { land_from(runs, low) }
+    }
+
+    invariant every number in 0..counts.size {
+      counts[number].rebuilds == (old counts)[number].rebuilds
+        and (counts[number] == (old counts)[number]
+          or any handle in listed { was.has(handle) and was.at(handle).group() == number })
+    }
+
+    proof total_grows(listed, was, at)
     @look_ahead(at, blocks)
     handle = @handles[at]
     block = blocks.get(handle) else continue
     add_run(edit runs, Run { from: block.offset, to: end, size: block.size })
     if block.offset != end { counts[group_of(block.size)].add_move(block.size) }
     blocks.move(handle, end, block.buffered_in)
+    spec read_to = block.end()
     end += block.size
     @handles[kept] = handle
     kept += 1
   }
 
+  proof live_ones_ascend(listed, blocks)
   if kept < @handles.size {
     @handles.truncate(kept)
     @handles.shrink_to_fit()
@@ -60,4 +149,49 @@ pub fn Roster.pack(
 
   @freed = 0
   end
+}
+
+// A part of the region.
+pub spec data Stretch { start: Size, end: Size } where start <= end
+
+// Whether the live blocks among these are all different, and each ends before the next ones start.
+pub spec fn ascend(handles: [Handle], blocks: Blocks) -> Bool {
+  every later in 0..handles.size {
+    every earlier in 0..later {
+      if blocks.has(handles[earlier]) and blocks.has(handles[later]) {
+        handles[earlier] != handles[later]
+          and blocks.at(handles[earlier]).end() <= blocks.at(handles[later]).offset
+      }
+    }
+  }
+}
+
+pub spec fn lie_within(handles: [Handle], blocks: Blocks, stretch: Stretch) -> Bool {
+  every handle in handles {
+    if blocks.has(handle) {
+      stretch.start <= blocks.at(handle).offset and blocks.at(handle).end() <= stretch.end
+    }
+  }
+}
+
+pub spec fn total_size(handles: [Handle], blocks: Blocks) -> Int {
+  handles.sum(handle => blocks.size_of(handle))
+}
+
+// Whether a block has been given a place from `start` to `end`, and the runs will bring its bytes.
+pub spec fn is_planned(
+  handle: Handle,
+  before: Blocks,
+  after: Blocks,
+  runs: [Run],
+  start: Int,
+  end: Int,
+) -> Bool {
+  if not (before.has(handle) and after.has(handle)) { return false }
+  was = before.at(handle)
+  now = after.at(handle)
+  now.buffered_in == was.buffered_in
+    and start <= now.offset
+    and now.end() <= end
+    and carries(runs, Run { from: was.offset, to: now.offset, size: was.size })
 }

@@ -13,7 +13,13 @@ test "packing plans to move the live blocks, in order" {
     }
   }
 
-  expect roster.pack(edit blocks, 0, edit runs, edit counts) == 10
+  expect roster.pack(
+    edit blocks,
+    0,
+    edit runs,
+    edit counts,
+    proof_only(Stretch { start: 0, end: 40 }),
+  ) == 10
   expect runs.map(run => run.from) == [0, 4, 8, 12, 16, 20, 24, 28, 32, 36]
   expect runs.map(run => run.to) == [0, 1, 2, 3, 4, 5, 6, 7, 8, 9]
   expect counts[1] == Counts { moves: 9, bytes_copied: 9 }
