@@ -35,7 +35,7 @@ pub type Blocks { slots: List<Block> = [], vacant: List<u32> = [], pub readonly 
   }
 
 pub fn Blocks.new() -> Blocks {
-  claim every handle: Handle { not result.has(handle) }
+  claim result.is_new()
 
   Blocks {}
 }
@@ -118,6 +118,11 @@ pub fn Blocks.remove(edit self, handle: Handle) -> Block? {
 
 pub spec fn Block.end(self) -> Int { @offset + @size }
 pub spec fn Block.group(self) -> Int { group_of(@size) }
+
+pub spec fn Block.is_inside(self, region_size: Int, group_count: Int) -> Bool {
+  @end() <= region_size and @group() < group_count and (@buffered_in else 0) < group_count
+}
+
 spec fn Block.is_live(self) -> Bool { @generation % 2 == 0 }
 
 // Whether a handle's slot has moved on to a later generation, so that it finds nothing.
@@ -132,6 +137,8 @@ pub spec fn only_changes(before: Blocks, after: Blocks, changed: Handle) -> Bool
       and (not before.has_freed(handle) or after.has_freed(handle))
   }
 }
+
+pub spec fn Blocks.is_new(self) -> Bool { @slots.is_empty() }
 
 // Returns a live block.
 pub spec fn Blocks.at(self, handle: Handle) -> Block {
