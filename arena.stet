@@ -6,8 +6,12 @@ part proofs/arena
 
 import ./blocks { Block, Blocks, Handle, only_changes, only_moves, totals_gain }
 import ./counts { Counts }
-import ./layout { Group, GroupNumber, filled_between, group_of, is_rebuilt, lie_apart }
-import ./roster { Roster, Stretch, ascend, is_planned, lie_within, live_ones_ascend, total_size }
+import ./layout {
+  Group, GroupNumber, filled_between, filled_grows, group_of, is_rebuilt, lie_apart,
+}
+import ./roster {
+  Roster, Stretch, ascend, is_planned, lie_within, live_ones_ascend, total_fits, total_size,
+}
 import ./slide { Run, are_in_order, end_by, land_from, parts_arrive, slide }
 
 pub type Arena {
@@ -25,12 +29,7 @@ pub type Arena {
   }
 
   // Each payload's and buffer's roster lists just its own blocks, in order.
-  claim every number in 0..@counts.size {
-    lists(@payloads[number].handles, @blocks, :payload(number))
-  }
-  claim every number in 0..@counts.size {
-    lists(@buffers[number].handles, @blocks, :buffer(number))
-  }
+  claim all_listed(@payloads, @buffers, @blocks)
 
 pub fn Arena.new(region_size: Size, group_count: Size) -> Arena {
   proved require group_count <= 64
@@ -120,60 +119,255 @@ pub fn Arena.remove(edit self, handle: Handle) -> Block? {
 
 // Moves the blocks of the groups from `first` up to where `groups` now has their payloads. Buffered
 // blocks wait from `top` up, which is above both the old layout and the new one.
-pub fn Arena.rebuild(edit self, groups: [Group], first: GroupNumber, top: Size) {
-  @lift_buffers(first, top)
-  var ends = @close_holes(groups, first)
-  for number in first..@buffers.size { @set_down(number, edit ends) }
+pub fn Arena.rebuild(
+  edit self,
+  groups: [Group],
+  first: GroupNumber,
+  top: Size,
+  old_groups: ProofOnly<List<Group>>,
+) {
+  spec plan = Plan { before: old_groups, after: groups, first, top }
+
+  proved require plan.suits(self), @follows(old_groups)
+  claim spares(old self, self, first)
+    and @region[..groups[first].start] == (old @region)[..groups[first].start]
+  claim every number in first..@counts.size {
+    @counts[number].rebuilds == (old @counts)[number].rebuilds + 1
+      and @blocks.settled_bytes(number) == @blocks.group_bytes(number)
+  }
+
+  claim every handle: Handle {
+    if @blocks.has(handle) and @blocks.at(handle).group() >= first {
+      block = @blocks.at(handle)
+      start = groups[block.group()].start
+      block.buffered_in is none
+        and start <= block.offset
+        and block.end() <= start + @blocks.group_bytes(block.group())
+    }
+  }
+
+  @lift_buffers(first, top, proof_only(plan))
+  var ends = @close_holes(groups, first, proof_only(plan))
+  for number in first..@buffers.size {
+    invariant plan.is_kept(old self, self) and plan.is_settling(@blocks, ends, number)
+
+    @set_down(number, edit ends, proof_only(plan))
+  }
+
+  prove every number in first..@counts.size {
+    @blocks.settled_bytes(number) == @blocks.group_bytes(number)
+  } by {
+    @blocks.all_are_settled(number)
+  }
+
   for edit counts in @counts[first..] { counts.rebuilds += 1 }
 }
 
 // Packs the blocks of the buffers from group `first` up into the space from `top`.
-fn Arena.lift_buffers(edit self, first: GroupNumber, top: Size) {
+fn Arena.lift_buffers(edit self, first: GroupNumber, top: Size, plan: ProofOnly<Plan>) {
+  spec was = old @blocks
+
+  proved require plan.suits(self), @follows(plan.before), first == plan.first, top == plan.top
+  claim plan.is_kept(old self, self) and plan.is_lifted(@blocks)
+
   var runs = List<Run>(), end = top
   for number in first..@buffers.size {
-    end = @buffers[number].pack(
-      edit @blocks,
-      end,
-      edit runs,
-      edit @counts,
-      proof_only(Stretch { start: 0, end: 0 }),
-    )
+    invariant top <= end <= top + filled_between(plan.before, first, number)
+    invariant are_in_order(runs)
+      and end_by(runs, plan.read_to(number), end)
+      and land_from(runs, top)
+    invariant only_moves(was, @blocks) and spares_counts(old @counts, @counts, first)
+    invariant every group: GroupNumber { @blocks.settled_bytes(group) == was.settled_bytes(group) }
+    invariant all_listed(@payloads, @buffers, @blocks)
+    invariant every handle: Handle {
+      if was.has(handle) {
+        if was.at(handle).buffered_in is some(holder) and first <= holder < number {
+          is_planned(handle, was, @blocks, runs, top, end)
+        } else {
+          @blocks.at(handle) == was.at(handle)
+        }
+      }
+    }
+
+    spec group = plan.before[number]
+    spec source = Stretch { start: group.buffer_start(), end: group.buffer_start() + group.filled }
+    spec (payloads, buffers, blocks) = (@payloads, @buffers, @blocks)
+    proof total_fits(@buffers[number].handles, @blocks, source)
+    proof filled_grows(plan.before, first, number + 1, @buffers.size)
+    end = @buffers[number].pack(edit @blocks, end, edit runs, edit @counts, proof_only(source))
+    proof still_listed(payloads, buffers, blocks, @payloads, @buffers, @blocks, :buffer(number))
   }
 
   slide(edit @region, runs)
+  proof parts_arrive(runs, old @region, @region)
 }
 
 // Packs each payload from group `first` up against its new start, keeping its blocks in order. It
 // returns where each of those now ends, by group number.
-fn Arena.close_holes(edit self, groups: [Group], first: GroupNumber) -> [Size; 64] {
+fn Arena.close_holes(
+  edit self,
+  groups: [Group],
+  first: GroupNumber,
+  plan: ProofOnly<Plan>,
+) -> [Size; 64] {
+  spec was = old @blocks
+
+  proved require plan.suits(self),
+    plan.is_lifted(@blocks),
+    first == plan.first,
+    groups == plan.after
+  claim plan.is_kept(old self, self) and plan.is_settling(@blocks, result, first)
+
   var ends: [Size; 64] = [0; 64], runs = List<Run>()
   for number in first..@payloads.size {
+    invariant every done in first..number {
+      groups[done].start <= ends[done] <= groups[done].start + was.settled_bytes(done)
+    }
+
+    invariant are_in_order(runs)
+      and end_by(runs, plan.read_to(number), plan.written_to(number))
+      and land_from(runs, groups[first].start)
+    invariant only_moves(was, @blocks) and spares_counts(old @counts, @counts, first)
+    invariant every group: GroupNumber { @blocks.settled_bytes(group) == was.settled_bytes(group) }
+    invariant all_listed(@payloads, @buffers, @blocks)
+    invariant every handle: Handle {
+      if was.has(handle) {
+        own = was.at(handle).group()
+        if was.at(handle).buffered_in is none and first <= own < number {
+          is_planned(handle, was, @blocks, runs, groups[own].start, ends[own])
+        } else {
+          @blocks.at(handle) == was.at(handle)
+        }
+      }
+    }
+
+    spec source = Stretch {
+      start: plan.before[number].start,
+      end: plan.before[number].buffer_start(),
+    }
+
+    spec (payloads, buffers, blocks) = (@payloads, @buffers, @blocks)
+    proof @blocks.settled_are_counted(@payloads[number].handles, number)
+    proof @blocks.settled_are_in_group(number)
     ends[number] = @payloads[number].pack(
       edit @blocks,
       groups[number].start,
       edit runs,
       edit @counts,
-      proof_only(Stretch { start: 0, end: 0 }),
+      proof_only(source),
     )
+    proof still_listed(payloads, buffers, blocks, @payloads, @buffers, @blocks, :payload(number))
   }
 
   slide(edit @region, runs)
+  proof parts_arrive(runs, old @region, @region)
   ends
 }
 
 // Empties a buffer, by moving each of its blocks to the end of its own group's payload.
-fn Arena.set_down(edit self, holder: GroupNumber, edit ends: [Size; 64]) {
+fn Arena.set_down(edit self, holder: GroupNumber, edit ends: [Size; 64], plan: ProofOnly<Plan>) {
+  proved require plan.suits(self),
+    plan.first <= holder < @counts.size,
+    plan.is_settling(@blocks, ends, holder)
+  claim plan.is_kept(old self, self) and plan.is_settling(@blocks, ends, holder + 1)
+
   buffer = replace(edit @buffers[holder], Roster())
   for at, handle in buffer.handles {
+    invariant plan.is_settling(@blocks, ends, holder)
+    invariant only_moves(old @blocks, @blocks) and leaves_below(old @blocks, @blocks, plan.first)
+    invariant keeps_bytes(old @blocks, old @region, @blocks, @region)
+    invariant @region.size == old @region.size
+      and @region[..plan.base()] == (old @region)[..plan.base()]
+    invariant spares_counts(old @counts, @counts, plan.first)
+    invariant @payloads.size == @counts.size and @buffers.size == @counts.size
+    invariant every other: Handle {
+      if @blocks.has(other) { @blocks.at(other).is_inside(@region.size, @counts.size) }
+    }
+
+    invariant all_listed_with(@payloads, @buffers, @blocks, holder, buffer.handles[at..])
+
     buffer.look_ahead(at, @blocks)
     block = @blocks.get(handle) else continue
     own = group_of(block.size)
+    spec (payloads, blocks, region, old_ends) = (@payloads, @blocks, @region, ends)
+    prove is_on(handle, @blocks, :buffer(holder))
+    proof has_free_place(plan, @blocks, ends, holder, handle)
     @blocks.move(handle, ends[own], none)
     @payloads[own].push(handle)
+    proof moved_is_listed(
+      payloads,
+      blocks,
+      @payloads,
+      @buffers,
+      @blocks,
+      holder,
+      buffer.handles[at..],
+    )
     @region.copy_items(block.offset, ends[own], block.size)
+    proof copy_keeps_bytes(old @blocks, old @region, blocks, region, @blocks, @region, handle)
     @counts[own].add_move(block.size)
     ends[own] += block.size
+    proof still_settling(plan, blocks, old_ends, @blocks, ends, holder, handle)
   }
+}
+
+// Whether each block is in the payload or buffer that it's noted to be in.
+pub spec fn Arena.follows(self, groups: [Group]) -> Bool {
+  every handle: Handle {
+    not @blocks.has(handle) or is_placed(@blocks.at(handle), groups)
+  }
+}
+
+pub spec fn is_placed(block: Block, groups: [Group]) -> Bool {
+  own = block.group()
+  if block.buffered_in is some(holder) {
+    holder < groups.size
+      and groups[holder].lowest <= own <= holder
+      and groups[holder].buffer_start() <= block.offset
+      and block.end() <= groups[holder].buffer_start() + groups[holder].filled
+  } else {
+    own < groups.size
+      and groups[own].start <= block.offset
+      and block.end() <= groups[own].buffer_start()
+  }
+}
+
+// Whether the same blocks are live and hold the same bytes, and the groups below `first` have their
+// blocks where they were and the same counts.
+pub spec fn spares(before: Arena, after: Arena, first: Int) -> Bool {
+  only_moves(before.blocks, after.blocks)
+    and keeps_bytes(before.blocks, before.region, after.blocks, after.region)
+    and leaves_below(before.blocks, after.blocks, first)
+    and after.region.size == before.region.size
+    and after.counts.size == before.counts.size
+    and every number in 0..after.counts.size {
+      number >= first or after.counts[number] == before.counts[number]
+    }
+}
+
+// Whether each block that's live both before and after has the same bytes.
+pub spec fn keeps_bytes(before: Blocks, old_region: [u8], after: Blocks, region: [u8]) -> Bool {
+  every handle: Handle {
+    if before.has(handle) and after.has(handle) {
+      was = before.at(handle)
+      now = after.at(handle)
+      was.end() <= old_region.size
+        and now.end() <= region.size
+        and region[now.offset..now.end()] == old_region[was.offset..was.end()]
+    }
+  }
+}
+
+// Whether the blocks of the groups below `first` are where they were.
+pub spec fn leaves_below(before: Blocks, after: Blocks, first: Int) -> Bool {
+  (every number: GroupNumber {
+    number >= first or after.settled_bytes(number) == before.settled_bytes(number)
+  })
+    and every handle: Handle {
+      if before.has(handle) and before.at(handle).group() < first {
+        after.get(handle) == before.get(handle)
+      }
+    }
 }
 
 // A payload or a buffer, by its group's number.
@@ -186,6 +380,11 @@ pub spec fn shelf_of(size: Size, buffered_in: u8?) -> Shelf {
 // Whether a handle's block is live, and in this payload or buffer.
 pub spec fn is_on(handle: Handle, blocks: Blocks, shelf: Shelf) -> Bool {
   blocks.has(handle) and shelf_of(blocks.at(handle).size, blocks.at(handle).buffered_in) == shelf
+}
+
+spec fn all_listed(payloads: [Roster], buffers: [Roster], blocks: Blocks) -> Bool {
+  (every number in 0..payloads.size { lists(payloads[number].handles, blocks, :payload(number)) })
+    and every number in 0..buffers.size { lists(buffers[number].handles, blocks, :buffer(number)) }
 }
 
 // Whether these are all of a shelf's blocks, in order, along with none but freed ones.

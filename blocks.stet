@@ -1,5 +1,9 @@
 // The table that leads from a stable handle to wherever its block is now.
 
+must only panic explicitly
+
+part proofs/blocks
+
 import ./layout { GroupNumber, group_of }
 
 // Names a block for as long as it's live. Nothing ties it to one heap, so use it only with the heap

@@ -22,7 +22,11 @@ pub fn Roster.new() -> Roster {
   Roster {}
 }
 
-pub fn Roster.push(edit self, handle: Handle) { @handles.push(handle) }
+pub fn Roster.push(edit self, handle: Handle) {
+  claim @handles == old @handles + [handle]
+
+  @handles.push(handle)
+}
 
 // Starts loading an entry that will soon be reached by a loop that's now at position `at`.
 pub inline fn Roster.look_ahead(self, at: Size, blocks: Blocks) {

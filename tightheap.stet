@@ -154,8 +154,9 @@ pub fn TightHeap.free(edit self, handle: Handle) -> Bool {
   }
 
   old_span = @span()
+  spec before = @layout
   if @layout.remove_settled(block.size) is some(first) {
-    @arena.rebuild(@layout.groups, first, max(old_span, @span()))
+    @arena.rebuild(@layout.groups, first, max(old_span, @span()), proof_only(before.groups))
   }
 
   true
@@ -167,10 +168,11 @@ fn TightHeap.place(edit self, size: Size) -> Handle fails Refusal {
   if @arena.blocks.is_full() { fail :out_of_handles }
 
   old_span = @span()
+  spec before = @layout
   match @layout.add(size) {
     :buffered(holder, offset) => @arena.add(offset, size, u8(holder))
     :rebuilt(first, offset) => {
-      @arena.rebuild(@layout.groups, first, max(old_span, @span()))
+      @arena.rebuild(@layout.groups, first, max(old_span, @span()), proof_only(before.groups))
       @arena.add(offset, size, none)
     }
   }

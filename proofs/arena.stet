@@ -19,3 +19,263 @@ proof fn live_ones_are_listed(
 
   live_ones_ascend(handles, after)
 }
+
+// What a rebuild has to do: take the groups from `first` up from one layout to another, with the
+// buffered blocks waiting from `top` up.
+spec data Plan { before: List<Group>, after: List<Group>, first: GroupNumber, top: Size }
+
+spec fn Plan.suits(self, arena: Arena) -> Bool {
+  is_rebuilt(@before, @after, @first)
+    and lie_apart(@before, @top)
+    and lie_apart(@after, @top)
+    and @after.size == arena.counts.size
+    and @top + filled_between(@before, @first, @before.size) <= arena.region.size
+    and @has_room(arena.blocks)
+}
+
+// Where the rebuilt groups begin.
+spec fn Plan.base(self) -> Int {
+  if @first < @after.size { @after[@first].start } else { 0 }
+}
+
+// Where the groups below `number` end, in the old layout and in the new one.
+spec fn Plan.read_to(self, number: Int) -> Int {
+  if 0 <= number < @before.size { @before[number].start } else { @top }
+}
+
+spec fn Plan.written_to(self, number: Int) -> Int {
+  if 0 <= number < @after.size { @after[number].start } else { @top }
+}
+
+// What no stage may change.
+spec fn Plan.is_kept(self, before: Arena, after: Arena) -> Bool {
+  spares(before, after, @first)
+    and spares_counts(before.counts, after.counts, @first)
+    and @base() <= after.region.size
+    and after.region[..@base()] == before.region[..@base()]
+}
+
+spec fn spares_counts(before: [Counts], after: [Counts], first: Int) -> Bool {
+  after.size == before.size and every number in 0..after.size {
+    after[number].rebuilds == before[number].rebuilds
+      and (number >= first or after[number] == before[number])
+  }
+}
+
+// After the first stage, the rebuilt groups' buffered blocks are above both layouts.
+spec fn Plan.is_lifted(self, blocks: Blocks) -> Bool {
+  every handle: Handle {
+    if blocks.has(handle) {
+      block = blocks.at(handle)
+      if block.group() < @first {
+        block.end() <= @base() and (block.buffered_in else 0) < @first
+      } else if block.buffered_in is some(holder) {
+        holder >= @first and block.offset >= @top
+      } else {
+        is_placed(block, @before)
+      }
+    }
+  }
+}
+
+// In the last stage, only the buffers from `waiting` up still have lifted blocks, and each
+// payload's blocks lie in its new place, up to its item in `ends`.
+spec fn Plan.is_settling(self, blocks: Blocks, ends: [Size; 64], waiting: Int) -> Bool {
+  @after.size <= 64
+    and (every number in @first..@after.size {
+      @after[number].start <= ends[number] <= @after[number].start + blocks.settled_bytes(number)
+    })
+    and every handle: Handle {
+      if blocks.has(handle) {
+        block = blocks.at(handle)
+        own = block.group()
+        if own < @first {
+          block.end() <= @base() and (block.buffered_in else 0) < @first
+        } else if block.buffered_in is some(holder) {
+          holder >= waiting and block.offset >= @top
+        } else {
+          own < @after.size and @after[own].start <= block.offset and block.end() <= ends[own]
+        }
+      }
+    }
+}
+
+spec fn listed_on(shelf: Shelf, payloads: [Roster], buffers: [Roster]) -> [Handle] {
+  match shelf {
+    :payload(number) => if 0 <= number < payloads.size { payloads[number].handles } else { [] }
+    :buffer(number) => if 0 <= number < buffers.size { buffers[number].handles } else { [] }
+  }
+}
+
+// Packing one shelf leaves all the rosters right.
+proof fn still_listed(
+  old_payloads: [Roster],
+  old_buffers: [Roster],
+  before: Blocks,
+  payloads: [Roster],
+  buffers: [Roster],
+  after: Blocks,
+  packed: Shelf,
+) {
+  require all_listed(old_payloads, old_buffers, before), only_moves(before, after)
+  require payloads.size == old_payloads.size, buffers.size == old_buffers.size
+  require every number in 0..payloads.size {
+    packed == :payload(number) or payloads[number] == old_payloads[number]
+  }
+
+  require every number in 0..buffers.size {
+    packed == :buffer(number) or buffers[number] == old_buffers[number]
+  }
+
+  require listed_on(packed, payloads, buffers)
+    == listed_on(packed, old_payloads, old_buffers).filter(handle => before.has(handle))
+  require ascend(listed_on(packed, payloads, buffers), after)
+  require every handle: Handle {
+    if before.has(handle) {
+      if is_on(handle, before, packed) {
+        is_on(handle, after, packed)
+      } else {
+        after.at(handle) == before.at(handle)
+      }
+    }
+  }
+
+  claim all_listed(payloads, buffers, after)
+}
+
+// Whether the rosters are right, with `rest` in place of that of the buffer that's being emptied.
+spec fn all_listed_with(
+  payloads: [Roster],
+  buffers: [Roster],
+  blocks: Blocks,
+  holder: Int,
+  rest: [Handle],
+) -> Bool {
+  (every number in 0..payloads.size { lists(payloads[number].handles, blocks, :payload(number)) })
+    and lists(rest, blocks, :buffer(holder))
+    and every number in 0..buffers.size {
+      number == holder or lists(buffers[number].handles, blocks, :buffer(number))
+    }
+}
+
+// They stay right when the first of the rest moves to the end of its payload.
+proof fn moved_is_listed(
+  old_payloads: [Roster],
+  before: Blocks,
+  payloads: [Roster],
+  buffers: [Roster],
+  after: Blocks,
+  holder: Int,
+  rest: [Handle],
+) {
+  require all_listed_with(old_payloads, buffers, before, holder, rest), rest.size > 0
+
+  moved = rest[0]
+
+  require before.has(moved), only_moves(before, after), only_changes(before, after, moved)
+
+  own = before.at(moved).group()
+
+  require is_on(moved, after, :payload(own)), payloads.size == old_payloads.size
+  require every other: Handle {
+    if is_on(other, before, :payload(own)) { before.at(other).end() <= after.at(moved).offset }
+  }
+
+  require every number in 0..payloads.size {
+    payloads[number].handles
+      == if number == own {
+        old_payloads[number].handles + [moved]
+      } else {
+        old_payloads[number].handles
+      }
+  }
+
+  claim all_listed_with(payloads, buffers, after, holder, rest[1..])
+}
+
+// The end of a lifted block's payload has room for it, and no block is there.
+proof fn has_free_place(plan: Plan, blocks: Blocks, ends: [Size; 64], holder: Int, lifted: Handle) {
+  require plan.is_settling(blocks, ends, holder), is_on(lifted, blocks, :buffer(holder))
+  require plan.first <= holder, lie_apart(plan.after, plan.top), plan.has_room(blocks)
+
+  block = blocks.at(lifted)
+  own = block.group()
+
+  require own < plan.after.size
+
+  claim own >= plan.first and plan.base() <= ends[own] and ends[own] + block.size <= plan.top
+  claim every other: Handle {
+    if blocks.has(other) {
+      blocks.at(other).end() <= ends[own] or blocks.at(other).offset >= ends[own] + block.size
+    }
+  }
+
+  blocks.is_counted(lifted)
+  prove every number in plan.first..plan.after.size {
+    ends[number] <= plan.after[number].buffer_start()
+  } by {
+    blocks.settled_are_in_group(number)
+  }
+}
+
+proof fn still_settling(
+  plan: Plan,
+  before: Blocks,
+  old_ends: [Size; 64],
+  after: Blocks,
+  ends: [Size; 64],
+  holder: Int,
+  moved: Handle,
+) {
+  require plan.is_settling(before, old_ends, holder), is_on(moved, before, :buffer(holder))
+  require only_moves(before, after), only_changes(before, after, moved)
+
+  block = before.at(moved)
+  own = block.group()
+
+  require plan.first <= own < plan.after.size
+  require after.at(moved).offset == old_ends[own], after.at(moved).buffered_in is none
+  require every number: GroupNumber {
+    gain = if number == own { block.size } else { 0 }
+    ends[number] == old_ends[number] + gain
+      and after.settled_bytes(number) == before.settled_bytes(number) + gain
+  }
+
+  claim plan.is_settling(after, ends, holder)
+}
+
+// Copying a block to a place that no block has keeps the bytes that they all had at the start.
+proof fn copy_keeps_bytes(
+  original: Blocks,
+  original_region: [u8],
+  before: Blocks,
+  old_region: [u8],
+  after: Blocks,
+  region: [u8],
+  moved: Handle,
+) {
+  require keeps_bytes(original, original_region, before, old_region)
+  require before.has(moved), only_moves(before, after), only_changes(before, after, moved)
+
+  was = before.at(moved)
+  now = after.at(moved)
+
+  require every other: Handle {
+    if before.has(other) {
+      before.at(other).end() <= now.offset or before.at(other).offset >= now.end()
+    }
+  }
+
+  require region.size == old_region.size, was.end() <= region.size, now.end() <= region.size
+  require region[now.offset..now.end()] == old_region[was.offset..was.end()]
+  require every at in 0..region.size {
+    now.offset <= at < now.end() or region[at] == old_region[at]
+  }
+
+  claim keeps_bytes(original, original_region, after, region)
+}
+
+// Whether each new payload is large enough for all of its group's blocks.
+spec fn Plan.has_room(self, blocks: Blocks) -> Bool {
+  every number in @first..@after.size { blocks.group_bytes(number) <= @after[number].payload_size }
+}

@@ -169,3 +169,10 @@ proof fn add_group(
 spec fn end_below(groups: [Group], count: Int) -> Int {
   if 0 < count <= groups.size { groups[count - 1].end() } else { 0 }
 }
+
+pub proof fn filled_grows(groups: [Group], first: Int, count: Int, more: Int) {
+  require count <= more <= groups.size
+  claim filled_between(groups, first, count) <= filled_between(groups, first, more)
+
+  if count < more { filled_grows(groups, first, count, more - 1) }
+}

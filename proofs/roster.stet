@@ -14,3 +14,16 @@ pub proof fn live_ones_ascend(handles: [Handle], blocks: Blocks) {
   require ascend(handles, blocks)
   claim ascend(handles.filter(handle => blocks.has(handle)), blocks)
 }
+
+// Blocks that lie apart in a stretch add up to no more than its size.
+pub proof fn total_fits(handles: [Handle], blocks: Blocks, stretch: Stretch) {
+  require ascend(handles, blocks), lie_within(handles, blocks, stretch)
+  claim total_size(handles, blocks) <= stretch.end - stretch.start
+  decreases handles.size
+
+  if handles.last() is some(last) {
+    end = if blocks.has(last) { blocks.at(last).offset } else { stretch.end }
+    total_fits(handles[..handles.size - 1], blocks, Stretch { start: stretch.start, end })
+    total_grows(handles, blocks, handles.size - 1)
+  }
+}
