@@ -46,8 +46,19 @@ pub fn Arena.new(region_size: Size, group_count: Size) -> Arena {
 }
 
 pub fn Arena.bytes(self, handle: Handle) -> edit [u8]? {
-  block = try @blocks.get(handle)
+  block = try @find(handle)
   @region[block.offset..block.offset + block.size]
+}
+
+// The guards of `bytes` are its callers', and this spares them from having to know the Arena's
+// claims.
+fn Arena.find(self, handle: Handle) -> Block? {
+  claim result == @blocks.get(handle)
+  claim if result is some(block) { block.offset + block.size <= @region.size }
+
+  block = try @blocks.get(handle)
+  if block.offset + block.size > @region.size { never }
+  block
 }
 
 // Adds a block after the others in its payload or buffer, without setting its bytes.
@@ -160,7 +171,7 @@ pub fn Arena.rebuild(
     @blocks.all_are_settled(number)
   }
 
-  for edit counts in @counts[first..] { counts.rebuilds += 1 }
+  for edit counts in @counts[first..] { counts.add_rebuild() }
 }
 
 // Packs the blocks of the buffers from group `first` up into the space from `top`.

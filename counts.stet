@@ -3,6 +3,13 @@
 pub data Counts { moves: Int = 0, bytes_copied: Int = 0, rebuilds: Int = 0 }
 
 internal fn Counts.add_move(edit self, size: Size) {
-  @moves += 1
-  @bytes_copied += size
+  @moves = @moves.checked_add(1) else count_is_full()
+  @bytes_copied = @bytes_copied.checked_add(size) else count_is_full()
 }
+
+internal fn Counts.add_rebuild(edit self) {
+  @rebuilds = @rebuilds.checked_add(1) else count_is_full()
+}
+
+// This is the only panic that a heap's calls can reach. It takes decades of copying.
+pub fn count_is_full() -> never { panic("a size group's count has passed 2^63") }

@@ -7,10 +7,14 @@
 
 pub module
 
-import ./arena { Arena }
-import ./blocks
-import ./counts
-import ./layout { Layout, group_of }
+must only panic explicitly
+
+part proofs/tightheap
+
+import ./arena { Arena, is_placed, keeps_bytes }
+import ./blocks { only_changes }
+import ./counts { count_is_full }
+import ./layout { Layout, group_of, lie_in_region, lifted_blocks_fit }
 import ./slack
 
 pub type Counts = counts.Counts
@@ -45,6 +49,15 @@ pub data Location { offset: Size, size: Size, group: Int, buffered_in: Int? }
 
 // It's unique so that a whole region can't be copied by accident.
 pub unique type TightHeap { layout: Layout, arena: Arena }
+  claim @layout.region_size == @arena.region.size and @layout.groups.size == @arena.counts.size
+
+  // The blocks are where the layout has room for them, and its totals are theirs.
+  claim @arena.follows(@layout.groups)
+  claim @layout.live == @arena.blocks.live_bytes()
+  claim every number, group in @layout.groups {
+    group.settled == @arena.blocks.settled_bytes(number)
+      and group.settled + group.buffered == @arena.blocks.group_bytes(number)
+  }
   claim every pub method except [bytes] {
     @layout.slack == old @layout.slack and @layout.capacity == old @layout.capacity
   }
@@ -53,6 +66,7 @@ pub unique type TightHeap { layout: Layout, arena: Arena }
 // the live bytes plus `slack` of them. A smaller slack costs more copying.
 pub fn TightHeap.new(region_size: Size, slack: Slack) -> TightHeap {
   claim result.layout.slack == slack and result.live_bytes() == 0
+  claim every handle: Handle { result.bytes(handle) is none }
   claim result.available_bytes() == slack.capacity_of(region_size)
 
   layout = Layout(region_size, slack)
@@ -112,13 +126,15 @@ pub fn TightHeap.groups(self) -> List<GroupReport> {
 // Adds a block of zeros.
 pub fn TightHeap.allocate(edit self, size: Size) -> Handle fails Refusal {
   claim fails == (old self).refuses(size)
-  claim if fails {
-    identical(self, old self)
-  } else {
-    @live_bytes() == (old self).live_bytes() + size
+  claim if fails { identical(self, old self) } else { @has_added(old self, result, size) }
+  claim if succeeds {
+    @bytes(result) is some(bytes) and every byte in bytes { byte == 0 }
   }
 
+  claim never panics except [count_is_full]
+
   handle = @place(size)
+  proof lie_apart_from(self, handle)
   edit bytes = @bytes(handle) else never
   bytes.fill(0)
   handle
@@ -127,13 +143,12 @@ pub fn TightHeap.allocate(edit self, size: Size) -> Handle fails Refusal {
 // Adds a block that holds a copy of `contents`.
 pub fn TightHeap.store(edit self, contents: [u8]) -> Handle fails Refusal {
   claim fails == (old self).refuses(contents.size)
-  claim if fails {
-    identical(self, old self)
-  } else {
-    @live_bytes() == (old self).live_bytes() + contents.size
-  }
+  claim if fails { identical(self, old self) } else { @has_added(old self, result, contents.size) }
+  claim if succeeds { @bytes(result) == contents }
+  claim never panics except [count_is_full]
 
   handle = @place(contents.size)
+  proof lie_apart_from(self, handle)
   edit bytes = @bytes(handle) else never
   bytes.copy_from(contents)
   handle
@@ -141,22 +156,30 @@ pub fn TightHeap.store(edit self, contents: [u8]) -> Handle fails Refusal {
 
 // Frees a block. It returns false, and does nothing, if the block had already been freed.
 pub fn TightHeap.free(edit self, handle: Handle) -> Bool {
-  claim if (old @arena.blocks).get(handle) is some(block) {
-    result and @live_bytes() == (old self).live_bytes() - block.size
+  claim if (old self).bytes(handle) is not none {
+    result and @has_removed(old self, handle)
   } else {
     not result and identical(self, old self)
   }
 
+  claim never panics except [count_is_full]
+
+  proof if @arena.blocks.has(handle) { @arena.blocks.is_counted(handle) }
   block = @arena.remove(handle) else return false
   if block.buffered_in is not none {
     @layout.remove_buffered(block.size)
     return true
   }
 
-  old_span = @span()
-  spec before = @layout
+  old_span = @layout.span()
   if @layout.remove_settled(block.size) is some(first) {
-    @arena.rebuild(@layout.groups, first, max(old_span, @span()), proof_only(before.groups))
+    proof lifted_blocks_fit(old @layout, @layout, first)
+    @arena.rebuild(
+      @layout.groups,
+      first,
+      max(old_span, @layout.span()),
+      proof_only(old @layout.groups),
+    )
   }
 
   true
@@ -164,15 +187,26 @@ pub fn TightHeap.free(edit self, handle: Handle) -> Bool {
 
 // Adds a block without setting its bytes.
 fn TightHeap.place(edit self, size: Size) -> Handle fails Refusal {
+  claim fails == (old self).refuses(size)
+  claim if fails { identical(self, old self) } else { @has_added(old self, result, size) }
+
   if size > @available_bytes() { fail :no_room(size, @available_bytes()) }
   if @arena.blocks.is_full() { fail :out_of_handles }
 
-  old_span = @span()
-  spec before = @layout
+  old_span = @layout.span()
   match @layout.add(size) {
-    :buffered(holder, offset) => @arena.add(offset, size, u8(holder))
+    :buffered(holder, offset) => {
+      proof lie_in_region(@layout)
+      @arena.add(offset, size, u8(holder))
+    }
     :rebuilt(first, offset) => {
-      @arena.rebuild(@layout.groups, first, max(old_span, @span()), proof_only(before.groups))
+      proof lifted_blocks_fit(old @layout, @layout, first)
+      @arena.rebuild(
+        @layout.groups,
+        first,
+        max(old_span, @layout.span()),
+        proof_only(old @layout.groups),
+      )
       @arena.add(offset, size, none)
     }
   }
@@ -181,4 +215,67 @@ fn TightHeap.place(edit self, size: Size) -> Handle fails Refusal {
 // Whether a block of this size is turned away. How the live bytes are arranged plays no part.
 pub spec fn TightHeap.refuses(self, size: Int) -> Bool {
   @layout.live + size > @layout.capacity or @arena.blocks.is_full()
+}
+
+// Whether this heap is `before` with one more block, under a handle that had never been given out.
+pub spec fn TightHeap.has_added(self, before: TightHeap, added: Handle, size: Size) -> Bool {
+  before.bytes(added) is none
+    and not before.has_freed(added)
+    and @bytes(added)?.size == size
+    and @live_bytes() == before.live_bytes() + size
+    and @block_count() == before.block_count() + 1
+    and @keeps_others(before, added)
+    and @spares_groups_below(before, before.layout.first_rebuilt(size))
+}
+
+// Whether this heap is `before` without one of its blocks. Freeing a buffered block rebuilds
+// nothing.
+pub spec fn TightHeap.has_removed(self, before: TightHeap, removed: Handle) -> Bool {
+  was = before.location(removed) else return false
+  first = if was.buffered_in is none {
+    before.layout.first_rebuilt(was.size)
+  } else {
+    before.layout.groups.size
+  }
+
+  @has_freed(removed)
+    and @bytes(removed) is none
+    and @live_bytes() == before.live_bytes() - was.size
+    and @block_count() == before.block_count() - 1
+    and @keeps_others(before, removed)
+    and @spares_groups_below(before, first)
+}
+
+// Whether a handle is past use, so that it finds nothing and won't be given out.
+pub spec fn TightHeap.has_freed(self, handle: Handle) -> Bool { @arena.blocks.has_freed(handle) }
+
+// Whether every other handle finds the bytes that it did, or nothing if it found nothing, and no
+// freed one has come back.
+pub spec fn TightHeap.keeps_others(self, before: TightHeap, changed: Handle) -> Bool {
+  every handle: Handle {
+    (handle == changed or @bytes(handle) == before.bytes(handle))
+      and (not before.has_freed(handle) or @has_freed(handle))
+  }
+}
+
+// Whether just the groups from `first` up have been rebuilt. The earlier ones have the same places
+// and counts, and none of their blocks has moved.
+pub spec fn TightHeap.spares_groups_below(self, before: TightHeap, first: Int) -> Bool {
+  @layout.groups.size == before.layout.groups.size
+    and (every number, group in @layout.groups {
+      was = before.layout.groups[number]
+      if number < first {
+        group.start == was.start
+          and group.payload_size == was.payload_size
+          and group.buffer_size == was.buffer_size
+          and @arena.counts[number] == before.arena.counts[number]
+      } else {
+        @arena.counts[number].rebuilds == before.arena.counts[number].rebuilds + 1
+      }
+    })
+    and every handle: Handle {
+      if before.location(handle) is some(was) and @location(handle) is some(now) {
+        was.group >= first or now == was
+      }
+    }
 }

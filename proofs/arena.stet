@@ -279,3 +279,15 @@ proof fn copy_keeps_bytes(
 spec fn Plan.has_room(self, blocks: Blocks) -> Bool {
   every number in @first..@after.size { blocks.group_bytes(number) <= @after[number].payload_size }
 }
+
+pub proof fn Arena.shelf_mates_lie_apart(self, one: Handle, other: Handle) {
+  require one != other, @blocks.has(one), @blocks.has(other)
+
+  block = @blocks.at(one)
+  shelf = shelf_of(block.size, block.buffered_in)
+  claim if is_on(other, @blocks, shelf) {
+    block.end() <= @blocks.at(other).offset or @blocks.at(other).end() <= block.offset
+  }
+
+  prove lists(listed_on(shelf, @payloads, @buffers), @blocks, shelf)
+}

@@ -79,7 +79,11 @@ pub proof fn lifted_blocks_fit(before: Layout, after: Layout, first: Int) {
     <= after.region_size
   claim after.groups[count - 1].end() + filled_between(before.groups, first, count)
     <= after.region_size
+  claim lie_apart(before.groups, before.groups[count - 1].end())
+    and lie_apart(after.groups, after.groups[count - 1].end())
 
+  lie_in_region(before)
+  lie_in_region(after)
   lifted = filled_between(before.groups, first, count)
   room_above_old(before.groups, before.slack, first, count)
   before.slack.span_fits(
@@ -172,6 +176,7 @@ spec fn end_below(groups: [Group], count: Int) -> Int {
 
 pub proof fn filled_grows(groups: [Group], first: Int, count: Int, more: Int) {
   require count <= more <= groups.size
+  decreases more - count
   claim filled_between(groups, first, count) <= filled_between(groups, first, more)
 
   if count < more { filled_grows(groups, first, count, more - 1) }
