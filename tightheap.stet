@@ -74,11 +74,16 @@ pub fn TightHeap.new(region_size: Size, slack: Slack) -> TightHeap {
 }
 
 // Returns the total size of the blocks that haven't been freed.
-pub fn TightHeap.live_bytes(self) -> Size { @layout.live }
+pub fn TightHeap.live_bytes(self) -> Size {
+  claim result == @arena.blocks.live_bytes()
+
+  @layout.live
+}
 
 // Returns how far up the region is occupied, by blocks, holes and buffers.
 pub fn TightHeap.span(self) -> Size {
-  claim @layout.slack.allows(span: result, live: @live_bytes())
+  claim @layout.slack.allows(span: result, live: @live_bytes()) and result <= @arena.region.size
+  claim never panics
 
   @layout.span()
 }
@@ -96,6 +101,20 @@ pub fn TightHeap.bytes(self, handle: Handle) -> edit [u8]? { @arena.bytes(handle
 // Returns where a block is, or none if it has been freed. Any call that adds or frees a block may
 // change that.
 pub fn TightHeap.location(self, handle: Handle) -> Location? {
+  claim (result is none) == (@bytes(handle) is none)
+  claim if result is some(at) {
+    at.offset + at.size <= @span()
+      and @bytes(handle) == @arena.region[at.offset..at.offset + at.size]
+  }
+
+  // A block is buffered only in its own size group or a larger one.
+  claim if result is some(at) {
+    (at.buffered_in else at.group) >= at.group and at.group == at.size.bit_width()
+  }
+
+  claim never panics
+
+  proof lie_in_region(@layout)
   block = try @arena.blocks.get(handle)
   Location {
     offset: block.offset,
@@ -108,6 +127,23 @@ pub fn TightHeap.location(self, handle: Handle) -> Location? {
 // Reports on every size group that the region is large enough for, from small to large. Item n is
 // for the sizes that take n bits to write.
 pub fn TightHeap.groups(self) -> List<GroupReport> {
+  claim result.size == @layout.groups.size
+  claim every number, report in result {
+    group = @layout.groups[number]
+    report.start == group.start
+      and report.payload_size == group.payload_size
+      and report.buffer_size == group.buffer_size
+      and report.counts == @arena.counts[number]
+      and report.live_bytes == @arena.blocks.group_bytes(number)
+  }
+
+  // Each block is in its own group's payload, or else in the buffer that its location names.
+  claim every handle: Handle {
+    if @location(handle) is some(at) { at.lies_in(result) }
+  }
+
+  claim never panics
+
   List.filled_by(@arena.counts.size, number => {
     group = @layout.groups[number]
     GroupReport {
@@ -132,6 +168,7 @@ pub fn TightHeap.allocate(edit self, size: Size) -> Handle fails Refusal {
   }
 
   claim never panics except [count_is_full]
+  claim terminates
 
   handle = @place(size)
   proof lie_apart_from(self, handle)
@@ -146,6 +183,7 @@ pub fn TightHeap.store(edit self, contents: [u8]) -> Handle fails Refusal {
   claim if fails { identical(self, old self) } else { @has_added(old self, result, contents.size) }
   claim if succeeds { @bytes(result) == contents }
   claim never panics except [count_is_full]
+  claim terminates
 
   handle = @place(contents.size)
   proof lie_apart_from(self, handle)
@@ -163,6 +201,7 @@ pub fn TightHeap.free(edit self, handle: Handle) -> Bool {
   }
 
   claim never panics except [count_is_full]
+  claim terminates
 
   proof if @arena.blocks.has(handle) { @arena.blocks.is_counted(handle) }
   block = @arena.remove(handle) else return false
@@ -210,6 +249,28 @@ fn TightHeap.place(edit self, size: Size) -> Handle fails Refusal {
       @arena.add(offset, size, none)
     }
   }
+}
+
+spec fn Location.lies_in(self, groups: [GroupReport]) -> Bool {
+  own = groups.get(@group) else return false
+  holder = groups.get(@buffered_in else @group) else return false
+  buffer_start = holder.start + holder.payload_size
+  own.smallest_size <= @size <= own.largest_size
+    and if @buffered_in is none {
+      holder.start <= @offset and @offset + @size <= buffer_start
+    } else {
+      buffer_start <= @offset and @offset + @size <= buffer_start + holder.buffer_size
+    }
+}
+
+// No two blocks share a byte.
+pub proof fn TightHeap.blocks_lie_apart(self, one: Handle, other: Handle) {
+  require one != other
+  claim if @location(one) is some(a) and @location(other) is some(b) {
+    a.offset + a.size <= b.offset or b.offset + b.size <= a.offset
+  }
+
+  if @arena.blocks.has(one) { lie_apart_from(self, one) }
 }
 
 // Whether a block of this size is turned away. How the live bytes are arranged plays no part.
