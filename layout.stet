@@ -129,7 +129,7 @@ pub fn Layout.add(edit self, size: Size) -> Placement {
   }
 
   first = first_affected(@groups, own)
-  proof span_is_tight(old @groups, @slack, first)
+  proof boundary_is_tight(old @groups, @groups, @slack, first)
   proof @slack.less_fits(@live, @capacity, @region_size)
   lay_out(edit @groups, first, @slack)
   proof lie_in_region(self)
@@ -143,7 +143,6 @@ pub fn Layout.remove_buffered(edit self, size: Size) {
   claim gains(old @groups, @groups, size, -size) and keeps_places(old @groups, @groups)
   claim every number, group in @groups { group.settled == (old @groups)[number].settled }
 
-  proof live_grows(@groups, group_of(size), @groups.size)
   @live -= size
   @groups[group_of(size)].buffered -= size
 }
@@ -178,7 +177,7 @@ pub fn Layout.remove_settled(edit self, size: Size) -> GroupNumber? {
   }
 
   first = first_affected(@groups, own)
-  proof span_is_tight(old @groups, @slack, first)
+  proof boundary_is_tight(old @groups, @groups, @slack, first)
   proof @slack.less_fits(@live, @capacity, @region_size)
   lay_out(edit @groups, first, @slack)
   first
@@ -237,6 +236,7 @@ fn lay_out(edit groups: [Group], first: GroupNumber, slack: Slack) {
       groups[first].start == (old groups)[first].start
     }
 
+    // The groups so far are within their slack, which keeps each offset in range.
     invariant slack.allows(span: start, live: live_below(old groups, number))
 
     proof live_grows(old groups, number, groups.size)

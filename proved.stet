@@ -23,8 +23,6 @@ pub fn write_then_change_others(
   if bytes.size != contents.size { return }
   bytes.copy_from(contents)
   for change in changes {
-    invariant heap.bytes(mine) == contents
-
     if change.target() != mine { apply(edit heap, change) }
   }
 }

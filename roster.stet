@@ -98,12 +98,10 @@ pub fn Roster.pack(
   var kept = 0, end = start
   spec var read_to = source.start
   for at in 0..@handles.size {
-    invariant kept <= at and @handles.size == listed.size
     invariant every later in at..listed.size { @handles[later] == listed[later] }
     invariant @handles[..kept] == listed[..at].filter(handle => was.has(handle))
     invariant end == start + total_size(listed[..at], was)
     invariant only_moves(was, blocks)
-    invariant every group: GroupNumber { blocks.settled_bytes(group) == was.settled_bytes(group) }
     invariant every handle: Handle {
       if was.has(handle) and not listed[..at].has(handle) { blocks.at(handle) == was.at(handle) }
     }
@@ -118,19 +116,6 @@ pub fn Roster.pack(
     }
 
     invariant are_in_order(runs) and end_by(runs, read_to, end)
-    invariant every part: Run {
-      if carries(old runs, part) { carries(runs, part) }
-    }
-
-    invariant every low: Size {
-      if land_from(old runs, low) and low <= start { land_from(runs, low) }
-    }
-
-    invariant every number in 0..counts.size {
-      counts[number].rebuilds == (old counts)[number].rebuilds
-        and (counts[number] == (old counts)[number]
-          or any handle in listed { was.has(handle) and was.at(handle).group() == number })
-    }
 
     proof total_grows(listed, was, at)
     @look_ahead(at, blocks)

@@ -59,9 +59,6 @@ pub proof fn Slack.less_fits(self, live: Int, capacity: Int, region_size: Size) 
 pub proof fn Slack.halves_fit(self, span: Int, live: Int, other: Int, capacity: Int) {
   require @allows_between(span, live, other), live <= capacity, other <= capacity
   claim @allows(span, capacity)
-
-  prove (live + other) * @numerator <= 2 * capacity * @numerator
-  prove (span - capacity) * @denominator <= (span - live) * @denominator
 }
 
 // Whether `span` is at most `live` plus this fraction of the mean of `live` and `other`.

@@ -14,14 +14,6 @@ pub proof fn Blocks.is_counted(self, handle: Handle) {
   settled = @settled_bytes(block.group())
   claim block.size
     <= if block.buffered_in is none { settled } else { @group_bytes(block.group()) - settled }
-
-  sum_without(@slots, handle.index, slot => slot.size_in(block.group()))
-  sum_without(@slots, handle.index, slot => slot.settled_in(block.group()))
-  sum_le(
-    @slots.without(handle.index),
-    slot => slot.settled_in(block.group()),
-    slot => slot.size_in(block.group()),
-  )
 }
 
 pub proof fn Blocks.all_are_settled(self, group: Int) {

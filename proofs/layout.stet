@@ -28,6 +28,18 @@ proof fn span_is_tight(groups: [Group], slack: Slack, count: Int) {
   if count > 0 { span_is_tight(groups, slack, count - 1) }
 }
 
+// The groups below a boundary are within the slack of their own live bytes, whatever has changed
+// above it.
+proof fn boundary_is_tight(before: [Group], after: [Group], slack: Slack, first: Int) {
+  require are_in_line(before), buffers_are_sound(before, slack), holes_are_recorded(before)
+  require 0 <= first < before.size, is_boundary(before, first), spares(before, after, first)
+  require after[first].start == before[first].start
+  claim slack.allows(span: after[first].start, live: live_below(after, first))
+
+  span_is_tight(before, slack, first)
+  prove after[..first] == before[..first]
+}
+
 // Whether each group ends before every later one starts, and at or below `top`.
 pub spec fn lie_apart(groups: [Group], top: Int) -> Bool {
   every later in 0..groups.size {
@@ -37,13 +49,6 @@ pub spec fn lie_apart(groups: [Group], top: Int) -> Bool {
   }
 }
 
-proof fn starts_ascend(groups: [Group], earlier: Int, later: Int) {
-  require are_in_line(groups), 0 <= earlier < later < groups.size
-  claim groups[earlier].end() <= groups[later].start
-
-  if earlier + 1 < later { starts_ascend(groups, earlier, later - 1) }
-}
-
 pub proof fn lie_in_region(layout: Layout) {
   groups = layout.groups
   span = groups[groups.size - 1].end()
@@ -51,11 +56,6 @@ pub proof fn lie_in_region(layout: Layout) {
 
   span_is_tight(groups, layout.slack, groups.size)
   layout.slack.span_fits(span, layout.live, layout.capacity, layout.region_size)
-  prove every later in 0..groups.size {
-    every earlier in 0..later { groups[earlier].end() <= groups[later].start }
-  } by {
-    starts_ascend(groups, earlier, later)
-  }
 }
 
 // Returns the bytes that were handed to blocks by the buffers from group `first` up to `count`.
@@ -83,7 +83,6 @@ pub proof fn lifted_blocks_fit(before: Layout, after: Layout, first: Int) {
     and lie_apart(after.groups, after.groups[count - 1].end())
 
   lie_in_region(before)
-  lie_in_region(after)
   lifted = filled_between(before.groups, first, count)
   room_above_old(before.groups, before.slack, first, count)
   before.slack.span_fits(
@@ -98,12 +97,6 @@ pub proof fn lifted_blocks_fit(before: Layout, after: Layout, first: Int) {
     after.live + unrecorded(after.groups, count),
     before.live + unrecorded(before.groups, count),
     before.capacity,
-  )
-  before.slack.span_fits(
-    after.groups[count - 1].end() + lifted,
-    before.capacity,
-    before.capacity,
-    before.region_size,
   )
 }
 
@@ -131,8 +124,6 @@ proof fn room_above_new(before: [Group], after: [Group], slack: Slack, first: In
 
   if count > 0 {
     room_above_new(before, after, slack, first, count - 1)
-    live_grows(before, count - 1, count)
-    live_grows(after, count - 1, count)
     add_group(
       slack,
       end_below(after, count - 1) + filled_between(before, first, count - 1),
@@ -161,13 +152,6 @@ proof fn add_group(
     live: live + now.buffered + now.payload_size - now.recorded,
     other: other + was.buffered + was.payload_size - was.recorded,
   )
-
-  prove 2 * was.buffer_size * slack.denominator
-    <= (was.buffered + was.payload_size - was.recorded) * slack.numerator
-  prove 2 * now.buffer_size * slack.denominator
-    <= (now.buffered + now.payload_size - now.recorded) * slack.numerator
-  prove was.filled * slack.denominator <= was.buffer_size * slack.denominator
-  prove now.recorded * slack.denominator <= now.buffer_size * slack.denominator
 }
 
 spec fn end_below(groups: [Group], count: Int) -> Int {

@@ -24,6 +24,5 @@ pub proof fn total_fits(handles: [Handle], blocks: Blocks, stretch: Stretch) {
   if handles.last() is some(last) {
     end = if blocks.has(last) { blocks.at(last).offset } else { stretch.end }
     total_fits(handles[..handles.size - 1], blocks, Stretch { start: stretch.start, end })
-    total_grows(handles, blocks, handles.size - 1)
   }
 }

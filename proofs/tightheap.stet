@@ -27,6 +27,4 @@ proof fn pair_lies_apart(heap: TightHeap, one: Handle, other: Handle) {
 
   lie_in_region(heap.layout)
   heap.arena.shelf_mates_lie_apart(one, other)
-  prove is_placed(blocks.at(one), heap.layout.groups)
-    and is_placed(blocks.at(other), heap.layout.groups)
 }
