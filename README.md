@@ -54,18 +54,24 @@ Group n's payload holds the blocks of 2^(n-1) to 2^n - 1 bytes, and its buffer i
 To build the benchmark, use `stet build bench/main.stet -o tmp/bench`. It runs for about a minute, and needs 4 GB.
 
 ## What's proved
-These hold for every call that returns.
-- `span()` is never more than `live_bytes()` plus the chosen slack. `live_bytes()` goes up by each new block's size, and down by the size on record for a freed one.
-- A block is refused exactly when the live bytes would pass the capacity or the handles have run out. A refusal changes nothing, and nor does freeing a handle that finds no block.
-- The buffer that's chosen for a block is in its own size group or a larger one, and has room for it.
-- A rebuild is chosen only when all of those buffers are too full, and it leaves the places and sizes of earlier groups as they were.
-- Sliding stretches of the region in place keeps all their bytes, and writes nothing below the lowest destination, provided that the stretches are in order.
+These hold for every region size, slack and series of calls. The claims are in tightheap.stet, and those about several calls are in proved.stet.
+- **Contents.** A new block holds zeros, or the bytes that you stored. It then holds what you last wrote to it, whatever is allocated, written or freed around it, and through any rebuild.
+- **Handles.** A handle finds its own block until it's freed, and nothing ever after. None is given out twice.
+- **Places.** No two blocks share a byte. Each lies inside `span()`, and inside its own group's payload or the buffer that `location` names, as `groups()` reports them. That buffer is its own size group's or a larger one's.
+- **The span** is inside the region, and never more than `live_bytes()` plus the chosen slack. `live_bytes()` is the total size of the live blocks.
+- **Earlier groups.** A call rebuilds only if no buffer from the block's group up has room for the block or its hole. It rebuilds the groups from some point up, and those before that keep their places, their counts, and their blocks' places and bytes. A call that doesn't rebuild moves nothing.
+- **Refusals.** A block is refused exactly when the live bytes would pass the capacity or the handles have run out, and freeing a live block is never refused. A refusal changes nothing, and nor does freeing a handle that finds no block.
+- **No panics.** `allocate`, `store` and `free` always end, and a rebuild's temporary copies always fit in the region, however full it is. Every index and sum in the package is in range.
+
+Where the proofs stop:
+- There's one check at run time: a call panics if it would take a group's count past 2^63, which needs decades of copying.
+- They don't cover running out of memory, for the region or for the bookkeeping.
+- A handle from another heap does no damage to this one's rules, but it may find or free one of its blocks.
+- The point where a rebuild starts is proved to be the latest that the layout's notes on its buffers allow. That those notes are exact, so that no rebuild comes sooner or reaches lower than it has to, is only tested.
 
 ## What's only tested
-Apart from the last, those proofs are about the layout's numbers. That the blocks follow the layout is tested, by checking every call of generated and long runs against the rules and a plain version:
-- Blocks lie apart, inside the span, and in the payload or buffer that was chosen.
-- A whole rebuild preserves every block's contents, and moves no block of an earlier group.
-- A handle finds its block until it's freed, and nothing afterward.
-- The counts are exact.
+Every call of generated and long runs is compared with a plain version, at whole percents and at any fraction, with blocks of up to a megabyte. test/past_4_gib.stet compares offsets and counts too, with a block and offsets past 4 GiB, and needs 6 GB. That's what shows:
+- The counts of moves and bytes copied are exact.
+- A block takes the earliest buffer with room, rebuilds are no larger or more frequent than described above, and they keep the blocks' order.
 
-The bookkeeping's 44 and 256 bytes and the average copying are tested on sample loads. That a rebuild's temporary copies fit in the region is tested on full regions, and like every index it's checked at run time.
+The bookkeeping's 44 and 256 bytes and the average copying are tested on sample loads. Failing with `:out_of_handles` is proved, but has never been run, since it takes 2^32 blocks.

@@ -50,8 +50,8 @@ pub fn Arena.bytes(self, handle: Handle) -> edit [u8]? {
   @region[block.offset..block.offset + block.size]
 }
 
-// The guards of `bytes` are its callers', and this spares them from having to know the Arena's
-// claims.
+// `bytes` is expanded in each caller, where a guard can't use the Arena's claims. The test here is
+// proved never to fail, and lets a caller's own index be proved from this function's claim.
 fn Arena.find(self, handle: Handle) -> Block? {
   claim result == @blocks.get(handle)
   claim if result is some(block) { block.offset + block.size <= @region.size }

@@ -11,8 +11,8 @@ must only panic explicitly
 
 part proofs/tightheap
 
-import ./arena { Arena, is_placed, keeps_bytes }
-import ./blocks { only_changes }
+import ./arena { Arena }
+import ./blocks
 import ./counts { count_is_full }
 import ./layout { Layout, group_of, lie_in_region, lifted_blocks_fit }
 import ./slack
