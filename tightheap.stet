@@ -83,6 +83,7 @@ pub fn TightHeap.live_bytes(self) -> Size {
 // Returns how far up the region is occupied, by blocks, holes and buffers.
 pub fn TightHeap.span(self) -> Size {
   claim @layout.slack.allows(span: result, live: @live_bytes()) and result <= @arena.region.size
+  claim result == @layout.groups[@layout.groups.size - 1].end()
   claim never panics
 
   @layout.span()
