@@ -60,7 +60,7 @@ These hold for every region size, slack and series of calls. The claims are in t
 - **Places.** No two blocks share a byte. Each lies inside `span()`, and inside its own group's payload or the buffer that `location` names, as `groups()` reports them. That buffer is its own size group's or a larger one's.
 - **The span** is inside the region, and never more than `live_bytes()` plus the chosen slack. `live_bytes()` is the total size of the live blocks.
 - **Earlier groups.** A call rebuilds only if no buffer from the block's group up has room for the block or its hole. It rebuilds the groups from some point up, and those before that keep their places, their counts, and their blocks' places and bytes. A call that doesn't rebuild moves nothing.
-- **Refusals.** A block is refused exactly when the live bytes would pass the capacity or the handles have run out, and freeing a live block is never refused. A refusal changes nothing, and nor does freeing a handle that finds no block.
+- **Refusals.** A block is refused exactly when it's larger than `available_bytes()` or the handles have run out, and the failure says which, with the right sizes. Handles run out only when each of their 2^32 slots is in use or has held 2^31 blocks. Freeing a live block is never refused. A refusal changes nothing, and nor does freeing a handle that finds no block.
 - **No panics.** `allocate`, `store` and `free` always end, and a rebuild's temporary copies always fit in the region, however full it is. Every index and sum in the package is in range.
 
 Where the proofs stop:

@@ -29,6 +29,9 @@ const last_generation: u32 = 0xffff_ffff
 
 pub type Blocks { slots: List<Block> = [], vacant: List<u32> = [], pub readonly count: Size = 0 }
   claim @slots.size <= 1 << 32 and @count == @slots.count(slot => slot.is_live())
+
+  // No slot is lost: each is live, vacant or retired.
+  claim @count + @vacant.size + retired_among(@slots) == @slots.size
   claim every index in @vacant {
     index < @slots.size
       and not @slots[index].is_live()
@@ -55,7 +58,11 @@ pub fn Blocks.has(self, handle: Handle) -> Bool { @get(handle) is not none }
 pub fn Blocks.prefetch(self, handle: Handle) { @slots.prefetch(handle.index) }
 
 // Whether all 2^32 slots are taken.
-pub fn Blocks.is_full(self) -> Bool { @vacant.is_empty() and @slots.size > u32.max_value() }
+pub fn Blocks.is_full(self) -> Bool {
+  claim result == (@count + @retired_count() == 1 << 32)
+
+  @vacant.is_empty() and @slots.size > u32.max_value()
+}
 
 // Adds a block, under a handle that has never been given out before.
 pub fn Blocks.add(edit self, offset: Size, size: Size, buffered_in: u8?) -> Handle {
@@ -128,6 +135,13 @@ pub spec fn Block.is_inside(self, region_size: Int, group_count: Int) -> Bool {
 }
 
 spec fn Block.is_live(self) -> Bool { @generation % 2 == 0 }
+
+// Returns how many slots are past use, since each has held 2^31 blocks.
+pub spec fn Blocks.retired_count(self) -> Int { retired_among(@slots) }
+
+spec fn retired_among(slots: [Block]) -> Int {
+  slots.count(slot => slot.generation == (1 << 32) - 1)
+}
 
 // Whether a handle's slot has moved on to a later generation, so that it finds nothing.
 pub spec fn Blocks.has_freed(self, handle: Handle) -> Bool {

@@ -65,7 +65,7 @@ pub unique type TightHeap { layout: Layout, arena: Arena }
 // Sets aside a region of `region_size` bytes. After every call, the span that's occupied is at most
 // the live bytes plus `slack` of them. A smaller slack costs more copying.
 pub fn TightHeap.new(region_size: Size, slack: Slack) -> TightHeap {
-  claim result.layout.slack == slack and result.live_bytes() == 0
+  claim result.layout.slack == slack and result.live_bytes() == 0 and result.block_count() == 0
   claim every handle: Handle { result.bytes(handle) is none }
   claim result.available_bytes() == slack.capacity_of(region_size)
 
@@ -91,7 +91,11 @@ pub fn TightHeap.span(self) -> Size {
 
 // Returns the largest size that can be allocated now. It depends only on the live bytes, and not on
 // how they came to be there.
-pub fn TightHeap.available_bytes(self) -> Size { @layout.available() }
+pub fn TightHeap.available_bytes(self) -> Size {
+  claim result == @layout.capacity - @live_bytes()
+
+  @layout.available()
+}
 
 pub fn TightHeap.block_count(self) -> Size { @arena.blocks.count }
 
@@ -163,6 +167,7 @@ pub fn TightHeap.groups(self) -> List<GroupReport> {
 // Adds a block of zeros.
 pub fn TightHeap.allocate(edit self, size: Size) -> Handle fails Refusal {
   claim fails == (old self).refuses(size)
+  claim if fails refusal { (old self).is_reason(refusal, size) }
   claim if fails { identical(self, old self) } else { @has_added(old self, result, size) }
   claim if succeeds {
     @bytes(result) is some(bytes) and every byte in bytes { byte == 0 }
@@ -181,6 +186,7 @@ pub fn TightHeap.allocate(edit self, size: Size) -> Handle fails Refusal {
 // Adds a block that holds a copy of `contents`.
 pub fn TightHeap.store(edit self, contents: [u8]) -> Handle fails Refusal {
   claim fails == (old self).refuses(contents.size)
+  claim if fails refusal { (old self).is_reason(refusal, contents.size) }
   claim if fails { identical(self, old self) } else { @has_added(old self, result, contents.size) }
   claim if succeeds { @bytes(result) == contents }
   claim never panics except [count_is_full]
@@ -228,6 +234,7 @@ pub fn TightHeap.free(edit self, handle: Handle) -> Bool {
 // Adds a block without setting its bytes.
 fn TightHeap.place(edit self, size: Size) -> Handle fails Refusal {
   claim fails == (old self).refuses(size)
+  claim if fails refusal { (old self).is_reason(refusal, size) }
   claim if fails { identical(self, old self) } else { @has_added(old self, result, size) }
 
   if size > @available_bytes() { fail :no_room(size, @available_bytes()) }
@@ -277,6 +284,15 @@ pub proof fn TightHeap.blocks_lie_apart(self, one: Handle, other: Handle) {
 // Whether a block of this size is turned away. How the live bytes are arranged plays no part.
 pub spec fn TightHeap.refuses(self, size: Int) -> Bool {
   @layout.live + size > @layout.capacity or @arena.blocks.is_full()
+}
+
+// Whether a refusal says truly why a block of this size was turned away.
+pub spec fn TightHeap.is_reason(self, refusal: Refusal, size: Int) -> Bool {
+  room = @layout.capacity - @live_bytes()
+  match refusal {
+    :no_room(wanted, available) => size > room and wanted == size and available == room
+    :out_of_handles => size <= room and @block_count() + @arena.blocks.retired_count() == 1 << 32
+  }
 }
 
 // Whether this heap is `before` with one more block, under a handle that had never been given out.
