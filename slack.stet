@@ -5,11 +5,20 @@ pub data Slack { numerator: u32, denominator: u32 } where denominator > 0
 // `Slack(1, 8)` allows an eighth.
 pub fn Slack.new(numerator: u32, denominator: u32) -> Slack {
   require denominator > 0
+  claim result.numerator == numerator and result.denominator == denominator
 
   Slack { numerator, denominator }
 }
 
-pub fn Slack.percent(percent: u32) -> Slack { Slack(percent, 100) }
+pub fn Slack.percent(percent: u32) -> Slack {
+  claim every live: Size {
+    every span: Size {
+      result.allows(span, live) == (100 * span <= (100 + percent) * live)
+    }
+  }
+
+  Slack(percent, 100)
+}
 
 // Whether `span` is at most `live` plus this fraction of it.
 pub spec fn Slack.allows(self, span: Int, live: Int) -> Bool {
