@@ -44,14 +44,18 @@ Group n's payload holds the blocks of 2^(n-1) to 2^n - 1 bytes, and its buffer i
 ## What it costs
 **Bookkeeping** is kept outside the region. It's at most 44 bytes for each block, at the most blocks that have been live at once, plus 256 for each size group. Its lists may reserve as much again, and a rebuild briefly uses up to 24 more for each block that it moves. Ten million blocks took 32 bytes each.
 
-**Copying** comes in batches, and one call may move every block. Under steady churn it averages up to about `4 / slack` bytes for each byte allocated. bench/main.stet frees a random block and allocates another, and on one core each such pair took:
+**Copying** comes in batches, and one call may move every block. Ordinary churn copies up to about `4 / slack + 3` bytes for each byte allocated, which is 43 at 10%. That's no limit: a block that's just too large for several groups' buffers moves them all each time that it comes or goes, and such a load copied 210 at 10%, and 3,216 at 1%.
+
+**A slack of 0** leaves no buffers, so adding or freeing a block visits every block in its size group and above, even if none has to move. Allocating 80,000 equal blocks took 9 s, where 1% took 0.07 s, and twice as many take four times as long.
+
+**Time.** bench/main.stet frees a random block and allocates another, and on one core each such pair took:
 
 | Live blocks | 5% slack | 10% | 25% |
 |-|-:|-:|-:|
 | A million of 16 to 256 bytes | 1.2 µs | 0.8 µs | 0.5 µs |
 | 2 GB of 16 bytes to 64 MB | 11 ms | 7 ms | 4 ms |
 
-To build the benchmark, use `stet build bench/main.stet -o tmp/bench`. It runs for about a minute, and needs 4 GB.
+Later runs took up to three times as long, so measure on your own machine. To build the benchmark, use `stet build bench/main.stet -o tmp/bench`. It runs for about a minute, and needs 4 GB.
 
 ## What's proved
 These hold for every region size, slack and series of calls. The claims are in tightheap.stet, and those about several calls are in proved.stet.

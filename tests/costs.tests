@@ -8,6 +8,8 @@ fn bookkeeping(heap: TightHeap, region_size: Size) -> Int {
   (bytes.memory_size(heap) else panic("a heap can be measured")) - region_size
 }
 
+fn bytes_copied(heap: TightHeap) -> Int { heap.groups().sum(group => group.counts.bytes_copied) }
+
 test "bookkeeping stays as stated, however many blocks have come and gone" {
   region_size = 3_000_000
   var heap = TightHeap(region_size, Slack.percent(25)), rng = random.new(1)
@@ -49,6 +51,37 @@ test "steady churn copies about 4 / slack bytes for each one allocated" {
     allocated += size
   }
 
-  copied = heap.groups().sum(group => group.counts.bytes_copied)
-  expect copied * percent <= 500 * allocated
+  expect bytes_copied(heap) * percent <= 500 * allocated
+}
+
+test "replacing the oldest block copies about 4 / slack + 3, however large the slack" {
+  percent = each(5, 10, 25, 50, 100, 400)
+  var heap = TightHeap(4_000_000, Slack.percent(u32(percent)))
+  var handles = List.filled_by(1000, _ => heap.allocate(100))
+  before = bytes_copied(heap)
+  rounds = 10_000
+  for round in 0..rounds {
+    _ = heap.free(handles[round % handles.size])
+    handles[round % handles.size] = heap.allocate(100)
+  }
+
+  expect (bytes_copied(heap) - before) / (rounds * 100) <= 400 / percent + 3
+}
+
+test "a block that just misses every buffer costs several times as much" {
+  (percent, copies) = each((1, 3216), (5, 492), (10, 210), (25, 72))
+  var heap = TightHeap(4_000_000, Slack.percent(u32(percent)))
+
+  // Each larger group is given the most that leaves its buffer too small for the block.
+  size = 1023
+  payload_size = size * (200 + percent) / percent - 1
+  for bits in 10..payload_size.bit_width() {
+    count = payload_size >> bits
+    for _ in 0..count { _ = heap.allocate(payload_size / count) }
+  }
+
+  before = bytes_copied(heap)
+  rounds = 100
+  for _ in 0..rounds { _ = heap.free(heap.allocate(size)) }
+  expect (bytes_copied(heap) - before).ceil_div(rounds * size) == copies
 }
