@@ -42,7 +42,7 @@ Use a handle only with the heap that it came from. demo/main.stet is a longer ex
 Group n's payload holds the blocks of 2^(n-1) to 2^n - 1 bytes, and its buffer is `slack / (2 + slack)` of its size. A new block goes in the earliest buffer with room, from its own group up. Freeing a block in a payload leaves a hole, which is recorded by taking up as much room in a buffer. When no buffer has room, the affected groups and those above are rebuilt in place, with no holes and empty buffers. A rebuild copies a block in a payload at most once, and a buffered one twice.
 
 ## What it costs
-**Bookkeeping** is kept outside the region. It's at most 44 bytes for each block, at the most blocks that have been live at once, plus 256 for each size group. Its lists may reserve as much again, and a rebuild briefly uses up to 24 more for each block that it moves. Ten million blocks took 32 bytes each.
+**Bookkeeping** is kept outside the region. It's at most 44 bytes for each block, at the most blocks that have been live at once, plus 256 for each size group and 512 for the heap. Its lists may reserve as much again, and a rebuild briefly uses up to 24 more for each block that it moves. Ten million blocks took 32 bytes each.
 
 **Copying** comes in batches, and one call may move every block. Ordinary churn copies up to about `4 / slack + 3` bytes for each byte allocated, which is 43 at 10%. That's no limit: a block that's just too large for several groups' buffers moves them all each time that it comes or goes, and such a load copied 210 at 10%, and 3,216 at 1%.
 
@@ -78,4 +78,4 @@ Every call of generated and long runs is compared with a plain version, at whole
 - The counts of moves and bytes copied are exact.
 - A block takes the earliest buffer with room, rebuilds are no larger or more frequent than described above, and they keep the blocks' order.
 
-The bookkeeping's 44 and 256 bytes and the average copying are tested on sample loads. Failing with `:out_of_handles` is proved, but has never been run, since it takes 2^32 blocks.
+The bookkeeping's size and the average copying are tested on sample loads. Failing with `:out_of_handles` is proved, but has never been run, since it takes 2^32 blocks.

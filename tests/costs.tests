@@ -29,6 +29,16 @@ test "bookkeeping stays as stated, however many blocks have come and gone" {
   expect heap.groups()[1].counts.rebuilds == 0
 }
 
+test "the smallest heaps' bookkeeping is as stated too" {
+  region_size = each(0, 1, 2, 3, 8, 100)
+  var heap = TightHeap(region_size, Slack.percent(0))
+  for _ in 0..10 {
+    expect bookkeeping(heap, region_size)
+      <= 44 * heap.block_count() + 256 * heap.groups().size + 512
+    _ = heap.allocate(min(1, heap.available_bytes()))
+  }
+}
+
 test "small blocks that come and go seldom move a large one" {
   var heap = TightHeap(2_000_000, Slack.percent(10))
   _ = heap.allocate(1_000_000)
