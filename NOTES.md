@@ -1,6 +1,9 @@
 # Notes
 
 ## Open questions about the spec
+- **Should a heap reject another heap's handle?** It doesn't. Each heap numbers its handles the same way, so a handle used with the wrong one usually reads, writes or frees some other block, with no warning. That's likeliest when a program moves to a larger heap. A tag in each handle would stop it, but then every caller has to give each heap its own id, or else grant the package `Random`.
+- **Should a slack of 0 be allowed?** It is, and keeps the blocks perfectly packed. But every change then rebuilds, so filling a heap takes time that grows with the square of its blocks. The alternative is to refuse it.
+- **Should a region that the machine can't supply be a failure that callers catch?** It isn't: the program stops, as for any other list. A region's pages are only taken as they're written, so memory can also run out in a later call.
 - **Is the region fixed, or does it grow?** It's taken to be fixed: the caller gives its size, and it's set aside once.
 - **Where does the "stated bookkeeping" live?** Outside the region, so the span's limit has no extra term. README.md states its size.
 - **Whose move is it when a block sits in a larger group's buffer?** It's counted for the block's own size group.
@@ -16,7 +19,7 @@
 
 ## Other rules
 - The span runs to the end of the last buffer, so it counts buffers' unused room too. It's 0 when no bytes are live.
-- A slack of 0 is allowed, and keeps the blocks perfectly packed. So is one above 100%.
+- A slack above 100% is allowed.
 - A block may be empty. Empty blocks are group 0, take no room, and are reported as in that group's buffer.
 - Offsets aren't aligned.
 - A block that's freed while in a buffer keeps its room there until a rebuild, and needs no other record. So freeing it never starts one.
@@ -24,3 +27,4 @@
 - A group's count of rebuilds includes those that passed over it while it was empty.
 - A freed block's bytes aren't wiped, but no call can read them.
 - A heap can't be copied.
+- While one block is being written, no other can be read. To fill one from another, `copy` the source's bytes first.

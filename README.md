@@ -33,7 +33,7 @@ fn main() {
 | `location(handle)` | Says where a block is now, and in which buffer, if any. |
 | `span()`, `live_bytes()`, `available_bytes()`, `block_count()` | Return the totals. |
 
-Use a handle only with the heap that it came from. demo/main.stet is a longer example.
+Use a handle only with the heap that it came from. In any other, it usually finds some other block, and nothing warns you. demo/main.stet is a longer example.
 
 ## How it works
     | payload 1 | buffer 1 | payload 2 | buffer 2 | payload 3 | buffer 3 |   unused
@@ -68,14 +68,14 @@ These hold for every region size, slack and series of calls. The claims are in t
 - **No panics.** `allocate`, `store` and `free` always end, and a rebuild's temporary copies always fit in the region, however full it is. Every index and sum in the package is in range.
 
 Where the proofs stop:
-- There's one check at run time: a call panics if it would take a group's count past 2^63, which needs decades of copying.
-- They don't cover running out of memory, for the region or for the bookkeeping.
+- A call panics if it would take a group's count past 2^63, which needs decades of copying. So does passing a denominator of 0, or a size below 0 or above 2^56.
+- Running out of memory, for the region or for the bookkeeping, stops the program.
 - A handle from another heap does no damage to this one's rules, but it may find or free one of its blocks.
-- The point where a rebuild starts is proved to be the latest that the layout's notes on its buffers allow. That those notes are exact, so that no rebuild comes sooner or reaches lower than it has to, is only tested.
+- "No buffer has room" goes by the heap's own record of each buffer. That buffers are as large as described above and their records are exact, so that no rebuild comes sooner or reaches lower than it has to, is only tested.
 
 ## What's only tested
 Every call of generated and long runs is compared with a plain version, at whole percents and at any fraction, with blocks of up to a megabyte. test/past_4_gib.stet compares offsets and counts too, with a block and offsets past 4 GiB, and needs 6 GB. That's what shows:
 - The counts of moves and bytes copied are exact.
 - A block takes the earliest buffer with room, rebuilds are no larger or more frequent than described above, and they keep the blocks' order.
 
-The bookkeeping's size and the average copying are tested on sample loads. Failing with `:out_of_handles` is proved, but has never been run, since it takes 2^32 blocks.
+The bookkeeping's size and the average copying are tested on sample loads. Failing with `:out_of_handles` is proved, but no test runs it, since it takes 2^32 blocks.
