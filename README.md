@@ -7,7 +7,7 @@ Add it to a program with `stet add PATH/TO/THIS/FOLDER local/tightheap`, and the
 import local/tightheap { Slack, TightHeap }
 
 fn main() {
-  var heap = TightHeap(64 << 20, Slack.percent(10))  // Or Slack(1, 8), for any fraction.
+  var heap = TightHeap(64 << 20, Slack.percent(10), id: 1)  // Or Slack(1, 8), for any fraction.
   scan = heap.allocate(1024 * 1024)
   label = heap.store("left wrist")
 
@@ -25,7 +25,7 @@ fn main() {
 
 | Call | What it does |
 |-|-|
-| `TightHeap(region_size, slack)` | Sets aside the region. It holds `region_size / (1 + slack)` live bytes. |
+| `TightHeap(region_size, slack, id)` | Sets aside the region. It holds `region_size / (1 + slack)` live bytes. |
 | `allocate(size)`, `store(contents)` | Add a block of zeros, or a copy of some bytes, and return its handle. They fail with `:no_room` if it's larger than `available_bytes()`, or with `:out_of_handles` at 2^32 blocks. |
 | `bytes(handle)` | Returns the block, which you can change in place, or none if it has been freed. |
 | `free(handle)` | Frees the block. It returns false if that had been done already. |

@@ -48,7 +48,7 @@ pub data GroupReport {
 pub data Location { offset: Size, size: Size, group: Int, buffered_in: Int? }
 
 // It's unique so that a whole region can't be copied by accident.
-pub unique type TightHeap { layout: Layout, arena: Arena }
+pub unique type TightHeap { id: u64, layout: Layout, arena: Arena }
   claim @layout.region_size == @arena.region.size and @layout.groups.size == @arena.counts.size
 
   // The blocks are where the layout has room for them, and its totals are theirs.
@@ -59,18 +59,23 @@ pub unique type TightHeap { layout: Layout, arena: Arena }
       and group.settled + group.buffered == @arena.blocks.group_bytes(number)
   }
   claim every pub method except [bytes] {
-    @layout.slack == old @layout.slack and @layout.capacity == old @layout.capacity
+    @id == old @id
+      and @layout.slack == old @layout.slack
+      and @layout.capacity == old @layout.capacity
   }
 
 // Sets aside a region of `region_size` bytes. After every call, the span that's occupied is at most
 // the live bytes plus `slack` of them. A smaller slack costs more copying.
-pub fn TightHeap.new(region_size: Size, slack: Slack) -> TightHeap {
+//
+// Give every heap its own `id`, even one that replaces another.
+pub fn TightHeap.new(region_size: Size, slack: Slack, id: u64) -> TightHeap {
+  claim result.id == id
   claim result.layout.slack == slack and result.live_bytes() == 0 and result.block_count() == 0
   claim every handle: Handle { result.bytes(handle) is none }
   claim result.available_bytes() == slack.capacity_of(region_size)
 
   layout = Layout(region_size, slack)
-  TightHeap { arena: Arena(region_size, layout.groups.size), layout }
+  TightHeap { id, arena: Arena(region_size, layout.groups.size), layout }
 }
 
 // Returns the total size of the blocks that haven't been freed.

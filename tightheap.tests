@@ -1,5 +1,5 @@
 test "a block can be written, read and freed" {
-  var heap = TightHeap(1000, Slack.percent(10))
+  var heap = TightHeap(1000, Slack.percent(10), id: 1)
   handle = heap.allocate(3)
   if edit heap.bytes(handle) is some(bytes) { bytes[1] = 7 }
   expect heap.bytes(handle) == [0, 7, 0]
@@ -10,7 +10,7 @@ test "a block can be written, read and freed" {
 }
 
 test "blocks keep their contents as others come and go below them" {
-  var heap = TightHeap(1000, Slack.percent(each(0, 10, 100)))
+  var heap = TightHeap(1000, Slack.percent(each(0, 10, 100)), id: 1)
   long = heap.store("a rather longer block than the others")
   short = heap.store("ab")
   middle = heap.store("middling")
@@ -21,13 +21,13 @@ test "blocks keep their contents as others come and go below them" {
 }
 
 test "a new block shows nothing of a freed one" {
-  var heap = TightHeap(1000, Slack.percent(10))
+  var heap = TightHeap(1000, Slack.percent(10), id: 1)
   _ = heap.free(heap.store("secret"))
   expect heap.bytes(heap.allocate(6)) == [0, 0, 0, 0, 0, 0]
 }
 
 test "a block is refused only if it wouldn't leave room for the slack" {
-  var heap = TightHeap(1100, Slack.percent(10))
+  var heap = TightHeap(1100, Slack.percent(10), id: 1)
   _ = heap.allocate(600)
   expect heap.allocate(401) fails :no_room(401, 400)
   expect heap.allocate(1 << 56) fails :no_room(_, 400)
@@ -37,7 +37,7 @@ test "a block is refused only if it wouldn't leave room for the slack" {
 }
 
 test "an empty block takes no room, even in an empty region" {
-  var heap = TightHeap(0, Slack.percent(10))
+  var heap = TightHeap(0, Slack.percent(10), id: 1)
   first = heap.allocate(0)
   second = heap.store([])
   expect first != second and heap.bytes(first)?.size == 0 and heap.span() == 0
@@ -46,7 +46,7 @@ test "an empty block takes no room, even in an empty region" {
 
 test "each group counts the moves of its own blocks" {
   // A slack of 2/9 makes each buffer a tenth of its payload.
-  var heap = TightHeap(10_000, Slack(2, 9))
+  var heap = TightHeap(10_000, Slack(2, 9), id: 1)
   _ = heap.allocate(100)
   large = heap.allocate(1000)
   small = heap.allocate(70)

@@ -17,7 +17,7 @@ fn totals(heap: TightHeap) -> (Int, Int) {
 }
 
 fn measure(load: Load, percent: u32) {
-  var heap = TightHeap(2 * load.live_bytes, Slack.percent(percent))
+  var heap = TightHeap(2 * load.live_bytes, Slack.percent(percent), id: 1)
   var rng = random.new(1), handles = List<Handle>()
   while heap.live_bytes() < load.live_bytes {
     handles.push(heap.allocate(load.draw_size(edit rng)))

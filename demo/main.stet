@@ -35,7 +35,7 @@ fn print_groups(heap: TightHeap) {
 }
 
 fn main() {
-  var heap = TightHeap(64 << 20, Slack.percent(10))
+  var heap = TightHeap(64 << 20, Slack.percent(10), id: 1)
   var rng = random.new(1), scans = List<Scan>()
   first = open_scan(edit heap, "reference", 1000)
   for number in 1..=100 {

@@ -33,7 +33,7 @@ fn free(edit heap: TightHeap, kept: Kept) {
 }
 
 fn main() {
-  var heap = TightHeap(1 << 30, Slack.percent(25)), rng = random.new(7)
+  var heap = TightHeap(1 << 30, Slack.percent(25), id: 1), rng = random.new(7)
   var blocks = List.filled_by(1_000_000, _ => add(edit heap, edit rng))
   for _ in 0..500_000 {
     at = rng.below(blocks.size)

@@ -93,7 +93,7 @@ fn move_from_a_high_offset(edit trial: Trial) {
 }
 
 fn main() {
-  heap = TightHeap(6 * gib, Slack(1, 9))
+  heap = TightHeap(6 * gib, Slack(1, 9), id: 1)
   model = Model(Fraction { numerator: 1, denominator: 9 }, heap.groups().size)
   var trial = Trial { heap, model }
   move_a_huge_block(edit trial)

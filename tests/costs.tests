@@ -12,7 +12,7 @@ fn bytes_copied(heap: TightHeap) -> Int { heap.groups().sum(group => group.count
 
 test "bookkeeping stays as stated, however many blocks have come and gone" {
   region_size = 3_000_000
-  var heap = TightHeap(region_size, Slack.percent(25)), rng = random.new(1)
+  var heap = TightHeap(region_size, Slack.percent(25), id: 1), rng = random.new(1)
 
   // The large block's buffer absorbs all of the churn, so no rebuild tidies up after it.
   _ = heap.allocate(2_000_000)
@@ -31,7 +31,7 @@ test "bookkeeping stays as stated, however many blocks have come and gone" {
 
 test "the smallest heaps' bookkeeping is as stated too" {
   region_size = each(0, 1, 2, 3, 8, 100)
-  var heap = TightHeap(region_size, Slack.percent(0))
+  var heap = TightHeap(region_size, Slack.percent(0), id: 1)
   for _ in 0..10 {
     expect bookkeeping(heap, region_size)
       <= 44 * heap.block_count() + 256 * heap.groups().size + 512
@@ -40,7 +40,7 @@ test "the smallest heaps' bookkeeping is as stated too" {
 }
 
 test "small blocks that come and go seldom move a large one" {
-  var heap = TightHeap(2_000_000, Slack.percent(10))
+  var heap = TightHeap(2_000_000, Slack.percent(10), id: 1)
   _ = heap.allocate(1_000_000)
   for _ in 0..10_000 { _ = heap.free(heap.allocate(100)) }
 
@@ -52,7 +52,7 @@ test "small blocks that come and go seldom move a large one" {
 
 test "steady churn copies about 4 / slack bytes for each one allocated" {
   percent = u32(each(5, 10, 25))
-  var heap = TightHeap(4_000_000, Slack.percent(percent)), rng = random.new(2), allocated = 0
+  var heap = TightHeap(4_000_000, Slack.percent(percent), id: 1), rng = random.new(2), allocated = 0
   var handles = List<Handle>()
   for _ in 0..20_000 {
     if handles.size == 2000 { _ = heap.free(handles.swap_remove(rng.below(handles.size))) }
@@ -66,7 +66,7 @@ test "steady churn copies about 4 / slack bytes for each one allocated" {
 
 test "replacing the oldest block copies about 4 / slack + 3, however large the slack" {
   percent = each(5, 10, 25, 50, 100, 400)
-  var heap = TightHeap(4_000_000, Slack.percent(u32(percent)))
+  var heap = TightHeap(4_000_000, Slack.percent(u32(percent)), id: 1)
   var handles = List.filled_by(1000, _ => heap.allocate(100))
   before = bytes_copied(heap)
   rounds = 10_000
@@ -80,7 +80,7 @@ test "replacing the oldest block copies about 4 / slack + 3, however large the s
 
 test "a block that just misses every buffer costs several times as much" {
   (percent, copies) = each((1, 3216), (5, 492), (10, 210), (25, 72))
-  var heap = TightHeap(4_000_000, Slack.percent(u32(percent)))
+  var heap = TightHeap(4_000_000, Slack.percent(u32(percent)), id: 1)
 
   // Each larger group is given the most that leaves its buffer too small for the block.
   size = 1023

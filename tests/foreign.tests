@@ -2,7 +2,7 @@
 
 import tightheap { Handle, Slack, TightHeap }
 
-fn new_heap() -> TightHeap { TightHeap(1100, Slack.percent(10)) }
+fn new_heap(id: u64) -> TightHeap { TightHeap(1100, Slack.percent(10), id) }
 
 fn expect_nothing(edit heap: TightHeap, handle: Handle) {
   expect heap.bytes(handle) is none
@@ -11,7 +11,7 @@ fn expect_nothing(edit heap: TightHeap, handle: Handle) {
 }
 
 test "one patient's handle neither shows nor frees another's data" {
-  var a = new_heap(), b = new_heap()
+  var a = new_heap(1), b = new_heap(2)
   in_a = a.store("patient A")
   in_b = b.store("patient B")
   expect_nothing(edit b, in_a)

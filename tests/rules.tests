@@ -24,8 +24,8 @@ type Trial {
   region_size: Int,
 }
 
-fn Trial.new(region_size: Size, slack: Fraction) -> Trial {
-  heap = TightHeap(region_size, Slack(slack.numerator, slack.denominator))
+fn Trial.new(region_size: Size, slack: Fraction, heap_id: u64) -> Trial {
+  heap = TightHeap(region_size, Slack(slack.numerator, slack.denominator), heap_id)
   model = Model(slack, heap.groups().size)
   Trial { heap, model, contents: Map(), handles: [], region_size }
 }
@@ -141,8 +141,8 @@ fn Trial.check_against_model(self) {
   }
 }
 
-test "any calls keep the rules" (region_size: u16, percent: u8, steps: List<Step>) {
-  var trial = Trial(region_size, Fraction { numerator: percent, denominator: 100 })
+test "any calls keep the rules" (region_size: u16, percent: u8, heap_id: u64, steps: List<Step>) {
+  var trial = Trial(region_size, Fraction { numerator: percent, denominator: 100 }, heap_id)
   for step in steps { trial.run(step) }
 }
 
@@ -151,16 +151,18 @@ type LargerRegion = Int where 0 <= it <= 8 << 20
 test "any calls keep the rules, at any fraction" (
   region_size: LargerRegion,
   slack: Fraction,
+  heap_id: u64,
   steps: List<Step>,
 ) {
-  var trial = Trial(region_size, slack)
+  var trial = Trial(region_size, slack, heap_id)
   for step in steps { trial.run(step) }
 }
 
 // Generated runs are short, so this fills the region, churns while it's full, and then empties it.
 fn run_long(slack: Fraction, most_bits: Bits) {
   capacity = 4 << most_bits
-  var trial = Trial(capacity + slack.of_bytes(capacity), slack), rng = random.new(slack.numerator)
+  var trial = Trial(capacity + slack.of_bytes(capacity), slack, heap_id: 1)
+  var rng = random.new(slack.numerator)
   for _ in 0..400 {
     seed = u16(rng.below(1 << 16))
     trial.run(if rng.chance(0.6) { :store(rng.between(1, most_bits), seed) } else { :free(seed) })
