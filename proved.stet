@@ -39,6 +39,41 @@ pub fn free_then_change(edit heap: TightHeap, mine: Handle, changes: [Change]) {
   }
 }
 
+// Heaps with different ids never give out the same handle, and neither finds the other's, whatever
+// is then done with either heap. That may include freeing the two blocks.
+pub fn add_to_both_then_change(
+  edit ours: TightHeap,
+  edit theirs: TightHeap,
+  contents: [u8],
+  size: Size,
+  our_changes: [Change],
+  their_changes: [Change],
+) -> (Handle, Handle) {
+  claim if succeeds and (old ours).id != (old theirs).id {
+    result.0 != result.1 and finds_nothing(theirs, result.0) and finds_nothing(ours, result.1)
+  }
+
+  handles = (ours.store(contents), theirs.allocate(size))
+  for change in our_changes { apply(edit ours, change) }
+  for change in their_changes { apply(edit theirs, change) }
+  handles
+}
+
+// Writing or freeing through my handle changes nothing in a heap with another id. `home` is my own
+// heap as it was at any time when my block was live, so it needn't be live now.
+pub fn misuse(home: TightHeap, mine: Handle, edit other: TightHeap, at: Int, byte: u8) -> Bool {
+  claim if home.bytes(mine) is not none and home.id != (old other).id {
+    not result and identical(other, old other)
+  }
+
+  if edit other.bytes(mine) is some(bytes) and 0 <= at < bytes.size { bytes[at] = byte }
+  other.free(mine)
+}
+
+spec fn finds_nothing(heap: TightHeap, handle: Handle) -> Bool {
+  heap.bytes(handle) is none and heap.location(handle) is none
+}
+
 fn Change.target(self) -> Handle? {
   match self {
     :allocate(_) | :store(_) => none
@@ -57,6 +92,7 @@ fn apply(edit heap: TightHeap, change: Change) {
     if (old heap).has_freed(handle) { heap.has_freed(handle) }
   }
 
+  claim heap.id == (old heap).id
   claim never panics except [count_is_full]
 
   match change {

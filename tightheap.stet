@@ -48,7 +48,7 @@ pub data GroupReport {
 pub data Location { offset: Size, size: Size, group: Int, buffered_in: Int? }
 
 // It's unique so that a whole region can't be copied by accident.
-pub unique type TightHeap { id: u64, layout: Layout, arena: Arena }
+pub unique type TightHeap { internal readonly id: u64, layout: Layout, arena: Arena }
   claim @layout.region_size == @arena.region.size and @layout.groups.size == @arena.counts.size
 
   // The blocks are where the layout has room for them, and its totals are theirs.

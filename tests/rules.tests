@@ -158,6 +158,42 @@ test "any calls keep the rules, at any fraction" (
   for step in steps { trial.run(step) }
 }
 
+// Each of another heap's handles, live or freed, finds nothing here and changes nothing.
+fn Trial.try_strangers(edit self, strangers: [Handle]) {
+  (groups, span) = (@heap.groups(), @heap.span())
+  for handle in strangers {
+    expect not @handles.has(handle)
+    expect @heap.bytes(handle) is none and @heap.location(handle) is none
+    expect not @heap.free(handle)
+  }
+
+  expect @heap.groups() == groups and @heap.span() == span
+  @check_against_model()
+}
+
+type Side = ours | theirs | both
+type IdBit = Int where 0 <= it < 64
+
+// The ids differ in just one bit, which can be any of them. The plain version has no id, so this
+// also shows that an id has no effect on places, counts or refusals.
+test "two heaps keep the rules, however their handles are mixed up" (
+  region_size: u16,
+  percent: u8,
+  heap_id: u64,
+  bit: IdBit,
+  steps: List<(Side, Step)>,
+) {
+  slack = Fraction { numerator: percent, denominator: 100 }
+  var ours = Trial(region_size, slack, heap_id)
+  var theirs = Trial(region_size, slack, heap_id ^ (u64(1) << bit))
+  for (side, step) in steps {
+    if side is not :theirs { ours.run(step) }
+    if side is not :ours { theirs.run(step) }
+    ours.try_strangers(theirs.handles)
+    theirs.try_strangers(ours.handles)
+  }
+}
+
 // Generated runs are short, so this fills the region, churns while it's full, and then empties it.
 fn run_long(slack: Fraction, most_bits: Bits) {
   capacity = 4 << most_bits
