@@ -6,8 +6,8 @@ part proofs/blocks
 
 import ./layout { GroupNumber, group_of }
 
-// Names a block for as long as it's live. Nothing ties it to one heap, so use it only with the heap
-// that it came from.
+// Names a block for as long as it's live. Nothing ties it to one table, so it never leaves its heap
+// except inside the Handle of handles.stet.
 pub type Handle { index: u32, generation: u32 }
   claim @generation % 2 == 0
 

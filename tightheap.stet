@@ -12,13 +12,13 @@ must only panic explicitly
 part proofs/tightheap
 
 import ./arena { Arena }
-import ./blocks
 import ./counts { count_is_full }
+import ./handles { LocalHandle }
 import ./layout { Layout, group_of, lie_in_region, lifted_blocks_fit }
 import ./slack
 
 pub type Counts = counts.Counts
-pub type Handle = blocks.Handle
+pub type Handle = handles.Handle
 pub type Slack = slack.Slack
 
 pub type Refusal = no_room(wanted: Size, available: Size) | out_of_handles
@@ -67,7 +67,8 @@ pub unique type TightHeap { internal readonly id: u64, layout: Layout, arena: Ar
 // Sets aside a region of `region_size` bytes. After every call, the span that's occupied is at most
 // the live bytes plus `slack` of them. A smaller slack costs more copying.
 //
-// Give every heap its own `id`, even one that replaces another.
+// Give every heap its own `id`, even one that replaces another. A heap takes a handle from one with
+// a different id for a freed one, but two with the same id can't be told apart.
 pub fn TightHeap.new(region_size: Size, slack: Slack, id: u64) -> TightHeap {
   claim result.id == id
   claim result.layout.slack == slack and result.live_bytes() == 0 and result.block_count() == 0
@@ -104,12 +105,12 @@ pub fn TightHeap.available_bytes(self) -> Size {
 
 pub fn TightHeap.block_count(self) -> Size { @arena.blocks.count }
 
-// Returns a block's bytes, or none if it has been freed. They aren't a copy, so
-// `edit pixels = heap.bytes(handle) else …` can change them in place.
-pub fn TightHeap.bytes(self, handle: Handle) -> edit [u8]? { @arena.bytes(handle) }
+// Returns a block's bytes, or none if it has been freed or is another heap's. They aren't a copy,
+// so `edit pixels = heap.bytes(handle) else …` can change them in place.
+pub fn TightHeap.bytes(self, handle: Handle) -> edit [u8]? { @arena.bytes(try handle.within(@id)) }
 
-// Returns where a block is, or none if it has been freed. Any call that adds or frees a block may
-// change that.
+// Returns where a block is, or none if it has been freed or is another heap's. Any call that adds
+// or frees a block may change that.
 pub fn TightHeap.location(self, handle: Handle) -> Location? {
   claim (result is none) == (@bytes(handle) is none)
   claim if result is some(at) {
@@ -125,7 +126,7 @@ pub fn TightHeap.location(self, handle: Handle) -> Location? {
   claim never panics
 
   proof lie_in_region(@layout)
-  block = try @arena.blocks.get(handle)
+  block = try @arena.blocks.get(try handle.within(@id))
   Location {
     offset: block.offset,
     size: block.size,
@@ -204,7 +205,8 @@ pub fn TightHeap.store(edit self, contents: [u8]) -> Handle fails Refusal {
   handle
 }
 
-// Frees a block. It returns false, and does nothing, if the block had already been freed.
+// Frees a block. It returns false, and does nothing, if the block had already been freed or is
+// another heap's.
 pub fn TightHeap.free(edit self, handle: Handle) -> Bool {
   claim if (old self).bytes(handle) is not none {
     result and @has_removed(old self, handle)
@@ -215,8 +217,9 @@ pub fn TightHeap.free(edit self, handle: Handle) -> Bool {
   claim never panics except [count_is_full]
   claim terminates
 
-  proof if @arena.blocks.has(handle) { @arena.blocks.is_counted(handle) }
-  block = @arena.remove(handle) else return false
+  local = handle.within(@id) else return false
+  proof if @arena.blocks.has(local) { @arena.blocks.is_counted(local) }
+  block = @arena.remove(local) else return false
   if block.buffered_in is not none {
     @layout.remove_buffered(block.size)
     return true
@@ -246,7 +249,7 @@ fn TightHeap.place(edit self, size: Size) -> Handle fails Refusal {
   if @arena.blocks.is_full() { fail :out_of_handles }
 
   old_span = @layout.span()
-  match @layout.add(size) {
+  local = match @layout.add(size) {
     :buffered(holder, offset) => {
       proof lie_in_region(@layout)
       @arena.add(offset, size, u8(holder))
@@ -262,6 +265,8 @@ fn TightHeap.place(edit self, size: Size) -> Handle fails Refusal {
       @arena.add(offset, size, none)
     }
   }
+
+  Handle(@id, local)
 }
 
 spec fn Location.lies_in(self, groups: [GroupReport]) -> Bool {
@@ -283,7 +288,7 @@ pub proof fn TightHeap.blocks_lie_apart(self, one: Handle, other: Handle) {
     a.offset + a.size <= b.offset or b.offset + b.size <= a.offset
   }
 
-  if @arena.blocks.has(one) { lie_apart_from(self, one) }
+  if @bytes(one) is not none { lie_apart_from(self, one) }
 }
 
 // Whether a block of this size is turned away. How the live bytes are arranged plays no part.
@@ -329,8 +334,12 @@ pub spec fn TightHeap.has_removed(self, before: TightHeap, removed: Handle) -> B
     and @spares_groups_below(before, first)
 }
 
-// Whether a handle is past use, so that it finds nothing and won't be given out.
-pub spec fn TightHeap.has_freed(self, handle: Handle) -> Bool { @arena.blocks.has_freed(handle) }
+// Whether a handle is past use here, so that it finds nothing and won't be given out. Another
+// heap's always is.
+pub spec fn TightHeap.has_freed(self, handle: Handle) -> Bool {
+  local = handle.within(@id) else return true
+  @arena.blocks.has_freed(local)
+}
 
 // Whether every other handle finds the bytes that it did, or nothing if it found nothing, and no
 // freed one has come back.

@@ -5,19 +5,19 @@ part of tightheap
 proof fn lie_apart_from(heap: TightHeap, handle: Handle) {
   blocks = heap.arena.blocks
 
-  require blocks.has(handle)
+  require heap.bytes(handle) is not none
 
-  claim every other: Handle {
-    if other != handle and blocks.has(other) {
-      blocks.at(other).end() <= blocks.at(handle).offset
-        or blocks.at(handle).end() <= blocks.at(other).offset
+  claim every other: LocalHandle {
+    if handle.within(heap.id) is some(one) and other != one and blocks.has(other) {
+      blocks.at(other).end() <= blocks.at(one).offset
+        or blocks.at(one).end() <= blocks.at(other).offset
     }
   } by {
-    pair_lies_apart(heap, handle, other)
+    if handle.within(heap.id) is some(one) { pair_lies_apart(heap, one, other) }
   }
 }
 
-proof fn pair_lies_apart(heap: TightHeap, one: Handle, other: Handle) {
+proof fn pair_lies_apart(heap: TightHeap, one: LocalHandle, other: LocalHandle) {
   blocks = heap.arena.blocks
 
   require one != other, blocks.has(one), blocks.has(other)
