@@ -251,6 +251,7 @@ fn TightHeap.place(edit self, size: Size) -> Handle fails Refusal {
   old_span = @layout.span()
   local = match @layout.add(size) {
     :buffered(holder, offset) => {
+      // The buffer is inside the region, so its new block is too.
       proof lie_in_region(@layout)
       @arena.add(offset, size, u8(holder))
     }

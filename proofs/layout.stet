@@ -37,6 +37,8 @@ proof fn boundary_is_tight(before: [Group], after: [Group], slack: Slack, first:
   claim slack.allows(span: after[first].start, live: live_below(after, first))
 
   span_is_tight(before, slack, first)
+
+  // The earlier groups haven't changed, so they're as tight as they were.
   prove after[..first] == before[..first]
 }
 
