@@ -7,7 +7,8 @@ Add it to a program with `stet add PATH/TO/THIS/FOLDER local/tightheap`, and the
 import local/tightheap { Slack, TightHeap }
 
 fn main() {
-  var heap = TightHeap(64 << 20, Slack.percent(10), id: 1)  // Or Slack(1, 8), for any fraction.
+  // Give every heap its own id. For a slack of any fraction, write Slack(1, 8).
+  var heap = TightHeap(64 << 20, Slack.percent(10), id: 1)
   scan = heap.allocate(1024 * 1024)
   label = heap.store("left wrist")
 
@@ -25,15 +26,17 @@ fn main() {
 
 | Call | What it does |
 |-|-|
-| `TightHeap(region_size, slack, id)` | Sets aside the region. It holds `region_size / (1 + slack)` live bytes. |
+| `TightHeap(region_size, slack, id)` | Sets aside the region. It holds `region_size / (1 + slack)` live bytes. The id is any `u64`, from 0 to 2^64 - 1. |
 | `allocate(size)`, `store(contents)` | Add a block of zeros, or a copy of some bytes, and return its handle. They fail with `:no_room` if it's larger than `available_bytes()`, or with `:out_of_handles` at 2^32 blocks. |
-| `bytes(handle)` | Returns the block, which you can change in place, or none if it has been freed. |
-| `free(handle)` | Frees the block. It returns false if that had been done already. |
+| `bytes(handle)` | Returns the block, which you can change in place, or none if it has been freed or is another heap's. |
+| `free(handle)` | Frees the block. It returns false if that had been done already, or if it's another heap's. |
 | `groups()` | Returns each size group's place in the region, and its counts of moves, bytes copied and rebuilds. |
 | `location(handle)` | Says where a block is now, and in which buffer, if any. |
 | `span()`, `live_bytes()`, `available_bytes()`, `block_count()` | Return the totals. |
 
-Use a handle only with the heap that it came from. In any other, it usually finds some other block, and nothing warns you. demo/main.stet is a longer example.
+**Give every heap its own id,** including one that replaces a heap that's gone. You can count your heaps, or draw their ids at random. To a heap, a handle from one with a different id is like a freed one: `bytes` and `location` return none, and `free` returns false. Two heaps with the same id can't be told apart, so there a handle usually finds some other block, and nothing warns you.
+
+demo/main.stet is a longer example.
 
 ## How it works
     | payload 1 | buffer 1 | payload 2 | buffer 2 | payload 3 | buffer 3 |   unused
@@ -42,7 +45,7 @@ Use a handle only with the heap that it came from. In any other, it usually find
 Group n's payload holds the blocks of 2^(n-1) to 2^n - 1 bytes, and its buffer is `slack / (2 + slack)` of its size. A new block goes in the earliest buffer with room, from its own group up. Freeing a block in a payload leaves a hole, which is recorded by taking up as much room in a buffer. When no buffer has room, the affected groups and those above are rebuilt in place, with no holes and empty buffers. A rebuild copies a block in a payload at most once, and a buffered one twice.
 
 ## What it costs
-**Bookkeeping** is kept outside the region. It's at most 44 bytes for each block, at the most blocks that have been live at once, plus 256 for each size group and 512 for the heap. Its lists may reserve as much again, and a rebuild briefly uses up to 24 more for each block that it moves. Ten million blocks took 32 bytes each.
+**Bookkeeping** is kept outside the region. It's at most 44 bytes for each block, at the most blocks that have been live at once, plus 256 for each size group and 512 for the heap. Its lists may reserve as much again, and a rebuild briefly uses up to 24 more for each block that it moves. Ten million blocks took 32 bytes each. A handle that you hold takes 16 bytes.
 
 **Copying** comes in batches, and one call may move every block. Ordinary churn copies up to about `4 / slack + 3` bytes for each byte allocated, which is 43 at 10%. That's no limit: a block that's just too large for several groups' buffers moves them all each time that it comes or goes, and such a load copied 210 at 10%, and 3,216 at 1%.
 
@@ -58,9 +61,10 @@ Group n's payload holds the blocks of 2^(n-1) to 2^n - 1 bytes, and its buffer i
 Later runs took up to three times as long, so measure on your own machine. To build the benchmark, use `stet build bench/main.stet -o tmp/bench`. It runs for about a minute, and needs 4 GB.
 
 ## What's proved
-These hold for every region size, slack and series of calls. The claims are in tightheap.stet, and those about several calls are in proved.stet.
+These hold for every region size, slack, id and series of calls. The claims are in tightheap.stet, and those about several calls are in proved.stet.
 - **Contents.** A new block holds zeros, or the bytes that you stored. It then holds what you last wrote to it, whatever is allocated, written or freed around it, and through any rebuild.
 - **Handles.** A handle finds its own block until it's freed, and nothing ever after. None is given out twice.
+- **Other heaps.** A heap keeps the id that you gave it. A handle never reads, writes, locates or frees a block in a heap with a different id, and trying changes nothing, whether its own block is live or freed. Heaps with different ids never give out equal handles.
 - **Places.** No two blocks share a byte. Each lies inside `span()`, and inside its own group's payload or the buffer that `location` names, as `groups()` reports them. That buffer is its own size group's or a larger one's.
 - **The span** is inside the region, and never more than `live_bytes()` plus the chosen slack. `live_bytes()` is the total size of the live blocks.
 - **Earlier groups.** A call rebuilds only if no buffer from the block's group up has room for the block or its hole. It rebuilds the groups from some point up, and those before that keep their places, their counts, and their blocks' places and bytes. A call that doesn't rebuild moves nothing.
@@ -70,12 +74,13 @@ These hold for every region size, slack and series of calls. The claims are in t
 Where the proofs stop:
 - A call panics if it would take a group's count past 2^63, which needs decades of copying. So does passing a denominator of 0, or a size below 0 or above 2^56.
 - Running out of memory, for the region or for the bookkeeping, stops the program.
-- A handle from another heap does no damage to this one's rules, but it may find or free one of its blocks.
+- A handle from another heap with the same id does no damage to this one's rules, but it may find or free one of its blocks.
 - "No buffer has room" goes by the heap's own record of each buffer. That buffers are as large as described above and their records are exact, so that no rebuild comes sooner or reaches lower than it has to, is only tested.
 
 ## What's only tested
 Every call of generated and long runs is compared with a plain version, at whole percents and at any fraction, with blocks of up to a megabyte. test/past_4_gib.stet compares offsets and counts too, with a block and offsets past 4 GiB, and needs 6 GB. That's what shows:
 - The counts of moves and bytes copied are exact.
 - A block takes the earliest buffer with room, rebuilds are no larger or more frequent than described above, and they keep the blocks' order.
+- A heap's id has no effect on where its blocks go or on its counts.
 
 The bookkeeping's size and the average copying are tested on sample loads. Failing with `:out_of_handles` is proved, but no test runs it, since it takes 2^32 blocks.
