@@ -7,15 +7,17 @@ None.
 1. After every call, the occupied span is at most the live bytes plus the chosen fraction of them.
 2. My block holds what I last wrote to it, however often it has been moved, and shares no byte with another.
 3. A block is buffered only in its own size group or a larger one.
-4. A rebuild leaves the groups before it untouched: their blocks, their bytes and their counts.
-5. My handle finds my block until I free it, and finds nothing ever after.
+4. A rebuild leaves the groups before it untouched: their blocks, their bytes and their counts. Only the block that's being resized may enter or leave one, as an empty block does group 0.
+5. My handle finds my block until I free it, however it's resized, and finds nothing ever after.
 6. The counts of moves and bytes copied are what really happened.
 7. A call that's refused changes nothing, and freeing a live block is never refused.
-8. My handle never reads, writes, locates or frees a block in a heap with another id, and trying changes nothing in either heap. Handles from heaps with different ids are never equal.
+8. My handle never reads, writes, locates, resizes or frees a block in a heap with another id, and trying changes nothing in either heap. Handles from heaps with different ids are never equal.
+9. After a resize, my handle finds the bytes that I kept and then only zeros, and every other block holds what it did.
+10. A resize is refused only if its growth doesn't fit, so shrinking never is.
 
 ## Other rules
 - The region's size is fixed when the heap is made.
-- A move is counted for the block's own size group, wherever it was buffered.
+- A move is counted for the block's own size group, wherever it was buffered. A resized block's counts for its new group, by the bytes that it keeps, and there's none if it keeps none.
 - A heap's id has no effect on where blocks go, on the counts or on refusals.
 - The span runs to the end of the last buffer, so it counts buffers' unused room too. It's 0 when no bytes are live.
 - A slack above 100% is allowed.
@@ -24,6 +26,9 @@ None.
 - A block that's freed while in a buffer keeps its room there until a rebuild, and needs no other record. So freeing it never starts one.
 - A rebuild keeps the order of a payload's blocks, and puts buffered ones after them. A payload's block that's already in place isn't copied or counted, and nor is the new block that set the rebuild off.
 - A group's count of rebuilds includes those that passed over it while it was empty.
-- A freed block's bytes aren't wiped, but no call can read them.
+- A resize's rebuild starts where it would if a block of the smaller size had found no room, or of the other size if the smaller is 0. That goes by the buffers as they were before the call, even if one had room for the hole.
+- That rebuild puts the resized block last in its new payload, after the buffered ones. A block that shrinks within its group keeps its place in the order instead, and one that's now empty goes in group 0's buffer.
+- A buffer's next block begins after all the room that it has given to blocks, including freed and cut-off bytes. So a block that has shrunk can't grow back in place. Recorded holes use up a buffer's room, but don't move that point.
+- Bytes that are freed or cut off aren't wiped, but no call can read them.
 - A heap can't be copied.
 - While one block is being written, no other can be read. To fill one from another, `copy` the source's bytes first.
