@@ -8,10 +8,13 @@ import ./layout { GroupNumber, group_of }
 
 // Names a block for as long as it's live. Nothing ties it to one table, so it never leaves its heap
 // except inside the Handle of handles.stet.
-pub type Handle { index: u32, generation: u32 }
-  claim @generation % 2 == 0
+pub type Handle { pub readonly index: u32, generation: u32 }
+  claim @generation % 2 == 0 or @generation == last_generation
 
 Handle is Equal
+
+// Returns a handle that never finds a block, as if it had always been freed.
+pub fn Handle.blank() -> Handle { Handle { index: 0, generation: last_generation } }
 
 pub type Block {
   pub readonly offset: Size,
@@ -23,6 +26,8 @@ pub type Block {
   // This is even while the block is live, and odd while its slot is vacant.
   generation: u32,
 }
+
+fn Block.is_live(self) -> Bool { @generation % 2 == 0 }
 
 // A slot that gets here is never used again, since starting over would revive its old handles.
 const last_generation: u32 = 0xffff_ffff
@@ -49,7 +54,7 @@ pub fn Blocks.new() -> Blocks {
 
 pub fn Blocks.get(self, handle: Handle) -> Block? {
   block = try @slots.get(handle.index)
-  if block.generation == handle.generation { block } else { none }
+  if block.generation == handle.generation and block.is_live() { block } else { none }
 }
 
 pub fn Blocks.has(self, handle: Handle) -> Bool { @get(handle) is not none }
@@ -134,8 +139,6 @@ pub spec fn Block.is_inside(self, region_size: Int, group_count: Int) -> Bool {
   @end() <= region_size and @group() < group_count and (@buffered_in else 0) < group_count
 }
 
-spec fn Block.is_live(self) -> Bool { @generation % 2 == 0 }
-
 // Returns how many slots are past use, since each has held 2^31 blocks.
 pub spec fn Blocks.retired_count(self) -> Int { retired_among(@slots) }
 
@@ -143,9 +146,11 @@ spec fn retired_among(slots: [Block]) -> Int {
   slots.count(slot => slot.generation == (1 << 32) - 1)
 }
 
-// Whether a handle's slot has moved on to a later generation, so that it finds nothing.
+// Whether a handle is blank, or its slot has moved on to a later generation, so that it finds
+// nothing.
 pub spec fn Blocks.has_freed(self, handle: Handle) -> Bool {
-  handle.index < @slots.size and handle.generation < @slots[handle.index].generation
+  handle.generation == last_generation
+    or (handle.index < @slots.size and handle.generation < @slots[handle.index].generation)
 }
 
 // Whether every other handle finds what it did, and all that had been freed still are.

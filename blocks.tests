@@ -26,3 +26,10 @@ test "a slot is retired before its generation can start over" {
   expect last.index == 0 and blocks.remove(last) is not none
   expect blocks.add(0, 1, none).index == 1 and not blocks.has(last)
 }
+
+test "a blank handle finds nothing, even in a retired slot" {
+  var blocks = Blocks()
+  _ = blocks.add(0, 1, none)
+  blocks.slots[0].generation = each(u32(0), 1, last_generation - 1, last_generation)
+  expect not blocks.has(Handle.blank())
+}

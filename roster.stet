@@ -12,8 +12,17 @@ import ./slide { Run, add_run, are_in_order, carries, end_by, land_from }
 // How many handles ahead a loop starts loading. A roster's blocks are scattered over their table.
 const prefetch_distance = 16
 
+// Where each block was last seen in its roster, by its handle's index. All rosters share one.
+pub type Positions = List<u32>
+
 // A freed block's handle stays for a while, so that freeing needs no search.
-pub type Roster { pub readonly handles: List<Handle> = [], freed: Size = 0 }
+pub type Roster {
+  pub readonly handles: List<Handle> = [],
+  freed: Size = 0,
+
+  // How many of the first handles have had their positions noted since they last shifted.
+  indexed: Size = 0,
+}
   claim @freed <= @handles.size / 2
 
 pub fn Roster.new() -> Roster {
@@ -43,7 +52,41 @@ pub fn Roster.note_freed(edit self, blocks: Blocks) {
     @handles.retain(handle => blocks.has(handle))
     @handles.shrink_to_fit()
     @freed = 0
+    @indexed = 0
   }
+}
+
+// Takes a live block off the roster, by leaving a blank handle that's treated as a freed one.
+pub fn Roster.strike(edit self, handle: Handle, blocks: Blocks, edit positions: Positions) {
+  proved require @handles.has(handle)
+
+  at = @position_of(handle, blocks, edit positions)
+  @handles[at] = Handle.blank()
+  @note_freed(blocks)
+}
+
+// Positions are only noted once one is wanted, so a heap that never resizes pays nothing for them.
+fn Roster.position_of(
+  edit self,
+  handle: Handle,
+  blocks: Blocks,
+  edit positions: Positions,
+) -> Size {
+  proved require @handles.has(handle)
+
+  for at in @indexed..@handles.size {
+    listed = @handles[at]
+    if blocks.has(listed) and u32.of(at) is some(position) {
+      positions.grow_to(Int(listed.index) + 1, 0)
+      positions[listed.index] = position
+    }
+  }
+
+  @indexed = @handles.size
+  if positions.get(handle.index) is some(at) and @handles.get(at) == handle { return at }
+
+  // Its position doesn't fit in 32 bits.
+  @handles.find(handle) else never
 }
 
 // Lays the live blocks end to end from `start`, in order, and returns where they end. It only plans
@@ -137,6 +180,7 @@ pub fn Roster.pack(
   }
 
   @freed = 0
+  @indexed = 0
   end
 }
 

@@ -42,3 +42,48 @@ test "freed handles never outnumber live ones" (picks: List<u8?>) {
     expect roster.handles.filter(handle => blocks.has(handle)) == live
   }
 }
+
+type Change = add | free(pick: u8) | send_to_back(pick: u8) | swap_rosters(pick: u8)
+
+test "a block that's struck off leaves the others in order" (changes: List<(Bool, Change)>) {
+  var blocks = Blocks(), positions: Positions = []
+  var rosters = [Roster(), Roster()], live = [List<Handle>(), List<Handle>()]
+  for (side, change) in changes {
+    ours = Int(side)
+    match change {
+      :free(pick) if not live[ours].is_empty() => {
+        _ = blocks.remove(live[ours].remove(pick % live[ours].size))
+        rosters[ours].note_freed(blocks)
+      }
+      :send_to_back(pick) | :swap_rosters(pick) if not live[ours].is_empty() => {
+        handle = live[ours].remove(pick % live[ours].size)
+
+        // It's found by its noted position, and not by a search.
+        at = rosters[ours].position_of(handle, blocks, edit positions)
+        expect positions[handle.index] == at
+
+        rosters[ours].strike(handle, blocks, edit positions)
+        next = if change is :swap_rosters(_) { 1 - ours } else { ours }
+        rosters[next].push(handle)
+        live[next].push(handle)
+      }
+      else => {
+        handle = blocks.add(0, 1, none)
+        rosters[ours].push(handle)
+        live[ours].push(handle)
+      }
+    }
+
+    for number, roster in rosters {
+      expect roster.handles.size <= 2 * live[number].size
+      expect roster.handles.filter(handle => blocks.has(handle)) == live[number]
+    }
+  }
+}
+
+test "a block whose position wasn't noted is searched for" {
+  var blocks = Blocks(), roster = Roster(), positions: Positions = []
+  for _ in 0..3 { roster.push(blocks.add(0, 1, none)) }
+  roster.indexed = 3
+  expect roster.position_of(copy roster.handles[2], blocks, edit positions) == 2
+}
