@@ -2,7 +2,7 @@
 
 must only panic explicitly
 
-part proofs/arena
+part cargo, proofs/arena
 
 import ./blocks { Block, Blocks, Handle, only_changes, only_moves, totals_gain }
 import ./counts { Counts }
@@ -10,13 +10,15 @@ import ./layout {
   Group, GroupNumber, filled_between, filled_grows, group_of, is_rebuilt, lie_apart,
 }
 import ./roster {
-  Roster, Stretch, ascend, is_planned, lie_within, live_ones_ascend, total_fits, total_size,
+  Positions, Roster, Stretch, ascend, is_planned, lie_within, live_ones_ascend, total_fits,
+  total_size,
 }
-import ./slide { Run, are_in_order, end_by, land_from, parts_arrive, slide }
+import ./slide { Run, add_run, are_in_order, end_by, land_from, parts_arrive, slide, swap_parts }
 
 pub type Arena {
   pub readonly region: List<u8>,
   pub readonly blocks: Blocks,
+  positions: Positions = [],
 
   // These have an item for each size group.
   payloads: List<Roster>,
@@ -128,14 +130,35 @@ pub fn Arena.remove(edit self, handle: Handle) -> Block? {
   block
 }
 
+// Gives a live block a new size, and a place after the others in a payload or buffer, without
+// setting its bytes.
+pub fn Arena.relocate(edit self, handle: Handle, offset: Size, size: Size, buffered_in: u8?) {
+  block = @blocks.get(handle) else never
+  if block.buffered_in is some(holder) {
+    @buffers[holder].strike(handle, @blocks, edit @positions)
+  } else {
+    @payloads[group_of(block.size)].strike(handle, @blocks, edit @positions)
+  }
+
+  @blocks.resize(handle, size)
+  @blocks.move(handle, offset, buffered_in)
+  if buffered_in is some(holder) {
+    @buffers[holder].push(handle)
+  } else {
+    @payloads[group_of(size)].push(handle)
+  }
+}
+
 // Moves the blocks of the groups from `first` up to where `groups` now has their payloads. Buffered
-// blocks wait from `top` up, which is above both the old layout and the new one.
+// blocks wait from `top` up, which is above both the old layout and the new one. Any `cargo` is
+// taken along.
 pub fn Arena.rebuild(
   edit self,
   groups: [Group],
   first: GroupNumber,
   top: Size,
   old_groups: ProofOnly<List<Group>>,
+  cargo: Cargo? = none,
 ) {
   spec plan = Plan { before: old_groups, after: groups, first, top }
 
@@ -157,8 +180,16 @@ pub fn Arena.rebuild(
     }
   }
 
-  @lift_buffers(first, top, proof_only(plan))
-  var ends = @close_holes(groups, first, proof_only(plan))
+  free_from = @lift_buffers(first, top, proof_only(plan))
+  var ends = match cargo {
+    none => @close_holes(groups, first, none, proof_only(plan))
+    some(kept) if kept.was_buffered => @lift_over(kept, free_from, groups, first, proof_only(plan))
+    some(kept) => {
+      from = @pass_blocks(kept)
+      @close_holes(groups, first, Cargo { ..kept, from }, proof_only(plan))
+    }
+  }
+
   for number in first..@buffers.size {
     invariant plan.is_kept(old self, self) and plan.is_settling(@blocks, ends, number)
 
@@ -174,8 +205,9 @@ pub fn Arena.rebuild(
   for edit counts in @counts[first..] { counts.add_rebuild() }
 }
 
-// Packs the blocks of the buffers from group `first` up into the space from `top`.
-fn Arena.lift_buffers(edit self, first: GroupNumber, top: Size, plan: ProofOnly<Plan>) {
+// Packs the blocks of the buffers from group `first` up into the space from `top`, and returns
+// where they end.
+fn Arena.lift_buffers(edit self, first: GroupNumber, top: Size, plan: ProofOnly<Plan>) -> Size {
   spec was = old @blocks
 
   proved require plan.suits(self), @follows(plan.before), first == plan.first, top == plan.top
@@ -211,14 +243,16 @@ fn Arena.lift_buffers(edit self, first: GroupNumber, top: Size, plan: ProofOnly<
 
   slide(edit @region, runs)
   proof parts_arrive(runs, old @region, @region)
+  end
 }
 
 // Packs each payload from group `first` up against its new start, keeping its blocks in order. It
-// returns where each of those now ends, by group number.
+// returns where each of those now ends, by group number. Any `cargo` has to be in order too.
 fn Arena.close_holes(
   edit self,
   groups: [Group],
   first: GroupNumber,
+  cargo: Cargo?,
   plan: ProofOnly<Plan>,
 ) -> [Size; 64] {
   spec was = old @blocks
@@ -268,6 +302,10 @@ fn Arena.close_holes(
       proof_only(source),
     )
     proof still_listed(payloads, buffers, blocks, @payloads, @buffers, @blocks, :payload(number))
+    if cargo is some(kept) and kept.new_group == number {
+      add_run(edit runs, Run { from: kept.from, to: kept.to, size: kept.size })
+      if kept.from != kept.to { @counts[number].add_move(kept.size) }
+    }
   }
 
   slide(edit @region, runs)

@@ -110,6 +110,13 @@ pub fn Blocks.move(edit self, handle: Handle, offset: Size, buffered_in: u8?) {
   block.buffered_in = buffered_in
 }
 
+// Notes that a live block now has another size.
+pub fn Blocks.resize(edit self, handle: Handle, size: Size) {
+  proved require @has(handle)
+
+  @slots[handle.index].size = size
+}
+
 // Returns the block as it was, or none if the handle finds nothing.
 pub fn Blocks.remove(edit self, handle: Handle) -> Block? {
   claim never panics

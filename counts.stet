@@ -7,6 +7,12 @@ internal fn Counts.add_move(edit self, size: Size) {
   @bytes_copied = @bytes_copied.checked_add(size) else count_is_full()
 }
 
+// Swapping places with other blocks copies a block twice.
+internal fn Counts.add_swap(edit self, size: Size) {
+  @add_move(size)
+  @add_move(size)
+}
+
 internal fn Counts.add_rebuild(edit self) {
   @rebuilds = @rebuilds.checked_add(1) else count_is_full()
 }

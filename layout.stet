@@ -34,6 +34,7 @@ pub data Group {
 
 pub fn Group.buffer_start(self) -> Int { @start + @payload_size }
 pub fn Group.end(self) -> Int { @buffer_start() + @buffer_size }
+pub fn Group.next_offset(self) -> Int { @buffer_start() + @filled }
 pub fn Group.room(self) -> Int { @buffer_size - @filled - @recorded }
 
 pub type Layout {
@@ -181,6 +182,25 @@ pub fn Layout.remove_settled(edit self, size: Size) -> GroupNumber? {
   proof @slack.less_fits(@live, @capacity, @region_size)
   lay_out(edit @groups, first, @slack)
   first
+}
+
+// Trades a block for one of `new_size` in its payload, with one rebuild. It returns the first of
+// the groups that it has laid out afresh.
+pub fn Layout.replace(edit self, size: Size, is_buffered: Bool, new_size: Size) -> GroupNumber {
+  own = group_of(size)
+  @live += new_size - size
+  if is_buffered { @groups[own].buffered -= size } else { @groups[own].settled -= size }
+  @groups[group_of(new_size)].buffered += new_size
+
+  first = first_affected(@groups, group_to_rebuild(size, new_size))
+  lay_out(edit @groups, first, @slack)
+  first
+}
+
+// Returns the lower of two sizes' groups, leaving out an empty block, which needs no room.
+fn group_to_rebuild(size: Size, new_size: Size) -> GroupNumber {
+  smaller = min(size, new_size)
+  group_of(if smaller > 0 { smaller } else { max(size, new_size) })
 }
 
 // Returns the earliest group, from `own` up, whose buffer has room for `size` bytes.

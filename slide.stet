@@ -57,6 +57,18 @@ pub fn slide(edit region: [u8], runs: [Run]) {
   }
 }
 
+// Swaps the first `size` bytes with the rest. It needs no spare room, and copies each part twice:
+// once backward where it is, and once more into its new place.
+pub fn swap_parts(edit bytes: [u8], size: Size) {
+  proved require size <= bytes.size
+  claim bytes == (old bytes)[size..] + (old bytes)[..size]
+
+  // This isn't left to `rotate_left`, which doesn't say how often it copies or what it sets aside.
+  bytes[..size].reverse()
+  bytes[size..].reverse()
+  bytes.reverse()
+}
+
 // Whether the runs ascend and don't overlap, both before and after they've moved.
 pub spec fn are_in_order(runs: [Run]) -> Bool {
   every later in 0..runs.size {

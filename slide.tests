@@ -34,3 +34,9 @@ test "sliding in place gives what copying from a snapshot would" (stretches: Lis
   slide(edit region, merged)
   expect region == expected
 }
+
+test "two parts swap places, and each keeps its order" (first: List<u8>, second: List<u8>) {
+  var bytes = first + second
+  swap_parts(edit bytes, first.size)
+  expect bytes == second + first
+}

@@ -9,9 +9,10 @@ pub module
 
 must only panic explicitly
 
-part proofs/tightheap
+part resizing, proofs/tightheap
 
-import ./arena { Arena }
+import ./arena { Arena, Cargo }
+import ./blocks { Block }
 import ./counts { count_is_full }
 import ./handles { LocalHandle }
 import ./layout { Layout, group_of, lie_in_region, lifted_blocks_fit }
@@ -109,8 +110,8 @@ pub fn TightHeap.block_count(self) -> Size { @arena.blocks.count }
 // so `edit pixels = heap.bytes(handle) else …` can change them in place.
 pub fn TightHeap.bytes(self, handle: Handle) -> edit [u8]? { @arena.bytes(try handle.within(@id)) }
 
-// Returns where a block is, or none if it has been freed or is another heap's. Any call that adds
-// or frees a block may change that.
+// Returns where a block is, or none if it has been freed or is another heap's. Any call that adds,
+// resizes or frees a block may change that.
 pub fn TightHeap.location(self, handle: Handle) -> Location? {
   claim (result is none) == (@bytes(handle) is none)
   claim if result is some(at) {
@@ -234,6 +235,25 @@ pub fn TightHeap.free(edit self, handle: Handle) -> Bool {
       max(old_span, @layout.span()),
       proof_only(old @layout.groups),
     )
+  }
+
+  true
+}
+
+// Changes a block's size. It keeps its handle and its first bytes, as many as fit, and any that are
+// added are zeros. It returns false, and does nothing, if the block has been freed or is another
+// heap's. It only fails if the growth is more than `available_bytes()`.
+pub fn TightHeap.resize(edit self, handle: Handle, size: Size) -> Bool fails Refusal {
+  local = handle.within(@id) else return false
+  block = @arena.blocks.get(local) else return false
+  growth = size - block.size
+  if growth > @available_bytes() { fail :no_room(growth, @available_bytes()) }
+  if growth == 0 { return true }
+
+  @move_by_rebuild(local, block, size)
+  if growth > 0 {
+    edit bytes = @bytes(handle) else never
+    bytes[block.size..].fill(0)
   }
 
   true

@@ -3,6 +3,9 @@
 
 pub data Item { id: Int, size: Int }
 
+// The id of room that a block has left behind in a resize.
+const nobody = -1
+
 // What takes up a buffer's room: a block, live or not, or the record of a hole in a payload.
 type Entry = block(Item) | deletion(Item)
 
@@ -97,6 +100,76 @@ pub fn Model.remove(edit self, id: Int) -> Bool {
   true
 }
 
+pub fn Model.resize(edit self, id: Int, size: Int) -> Bool {
+  was = Item { id, size: @sizes.get(id) else return false }
+  now = Item { id, size }
+  @sizes[id] = size
+  if size != was.size { @move_by_rebuild(was, now) }
+  true
+}
+
+// Puts other items in a block's place, in its payload or buffer.
+fn Model.substitute(edit self, was: Item, items: [Item]) {
+  for edit group in @groups {
+    group.payload = group.payload.flat_map(item => if item == was { copy items } else { [item] })
+    group.buffer = group.buffer.flat_map(entry => {
+      if entry == :block(was) { items.map(item => Entry.block(item)) } else { [entry] }
+    })
+  }
+}
+
+fn Model.move_by_rebuild(edit self, was: Item, now: Item) {
+  kept = min(was.size, now.size)
+  before = @spots()
+  seam = @payload_end(size_group(now.size))
+  payload_blocks = @groups.flat_map(group => group.payload.filter(item => @sizes.has(item.id)))
+  @substitute(was, [Item { id: nobody, size: was.size }])
+  if now.size == 0 {
+    @groups[0].buffer.push(:block(now))
+    @rebuild(size_group(was.size), [])
+    return
+  }
+
+  // The block is to come after the payload blocks of its new group and below, and before the rest.
+  from = before[was.id]
+  passed = payload_blocks.filter(item => {
+    is_above = before[item.id].offset > from.offset
+    from.buffered_in is none
+      and item != was
+      and is_above == (size_group(item.size) <= size_group(now.size))
+  })
+
+  // It first swaps places with any that are in its way, as README.md describes.
+  var swapped = Map<Int, Int>(), offset = from.offset
+  for item in passed {
+    is_above = before[item.id].offset > from.offset
+    swapped[item.id] = before[item.id].offset + if is_above { -kept } else { kept }
+    offset = if is_above { seam - kept } else { seam }
+  }
+
+  @rebuild(size_group(if kept > 0 { kept } else { now.size }), [now], swapped)
+  slides = Int(@spots()[now.id].offset != offset)
+  copies = if from.buffered_in is not none {
+    2
+  } else if passed.is_empty() {
+    slides
+  } else {
+    2 + slides
+  }
+
+  if kept > 0 { @groups[size_group(now.size)].count(copies, kept) }
+}
+
+fn Model.payload_end(self, number: Int) -> Int {
+  @groups[..number].sum(group => group.payload_size() + group.buffer_size)
+    + @groups[number].payload_size()
+}
+
+fn Group.count(edit self, copies: Int, size: Int) {
+  @moves += copies
+  @bytes_copied += copies * size
+}
+
 fn Model.absorb(edit self, entry: Entry) -> Bool {
   for edit group in @groups[size_group(entry.item().size)..] {
     if group.buffer_used() + entry.item().size <= group.buffer_size {
@@ -108,7 +181,8 @@ fn Model.absorb(edit self, entry: Entry) -> Bool {
   false
 }
 
-fn Model.rebuild(edit self, overflowed: Int, incoming: [Item]) {
+// `swapped` has the offsets of any blocks that have just been passed by a resized one.
+fn Model.rebuild(edit self, overflowed: Int, incoming: [Item], swapped: Map<Int, Int> = Map()) {
   var first = overflowed
   while @groups[first..].any(g => g.buffer.any(entry => size_group(entry.item().size) < first)) {
     first -= 1
@@ -138,11 +212,17 @@ fn Model.rebuild(edit self, overflowed: Int, incoming: [Item]) {
 
   after = @spots()
   for edit group in @groups[first..] {
-    for item in group.payload {
+    for item in copy group.payload {
       was = before.get(item.id) else continue
-      copies = if was.buffered_in is not none { 2 } else { Int(after.get(item.id) != was) }
-      group.moves += copies
-      group.bytes_copied += copies * item.size
+      copies = if was.buffered_in is not none {
+        2
+      } else if swapped.get(item.id) is some(offset) {
+        2 + Int(after[item.id].offset != offset)
+      } else {
+        Int(after.get(item.id) != was)
+      }
+
+      group.count(copies, item.size)
     }
   }
 }

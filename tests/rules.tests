@@ -7,13 +7,18 @@ import ./model { Fraction, Model, size_group }
 
 type Bits = Int where 0 <= it <= 20
 
-// A pick chooses among the live blocks, or for `free_again` among all that there have been.
+// A pick chooses among the live blocks, or for `free_again` and `resize_any` among all that there
+// have been.
 type Step =
   | store(bits: Bits, seed: u16)
   | allocate(bits: Bits, seed: u16)
   | overwrite(pick: u16, seed: u16)
   | free(pick: u16)
   | free_again(pick: u16)
+  | resize(pick: u16, bits: Bits, seed: u16)
+  | resize_any(pick: u16, bits: Bits, seed: u16)
+  | nudge(pick: u16, change: i8)
+  | fill_up(pick: u16)
 
 // A block's id in the model is its position in `handles`.
 type Trial {
@@ -61,6 +66,26 @@ fn Trial.free(edit self, id: Int) {
   _ = @contents.swap_remove(id)
 }
 
+fn Trial.resize(edit self, id: Int, size: Size) {
+  growth = size - (@contents.get(id)?.size else size)
+  (fits, available) = (@model.has_room(growth, @region_size), @heap.available_bytes())
+  is_found = @heap.resize(@handles[id], size) catch refusal {
+    expect not fits and refusal == :no_room(growth, available)
+    return
+  }
+
+  expect fits and is_found == @model.resize(id, size)
+  edit contents = @contents.get(id) else return
+  contents.truncate(size)
+  contents.grow_to(size, 0)
+  edit bytes = @heap.bytes(@handles[id]) else panic("a live block is missing")
+  expect bytes == contents[..]
+
+  // Zeros would hide a later slip.
+  contents = noise(size, u16.wrap(id + size))
+  bytes.copy_from(contents)
+}
+
 fn Trial.run(edit self, step: Step) {
   groups = @heap.groups()
   locations = @handles.map(handle => @heap.location(handle))
@@ -74,6 +99,18 @@ fn Trial.run(edit self, step: Step) {
     }
     :free(pick) => if @pick_live(pick) is some(id) { @free(id) }
     :free_again(pick) => if not @handles.is_empty() { @free(pick % @handles.size) }
+    :resize(pick, bits, seed) => if @pick_live(pick) is some(id) {
+      @resize(id, size_of(bits, seed))
+    }
+    :resize_any(pick, bits, seed) => if not @handles.is_empty() {
+      @resize(pick % @handles.size, size_of(bits, seed))
+    }
+    :nudge(pick, change) => if @pick_live(pick) is some(id) {
+      @resize(id, max(0, @contents[id].size + change))
+    }
+    :fill_up(pick) => if @pick_live(pick) is some(id) {
+      @resize(id, @contents[id].size + @heap.available_bytes())
+    }
   }
 
   @check_packing()
@@ -102,8 +139,8 @@ fn Trial.check_packing(self) {
   expect end <= @heap.span()
 }
 
-// No block of a group that wasn't rebuilt has moved, and after a rebuild those groups are as they
-// were.
+// No block of a group that wasn't rebuilt has moved, unless it was resized, and after a rebuild
+// those groups are as they were.
 fn Trial.check_earlier_groups(self, groups: [GroupReport], locations: [Location?]) {
   now = @heap.groups()
   var first = now.size
@@ -113,7 +150,9 @@ fn Trial.check_earlier_groups(self, groups: [GroupReport], locations: [Location?
 
   if first < now.size { expect now[..first] == groups[..first] }
   for id, was in locations {
-    if @heap.location(@handles[id]) is some(at) and at.group < first { expect was == at }
+    if @heap.location(@handles[id]) is some(at) and at.group < first and was?.size == at.size {
+      expect was == at
+    }
   }
 }
 
@@ -164,7 +203,7 @@ fn Trial.try_strangers(edit self, strangers: [Handle]) {
   for handle in strangers {
     expect not @handles.has(handle)
     expect @heap.bytes(handle) is none and @heap.location(handle) is none
-    expect not @heap.free(handle)
+    expect not @heap.free(handle) and not @heap.resize(handle, 1)
   }
 
   expect @heap.groups() == groups and @heap.span() == span
@@ -218,4 +257,27 @@ test "so do long runs at odd fractions, with blocks of up to a megabyte" {
   (numerator, denominator) =
     each((1, 3), (1, 1001), (7, 2), (1, most), (most, most - 1), (most / 7, most))
   run_long(Fraction { numerator: u32(numerator), denominator: u32(denominator) }, each(5, 20))
+}
+
+// Resizes at every scale, among blocks that come and go. Some of them take all the room that's
+// left.
+fn resize_long(slack: Fraction, most_bits: Bits) {
+  capacity = 8 << most_bits
+  var trial = Trial(capacity + slack.of_bytes(capacity), slack, heap_id: 1)
+  var rng = random.new(slack.numerator)
+  for _ in 0..500 {
+    (pick, seed) = (u16(rng.below(1 << 16)), u16(rng.below(1 << 16)))
+    trial.run(match rng.below(20) {
+      0..=4 => :store(rng.between(0, most_bits), seed)
+      5..=7 => :free(pick)
+      8..=13 => :resize(pick, rng.between(0, most_bits), seed)
+      14..=18 => :nudge(pick, i8(rng.between(-4, 4)))
+      else => :fill_up(pick)
+    })
+  }
+}
+
+test "long runs of resizes keep the rules, in a full region too" {
+  percent = u32(each(0, 1, 10, 50, 100, 1000))
+  resize_long(Fraction { numerator: percent, denominator: 100 }, each(3, 7, 11))
 }

@@ -1,0 +1,33 @@
+// The ways in which a block can get a new size. None of them sets the bytes that are added.
+
+part of tightheap
+
+// Puts a block last in its new group's payload, with one rebuild.
+fn TightHeap.move_by_rebuild(edit self, local: LocalHandle, block: Block, size: Size) {
+  // The block sits out the rebuild as an empty one, and the bytes that it keeps go as cargo.
+  @arena.relocate(local, @layout.groups[0].next_offset(), 0, 0)
+
+  new_group = group_of(size)
+  old_span = @layout.span()
+  seam = @layout.groups[new_group].buffer_start()
+  was_buffered = block.buffered_in is not none
+  first = @layout.replace(block.size, was_buffered, size)
+  cargo = Cargo {
+    from: block.offset,
+    to: @layout.groups[new_group].buffer_start() - size,
+    size: min(block.size, size),
+    was_buffered,
+    old_group: group_of(block.size),
+    new_group,
+    seam,
+  }
+
+  @arena.rebuild(
+    @layout.groups,
+    first,
+    max(old_span, @layout.span()),
+    proof_only(old @layout.groups),
+    if cargo.size > 0 { cargo } else { none },
+  )
+  if size > 0 { @arena.relocate(local, cargo.to, size, none) }
+}

@@ -1,0 +1,83 @@
+// Where a resized block goes, and what that costs, case by case.
+
+import random
+import tightheap { Handle, Slack, TightHeap }
+
+// A heap at 10% slack. Its blocks are named by the order in which they were added, and all of their
+// contents are checked after every call.
+type Case { heap: TightHeap, handles: List<Handle> = [], contents: List<List<u8>> = [] }
+
+fn Case.new(sizes: [Int], region_size: Size = 1100) -> Case {
+  var case = Case { heap: TightHeap(region_size, Slack.percent(10), id: 1) }
+  var rng = random.new(1)
+  for size in sizes {
+    bytes = rng.bytes(size).map(byte => max(byte, 1))
+    case.handles.push(case.heap.store(bytes))
+    case.contents.push(bytes)
+    case.check_contents()
+  }
+
+  case
+}
+
+fn Case.check_contents(self) {
+  for block, handle in @handles { expect @heap.bytes(handle) == @contents[block][..] }
+}
+
+// Returns the groups that were rebuilt, each of them once.
+fn Case.resize(edit self, block: Int, size: Size) -> List<Int> {
+  before = @heap.groups()
+  expect @heap.resize(@handles[block], size)
+  @contents[block].truncate(size)
+  @contents[block].grow_to(size, 0)
+  @check_contents()
+
+  var rebuilt = List<Int>()
+  for number, group in @heap.groups() {
+    if group.counts.rebuilds == before[number].counts.rebuilds { continue }
+    expect group.counts.rebuilds == before[number].counts.rebuilds + 1
+    rebuilt.push(number)
+  }
+
+  rebuilt
+}
+
+fn Case.offsets(self) -> List<Int> {
+  @handles.filter_map(handle => @heap.location(handle)?.offset)
+}
+
+// Returns a group's moves and bytes copied.
+fn Case.copies(self, group: Int) -> (Int, Int) {
+  counts = @heap.groups()[group].counts
+  (counts.moves, counts.bytes_copied)
+}
+
+test "a block passes another on its way up, in a full heap, and again on its way down" {
+  var case = Case([200, 300])
+  expect case.resize(0, 700) == [8, 9, 10]
+  expect case.offsets() == [314, 0] and case.heap.span() == 1047
+  expect case.heap.available_bytes() == 0
+
+  // The two swap places, which copies each twice, and then both slide into place.
+  expect case.copies(8) == (0, 0) and case.copies(9) == (3, 900) and case.copies(10) == (3, 600)
+
+  expect case.resize(0, 100) == [7, 8, 9, 10]
+  expect case.offsets() == [0, 104] and case.heap.span() == 418
+  expect case.copies(7) == (2, 200) and case.copies(9) == (6, 1800) and case.copies(10) == (3, 600)
+}
+
+test "a block that's in place isn't copied, and earlier groups are left alone" {
+  var case = Case([21, 420, 4200], region_size: 11_000)
+  expect case.offsets() == [0, 22, 462]
+  before = case.heap.groups()
+  expect case.resize(1, 500) == [9, 10, 11, 12, 13, 14]
+  expect case.heap.groups()[..9] == before[..9]
+  expect case.offsets() == [0, 22, 545] and case.heap.span() == 4945
+  expect case.copies(9) == (0, 0) and case.copies(13) == (1, 4200)
+}
+
+test "a buffered block is copied twice by its rebuild, and only the bytes that it keeps" {
+  var case = Case([840, 32])
+  expect case.resize(1, 20) == [5, 6, 7, 8, 9, 10]
+  expect case.offsets() == [20, 0] and case.copies(5) == (2, 40) and case.copies(10) == (1, 840)
+}
