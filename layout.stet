@@ -184,6 +184,32 @@ pub fn Layout.remove_settled(edit self, size: Size) -> GroupNumber? {
   first
 }
 
+// Whether the buffers have room for a block's hole, if it needs one, and then for a new block.
+pub fn Layout.can_rebuffer(self, size: Size, is_buffered: Bool, new_size: Size) -> Bool {
+  hole_holder = if is_buffered { none } else { buffer_with_room(@groups, group_of(size), size) }
+  if not is_buffered and hole_holder is none { return false }
+  for number in group_of(new_size)..@groups.size {
+    taken = if hole_holder == number { size } else { 0 }
+    if @groups[number].room() - taken >= new_size { return true }
+  }
+
+  false
+}
+
+// Trades a block for one of `new_size` in a buffer, and returns that one's holder and offset.
+pub fn Layout.rebuffer(
+  edit self,
+  size: Size,
+  is_buffered: Bool,
+  new_size: Size,
+) -> (GroupNumber, Size) {
+  proved require @can_rebuffer(size, is_buffered, new_size)
+
+  if is_buffered { @remove_buffered(size) } else { _ = @remove_settled(size) }
+  :buffered(holder, offset) = @add(new_size) else never
+  (holder, offset)
+}
+
 // Trades a block for one of `new_size` in its payload, with one rebuild. It returns the first of
 // the groups that it has laid out afresh.
 pub fn Layout.replace(edit self, size: Size, is_buffered: Bool, new_size: Size) -> GroupNumber {

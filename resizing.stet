@@ -2,6 +2,14 @@
 
 part of tightheap
 
+// Moves a block to where a new one would go, as if it had first been freed.
+fn TightHeap.move_to_buffer(edit self, local: LocalHandle, block: Block, size: Size) {
+  (holder, offset) = @layout.rebuffer(block.size, block.buffered_in is not none, size)
+  kept = min(block.size, size)
+  if kept > 0 { @arena.copy_kept(block.offset, offset, kept, group_of(size)) }
+  @arena.relocate(local, offset, size, u8(holder))
+}
+
 // Puts a block last in its new group's payload, with one rebuild.
 fn TightHeap.move_by_rebuild(edit self, local: LocalHandle, block: Block, size: Size) {
   // The block sits out the rebuild as an empty one, and the bytes that it keeps go as cargo.

@@ -250,7 +250,12 @@ pub fn TightHeap.resize(edit self, handle: Handle, size: Size) -> Bool fails Ref
   if growth > @available_bytes() { fail :no_room(growth, @available_bytes()) }
   if growth == 0 { return true }
 
-  @move_by_rebuild(local, block, size)
+  if @layout.can_rebuffer(block.size, block.buffered_in is not none, size) {
+    @move_to_buffer(local, block, size)
+  } else {
+    @move_by_rebuild(local, block, size)
+  }
+
   if growth > 0 {
     edit bytes = @bytes(handle) else never
     bytes[block.size..].fill(0)

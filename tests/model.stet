@@ -104,7 +104,7 @@ pub fn Model.resize(edit self, id: Int, size: Int) -> Bool {
   was = Item { id, size: @sizes.get(id) else return false }
   now = Item { id, size }
   @sizes[id] = size
-  if size != was.size { @move_by_rebuild(was, now) }
+  if size != was.size and not @move_to_buffer(was, now) { @move_by_rebuild(was, now) }
   true
 }
 
@@ -116,6 +116,21 @@ fn Model.substitute(edit self, was: Item, items: [Item]) {
       if entry == :block(was) { items.map(item => Entry.block(item)) } else { [entry] }
     })
   }
+}
+
+// It tries the move on a copy, and returns false if the buffers had no room.
+fn Model.move_to_buffer(edit self, was: Item, now: Item) -> Bool {
+  var moved = copy self
+  moved.substitute(was, [Item { id: nobody, size: was.size }])
+  if @groups[size_group(was.size)].payload.has(was) and not moved.absorb(:deletion(was)) {
+    return false
+  }
+
+  if not moved.absorb(:block(now)) { return false }
+  kept = min(was.size, now.size)
+  if kept > 0 { moved.groups[size_group(now.size)].count(1, kept) }
+  self = moved
+  true
 }
 
 fn Model.move_by_rebuild(edit self, was: Item, now: Item) {

@@ -1,7 +1,7 @@
 // Where a resized block goes, and what that costs, case by case.
 
 import random
-import tightheap { Handle, Slack, TightHeap }
+import tightheap { Handle, Location, Slack, TightHeap }
 
 // A heap at 10% slack. Its blocks are named by the order in which they were added, and all of their
 // contents are checked after every call.
@@ -80,4 +80,46 @@ test "a buffered block is copied twice by its rebuild, and only the bytes that i
   var case = Case([840, 32])
   expect case.resize(1, 20) == [5, 6, 7, 8, 9, 10]
   expect case.offsets() == [20, 0] and case.copies(5) == (2, 40) and case.copies(10) == (1, 840)
+}
+
+fn Case.buffer_used(self, group: Int) -> Int { @heap.groups()[group].buffer_used }
+
+test "a block moves to a buffer only if that has room for it as well as its hole" {
+  var roomy = Case([100, 4200], region_size: 11_000)
+  expect roomy.resize(0, 50) == [] and roomy.buffer_used(13) == 150
+
+  // The buffer's 200 bytes would take either. The hole that wasn't recorded plays no further part.
+  var tight = Case([100, 4200], region_size: 11_000)
+  expect tight.resize(0, 128) == [7, 8, 9, 10, 11, 12, 13, 14] and tight.buffer_used(13) == 0
+}
+
+test "a block can be emptied and grown again, and shows nothing of what it lost" {
+  var heap = TightHeap(1100, Slack.percent(10), id: 1)
+  handle = heap.store("secret")
+  expect heap.resize(handle, 0)
+  expect heap.location(handle) == Location { offset: 0, size: 0, group: 0, buffered_in: 0 }
+  expect heap.bytes(handle)?.size == 0 and heap.block_count() == 1 and heap.span() == 0
+  expect heap.resize(handle, 6) and heap.bytes(handle) == [0, 0, 0, 0, 0, 0]
+  expect heap.groups().all(group => group.counts.moves == 0)
+
+  var other = TightHeap(1100, Slack.percent(10), id: 2)
+  own = other.store("its own")
+  expect_no_resize(edit other, handle)
+  expect other.bytes(own) == "its own".bytes
+
+  expect heap.free(handle)
+  expect_no_resize(edit heap, handle)
+}
+
+fn expect_no_resize(edit heap: TightHeap, handle: Handle) {
+  before = (heap.groups(), heap.span(), heap.live_bytes(), heap.block_count())
+  for size in [3, 5000, 1 << 56] { expect not heap.resize(handle, size) }
+  expect (heap.groups(), heap.span(), heap.live_bytes(), heap.block_count()) == before
+}
+
+test "an empty block moves in and out of a buffer without being copied" {
+  var case = Case([840, 0])
+  expect case.resize(1, 8) == [] and case.offsets() == [0, 840]
+  expect case.resize(1, 0) == [] and case.offsets() == [0, 0] and case.buffer_used(10) == 8
+  expect case.copies(0) == (0, 0) and case.copies(4) == (0, 0)
 }
