@@ -130,6 +130,9 @@ pub fn Arena.remove(edit self, handle: Handle) -> Block? {
   block
 }
 
+// Moves a live block's end, without setting any bytes that it gains. It stays in its size group.
+pub fn Arena.resize(edit self, handle: Handle, size: Size) { @blocks.resize(handle, size) }
+
 // Gives a live block a new size, and a place after the others in a payload or buffer, without
 // setting its bytes.
 pub fn Arena.relocate(edit self, handle: Handle, offset: Size, size: Size, buffered_in: u8?) {

@@ -137,28 +137,29 @@ pub fn Layout.add(edit self, size: Size) -> Placement {
   :rebuilt(first, @groups[own].buffer_start() - size)
 }
 
-// Forgets a block that's in a buffer. Its room there stays taken, and so is its own record.
-pub fn Layout.remove_buffered(edit self, size: Size) {
-  proved require group_of(size) < @groups.size and size <= @groups[group_of(size)].buffered
-  claim @live == old @live - size
-  claim gains(old @groups, @groups, size, -size) and keeps_places(old @groups, @groups)
+// Forgets `cut` bytes of a block of this size that's in a buffer. Their room there stays taken, and
+// so is its own record.
+pub fn Layout.remove_buffered(edit self, size: Size, cut: Size) {
+  proved require group_of(size) < @groups.size and cut <= @groups[group_of(size)].buffered
+  claim @live == old @live - cut
+  claim gains(old @groups, @groups, size, -cut) and keeps_places(old @groups, @groups)
   claim every number, group in @groups { group.settled == (old @groups)[number].settled }
 
-  @live -= size
-  @groups[group_of(size)].buffered -= size
+  @live -= cut
+  @groups[group_of(size)].buffered -= cut
 }
 
-// Forgets a block that's in a payload, and records its hole in a buffer. If none has room, it
-// returns the first of the groups that it has laid out afresh.
-pub fn Layout.remove_settled(edit self, size: Size) -> GroupNumber? {
-  proved require group_of(size) < @groups.size and size <= @groups[group_of(size)].settled
-  claim (result is not none) == overflows(old @groups, size.bit_width(), size)
+// Forgets `cut` bytes of a block of this size that's in a payload, and records their hole in a
+// buffer. If none has room, it returns the first of the groups that it has laid out afresh.
+pub fn Layout.remove_settled(edit self, size: Size, cut: Size) -> GroupNumber? {
+  proved require group_of(size) < @groups.size and cut <= @groups[group_of(size)].settled
+  claim (result is not none) == overflows(old @groups, size.bit_width(), cut)
   claim if result is some(first) { spares(old @groups, @groups, first) }
-  claim @live == old @live - size
+  claim @live == old @live - cut
 
   // What the blocks need in order to follow.
-  claim gains(old @groups, @groups, size, -size)
-  claim (result else @groups.size) == (old self).first_rebuilt(size)
+  claim gains(old @groups, @groups, size, -cut)
+  claim (result else @groups.size) == (old self).first_rebuilt_for(group_of(size), cut)
   claim if result is some(first) {
     first <= group_of(size) and is_rebuilt(old @groups, @groups, first)
   } else {
@@ -168,11 +169,11 @@ pub fn Layout.remove_settled(edit self, size: Size) -> GroupNumber? {
 
   own = group_of(size)
   proof live_grows(@groups, own, @groups.size)
-  @live -= size
-  @groups[own].settled -= size
-  if buffer_with_room(@groups, own, size) is some(holder) {
+  @live -= cut
+  @groups[own].settled -= cut
+  if buffer_with_room(@groups, own, cut) is some(holder) {
     edit group = @groups[holder]
-    group.recorded += size
+    group.recorded += cut
     group.lowest = min(group.lowest, own)
     return none
   }
@@ -205,7 +206,7 @@ pub fn Layout.rebuffer(
 ) -> (GroupNumber, Size) {
   proved require @can_rebuffer(size, is_buffered, new_size)
 
-  if is_buffered { @remove_buffered(size) } else { _ = @remove_settled(size) }
+  if is_buffered { @remove_buffered(size, cut: size) } else { _ = @remove_settled(size, cut: size) }
   :buffered(holder, offset) = @add(new_size) else never
   (holder, offset)
 }
@@ -320,7 +321,11 @@ spec fn last_boundary(groups: [Group], own: Int) -> Int {
 // Returns the first group that's rebuilt to find room for a new block or a hole of this size, or
 // the number of groups if a buffer has room.
 pub spec fn Layout.first_rebuilt(self, size: Size) -> Int {
-  own = group_of(size)
+  @first_rebuilt_for(group_of(size), size)
+}
+
+// The same, for any number of bytes that belong to group `own`.
+pub spec fn Layout.first_rebuilt_for(self, own: Int, size: Int) -> Int {
   if overflows(@groups, own, size) { last_boundary(@groups, own) } else { @groups.size }
 }
 

@@ -2,6 +2,26 @@
 
 part of tightheap
 
+// Cuts a block down within its size group, and treats the rest as a freed block's bytes.
+fn TightHeap.shrink_in_place(edit self, local: LocalHandle, block: Block, size: Size) {
+  cut = block.size - size
+  @arena.resize(local, size)
+  if block.buffered_in is not none {
+    @layout.remove_buffered(size, cut)
+    return
+  }
+
+  old_span = @layout.span()
+  if @layout.remove_settled(size, cut) is some(first) {
+    @arena.rebuild(
+      @layout.groups,
+      first,
+      max(old_span, @layout.span()),
+      proof_only(old @layout.groups),
+    )
+  }
+}
+
 // Moves a block to where a new one would go, as if it had first been freed.
 fn TightHeap.move_to_buffer(edit self, local: LocalHandle, block: Block, size: Size) {
   (holder, offset) = @layout.rebuffer(block.size, block.buffered_in is not none, size)

@@ -222,12 +222,12 @@ pub fn TightHeap.free(edit self, handle: Handle) -> Bool {
   proof if @arena.blocks.has(local) { @arena.blocks.is_counted(local) }
   block = @arena.remove(local) else return false
   if block.buffered_in is not none {
-    @layout.remove_buffered(block.size)
+    @layout.remove_buffered(block.size, cut: block.size)
     return true
   }
 
   old_span = @layout.span()
-  if @layout.remove_settled(block.size) is some(first) {
+  if @layout.remove_settled(block.size, cut: block.size) is some(first) {
     proof lifted_blocks_fit(old @layout, @layout, first)
     @arena.rebuild(
       @layout.groups,
@@ -250,7 +250,10 @@ pub fn TightHeap.resize(edit self, handle: Handle, size: Size) -> Bool fails Ref
   if growth > @available_bytes() { fail :no_room(growth, @available_bytes()) }
   if growth == 0 { return true }
 
-  if @layout.can_rebuffer(block.size, block.buffered_in is not none, size) {
+  keeps_group = group_of(size) == group_of(block.size)
+  if keeps_group and growth < 0 {
+    @shrink_in_place(local, block, size)
+  } else if @layout.can_rebuffer(block.size, block.buffered_in is not none, size) {
     @move_to_buffer(local, block, size)
   } else {
     @move_by_rebuild(local, block, size)

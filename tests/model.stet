@@ -7,13 +7,11 @@ pub data Item { id: Int, size: Int }
 const nobody = -1
 
 // What takes up a buffer's room: a block, live or not, or the record of a hole in a payload.
-type Entry = block(Item) | deletion(Item)
+// `group` is the size group of the block that it came from.
+data Entry { item: Item, group: Int, is_hole: Bool = false }
 
-fn Entry.item(self) -> Item {
-  match self {
-    :block(item) | :deletion(item) => item
-  }
-}
+fn Entry.block(item: Item) -> Entry { Entry { item, group: size_group(item.size) } }
+fn Entry.hole(item: Item) -> Entry { Entry { ..Entry.block(item), is_hole: true } }
 
 pub type Group {
   payload: List<Item> = [],
@@ -25,7 +23,7 @@ pub type Group {
 }
 
 pub fn Group.payload_size(self) -> Int { @payload.sum(item => item.size) }
-pub fn Group.buffer_used(self) -> Int { @buffer.sum(entry => entry.item().size) }
+pub fn Group.buffer_used(self) -> Int { @buffer.sum(entry => entry.item.size) }
 
 pub data Spot { offset: Int, buffered_in: Int? }
 
@@ -75,9 +73,9 @@ pub fn Model.spots(self) -> Map<Int, Spot> {
 
     end = offset + group.buffer_size
     for entry in group.buffer {
-      :block(item) = entry else continue
-      spots[item.id] = Spot { offset, buffered_in: number }
-      offset += item.size
+      if entry.is_hole { continue }
+      spots[entry.item.id] = Spot { offset, buffered_in: number }
+      offset += entry.item.size
     }
 
     offset = end
@@ -89,14 +87,14 @@ pub fn Model.spots(self) -> Map<Int, Spot> {
 pub fn Model.add(edit self, id: Int, size: Int) {
   @sizes[id] = size
   item = Item { id, size }
-  if not @absorb(:block(item)) { @rebuild(size_group(item.size), [item]) }
+  if not @absorb(Entry.block(item)) { @rebuild(size_group(item.size), [item]) }
 }
 
 pub fn Model.remove(edit self, id: Int) -> Bool {
   size = @sizes.swap_remove(id) else return false
   item = Item { id, size }
   own = size_group(item.size)
-  if @groups[own].payload.has(item) and not @absorb(:deletion(item)) { @rebuild(own, []) }
+  if @groups[own].payload.has(item) and not @absorb(Entry.hole(item)) { @rebuild(own, []) }
   true
 }
 
@@ -104,7 +102,15 @@ pub fn Model.resize(edit self, id: Int, size: Int) -> Bool {
   was = Item { id, size: @sizes.get(id) else return false }
   now = Item { id, size }
   @sizes[id] = size
-  if size != was.size and not @move_to_buffer(was, now) { @move_by_rebuild(was, now) }
+  if size == was.size { return true }
+
+  keeps_group = size_group(size) == size_group(was.size)
+  if keeps_group and size < was.size {
+    @shrink(was, now)
+  } else if not @move_to_buffer(was, now) {
+    @move_by_rebuild(was, now)
+  }
+
   true
 }
 
@@ -113,8 +119,17 @@ fn Model.substitute(edit self, was: Item, items: [Item]) {
   for edit group in @groups {
     group.payload = group.payload.flat_map(item => if item == was { copy items } else { [item] })
     group.buffer = group.buffer.flat_map(entry => {
-      if entry == :block(was) { items.map(item => Entry.block(item)) } else { [entry] }
+      if entry == Entry.block(was) { items.map(item => Entry { ..entry, item }) } else { [entry] }
     })
+  }
+}
+
+fn Model.shrink(edit self, was: Item, now: Item) {
+  own = size_group(was.size)
+  cut = Item { id: nobody, size: was.size - now.size }
+  @substitute(was, [now, cut])
+  if @groups[own].payload.has(now) and not @absorb(Entry { item: cut, group: own, is_hole: true }) {
+    @rebuild(own, [])
   }
 }
 
@@ -122,11 +137,11 @@ fn Model.substitute(edit self, was: Item, items: [Item]) {
 fn Model.move_to_buffer(edit self, was: Item, now: Item) -> Bool {
   var moved = copy self
   moved.substitute(was, [Item { id: nobody, size: was.size }])
-  if @groups[size_group(was.size)].payload.has(was) and not moved.absorb(:deletion(was)) {
+  if @groups[size_group(was.size)].payload.has(was) and not moved.absorb(Entry.hole(was)) {
     return false
   }
 
-  if not moved.absorb(:block(now)) { return false }
+  if not moved.absorb(Entry.block(now)) { return false }
   kept = min(was.size, now.size)
   if kept > 0 { moved.groups[size_group(now.size)].count(1, kept) }
   self = moved
@@ -140,7 +155,7 @@ fn Model.move_by_rebuild(edit self, was: Item, now: Item) {
   payload_blocks = @groups.flat_map(group => group.payload.filter(item => @sizes.has(item.id)))
   @substitute(was, [Item { id: nobody, size: was.size }])
   if now.size == 0 {
-    @groups[0].buffer.push(:block(now))
+    @groups[0].buffer.push(Entry.block(now))
     @rebuild(size_group(was.size), [])
     return
   }
@@ -186,8 +201,8 @@ fn Group.count(edit self, copies: Int, size: Int) {
 }
 
 fn Model.absorb(edit self, entry: Entry) -> Bool {
-  for edit group in @groups[size_group(entry.item().size)..] {
-    if group.buffer_used() + entry.item().size <= group.buffer_size {
+  for edit group in @groups[entry.group..] {
+    if group.buffer_used() + entry.item.size <= group.buffer_size {
       group.buffer.push(entry)
       return true
     }
@@ -199,15 +214,13 @@ fn Model.absorb(edit self, entry: Entry) -> Bool {
 // `swapped` has the offsets of any blocks that have just been passed by a resized one.
 fn Model.rebuild(edit self, overflowed: Int, incoming: [Item], swapped: Map<Int, Int> = Map()) {
   var first = overflowed
-  while @groups[first..].any(g => g.buffer.any(entry => size_group(entry.item().size) < first)) {
-    first -= 1
-  }
+  while @groups[first..].any(g => g.buffer.any(entry => entry.group < first)) { first -= 1 }
 
   before = @spots()
   var arrivals = List<Item>()
   for edit group in @groups[first..] {
     for entry in group.buffer {
-      if entry is :block(item) { arrivals.push(item) }
+      if not entry.is_hole { arrivals.push(entry.item) }
     }
 
     group.buffer = []

@@ -123,3 +123,27 @@ test "an empty block moves in and out of a buffer without being copied" {
   expect case.resize(1, 0) == [] and case.offsets() == [0, 0] and case.buffer_used(10) == 8
   expect case.copies(0) == (0, 0) and case.copies(4) == (0, 0)
 }
+
+test "bytes that are cut off are recorded as a hole, until the buffer is full" {
+  var case = Case([420])
+  expect case.resize(0, 410) == [] and case.heap.span() == 440 and case.buffer_used(9) == 10
+  expect case.resize(0, 399) == [9, 10] and case.heap.span() == 418
+  expect case.resize(0, 420) == [9, 10] and case.heap.span() == 440
+  expect case.heap.bytes(case.handles[0]) is some(bytes) and bytes[399..] == [0; 21]
+}
+
+test "a larger group's buffer records a cut, and then takes the block and its hole" {
+  var case = Case([100, 4200], region_size: 11_000)
+  expect case.resize(0, 90) == [] and case.offsets()[0] == 0 and case.buffer_used(13) == 10
+  expect case.heap.span() == 4504
+  expect case.resize(0, 50) == [] and case.buffer_used(13) == 150 and case.copies(6) == (1, 50)
+  expect case.heap.location(case.handles[0])
+    == Location { offset: 4304, size: 50, group: 6, buffered_in: 13 }
+  expect case.heap.span() == 4504
+}
+
+test "a block that shrinks within its group keeps its place in the order" {
+  var case = Case([500, 300])
+  expect case.resize(0, 256) == [9, 10] and case.offsets() == [0, 256]
+  expect case.copies(9) == (1, 300)
+}
