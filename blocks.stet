@@ -27,6 +27,11 @@ pub type Block {
   generation: u32,
 }
 
+// Returns the group whose buffer or payload the block is in.
+pub fn Block.holder(self) -> Int {
+  if @buffered_in is some(holder) { holder } else { group_of(@size) }
+}
+
 fn Block.is_live(self) -> Bool { @generation % 2 == 0 }
 
 // A slot that gets here is never used again, since starting over would revive its old handles.

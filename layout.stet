@@ -185,6 +185,22 @@ pub fn Layout.remove_settled(edit self, size: Size, cut: Size) -> GroupNumber? {
   first
 }
 
+// Lengthens a block of this size into the room of `holder`'s buffer, which it has to touch. If the
+// block is in the payload, that gains what the buffer loses.
+pub fn Layout.extend(edit self, size: Size, is_buffered: Bool, holder: GroupNumber, growth: Size) {
+  own = group_of(size)
+  @live += growth
+  if is_buffered {
+    @groups[own].buffered += growth
+    @groups[holder].filled += growth
+  } else {
+    edit group = @groups[own]
+    group.settled += growth
+    group.payload_size += growth
+    group.buffer_size -= growth
+  }
+}
+
 // Whether the buffers have room for a block's hole, if it needs one, and then for a new block.
 pub fn Layout.can_rebuffer(self, size: Size, is_buffered: Bool, new_size: Size) -> Bool {
   hole_holder = if is_buffered { none } else { buffer_with_room(@groups, group_of(size), size) }

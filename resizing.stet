@@ -22,6 +22,19 @@ fn TightHeap.shrink_in_place(edit self, local: LocalHandle, block: Block, size: 
   }
 }
 
+// Whether a block ends just where a buffer's next block would begin, and that has room. It can only
+// be the buffer that the block is in or that follows its payload, as any other with room comes
+// after a payload that isn't empty.
+fn TightHeap.can_grow_in_place(self, block: Block, growth: Int) -> Bool {
+  holder = @layout.groups[block.holder()]
+  block.offset + block.size == holder.next_offset() and growth <= holder.room()
+}
+
+fn TightHeap.grow_in_place(edit self, local: LocalHandle, block: Block, size: Size) {
+  @layout.extend(size, block.buffered_in is not none, block.holder(), size - block.size)
+  @arena.resize(local, size)
+}
+
 // Moves a block to where a new one would go, as if it had first been freed.
 fn TightHeap.move_to_buffer(edit self, local: LocalHandle, block: Block, size: Size) {
   (holder, offset) = @layout.rebuffer(block.size, block.buffered_in is not none, size)

@@ -253,6 +253,8 @@ pub fn TightHeap.resize(edit self, handle: Handle, size: Size) -> Bool fails Ref
   keeps_group = group_of(size) == group_of(block.size)
   if keeps_group and growth < 0 {
     @shrink_in_place(local, block, size)
+  } else if keeps_group and @can_grow_in_place(block, growth) {
+    @grow_in_place(local, block, size)
   } else if @layout.can_rebuffer(block.size, block.buffered_in is not none, size) {
     @move_to_buffer(local, block, size)
   } else {

@@ -107,7 +107,7 @@ pub fn Model.resize(edit self, id: Int, size: Int) -> Bool {
   keeps_group = size_group(size) == size_group(was.size)
   if keeps_group and size < was.size {
     @shrink(was, now)
-  } else if not @move_to_buffer(was, now) {
+  } else if not (keeps_group and @grow(was, now)) and not @move_to_buffer(was, now) {
     @move_by_rebuild(was, now)
   }
 
@@ -131,6 +131,24 @@ fn Model.shrink(edit self, was: Item, now: Item) {
   if @groups[own].payload.has(now) and not @absorb(Entry { item: cut, group: own, is_hole: true }) {
     @rebuild(own, [])
   }
+}
+
+// It tries every buffer, and returns false if the block can't grow into any.
+fn Model.grow(edit self, was: Item, now: Item) -> Bool {
+  spot = @spots()[was.id]
+  growth = now.size - was.size
+  for number in 0..@groups.size {
+    group = @groups[number]
+    handed_out = group.buffer.sum(entry => if entry.is_hole { 0 } else { entry.item.size })
+    if spot.offset + was.size == @payload_end(number) + handed_out
+        and group.buffer_used() + growth <= group.buffer_size {
+      if spot.buffered_in is none { @groups[number].buffer_size -= growth }
+      @substitute(was, [now])
+      return true
+    }
+  }
+
+  false
 }
 
 // It tries the move on a copy, and returns false if the buffers had no room.

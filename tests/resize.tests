@@ -147,3 +147,58 @@ test "a block that shrinks within its group keeps its place in the order" {
   expect case.resize(0, 256) == [9, 10] and case.offsets() == [0, 256]
   expect case.copies(9) == (1, 300)
 }
+
+test "a block grows into its buffer, and then by rebuilds until the heap is full" {
+  var case = Case([420])
+  before = case.heap.groups()
+  expect case.resize(0, 420) == [] and case.heap.groups() == before and case.heap.span() == 440
+
+  expect case.resize(0, 440) == [] and case.offsets() == [0]
+  expect case.heap.groups()[9].payload_size == 440 and case.heap.groups()[9].buffer_size == 0
+  expect case.resize(0, 441) == [9, 10] and case.offsets() == [0] and case.heap.span() == 462
+  expect case.resize(0, 1000) == [9, 10] and case.heap.span() == 1047
+
+  full = case.heap.groups()
+  expect case.heap.resize(case.handles[0], 1001) fails :no_room(1, 0)
+  expect case.heap.resize(case.handles[0], 1 << 56) fails :no_room(_, 0)
+  case.check_contents()
+  expect case.heap.groups() == full and full.all(group => group.counts.moves == 0)
+  expect case.heap.location(case.handles[0])
+    == Location { offset: 0, size: 1000, group: 10, buffered_in: none }
+}
+
+test "a buffered block grows in place only while it ends where the next would begin" {
+  var case = Case([840, 8])
+  expect case.heap.location(case.handles[1])
+    == Location { offset: 840, size: 8, group: 4, buffered_in: 10 }
+  for (size, offset, used, group_4, group_5) in [
+    (12, 840, 12, (0, 0), (0, 0)),
+    (9, 840, 12, (0, 0), (0, 0)),
+    (10, 852, 22, (1, 9), (0, 0)),
+    (16, 862, 38, (1, 9), (1, 10)),
+    (17, 862, 39, (1, 9), (1, 10)),
+  ] {
+    expect case.resize(1, size) == [] and case.offsets() == [0, offset]
+    expect case.buffer_used(10) == used and case.copies(4) == group_4 and case.copies(5) == group_5
+  }
+}
+
+test "a recorded hole takes up a buffer's room, but doesn't stop a block from touching it" {
+  var case = Case([400, 440])
+  expect case.resize(0, 390) == [] and case.buffer_used(9) == 10
+  expect case.resize(1, 470) == [] and case.offsets() == [0, 400]
+  expect case.resize(1, 471) == [9, 10] and case.offsets() == [0, 390]
+}
+
+test "a volume that grows by slices is never copied, though the larger blocks are" {
+  (larger, rebuilds, copied) = each((4, 13, 10_649_600), (0, 13, 0))
+  var case = Case(List.filled(larger, 204_800) + [51_200], region_size: 2_097_152)
+  before = case.heap.groups().sum(group => group.counts.bytes_copied)
+  var rebuilt = 0
+  for slices in 1..=100 {
+    if not case.resize(larger, 51_200 + 512 * slices).is_empty() { rebuilt += 1 }
+  }
+
+  expect rebuilt == rebuilds and case.copies(16) == (0, 0) and case.copies(17) == (0, 0)
+  expect case.heap.groups().sum(group => group.counts.bytes_copied) - before == copied
+}
