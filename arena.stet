@@ -115,7 +115,7 @@ pub fn Arena.remove(edit self, handle: Handle) -> Block? {
       :buffer(holder),
       handle,
     )
-    @buffers[holder].note_freed(@blocks)
+    @buffers[holder].note_freed(@blocks, @positions)
   } else {
     proof live_ones_are_listed(
       @payloads[block.group()].handles,
@@ -124,7 +124,7 @@ pub fn Arena.remove(edit self, handle: Handle) -> Block? {
       :payload(block.group()),
       handle,
     )
-    @payloads[group_of(block.size)].note_freed(@blocks)
+    @payloads[group_of(block.size)].note_freed(@blocks, @positions)
   }
 
   block

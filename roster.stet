@@ -43,12 +43,14 @@ pub inline fn Roster.look_ahead(self, at: Size, blocks: Blocks) {
 }
 
 // Notes that one of the blocks has left `blocks`. A large buffer can see millions of small blocks
-// come and go between rebuilds, so freed handles are never allowed to outnumber live ones.
-pub fn Roster.note_freed(edit self, blocks: Blocks) {
+// come and go between rebuilds, so freed handles are never allowed to outnumber live ones. Once
+// there are `positions`, only half as many are allowed, which makes up for their memory.
+pub fn Roster.note_freed(edit self, blocks: Blocks, positions: Positions) {
   claim @handles == old @handles or @handles == (old @handles).filter(handle => blocks.has(handle))
 
   @freed += 1
-  if @freed > @handles.size / 2 {
+  most_freed = if positions.is_empty() { @handles.size / 2 } else { @handles.size / 3 }
+  if @freed > most_freed {
     @handles.retain(handle => blocks.has(handle))
     @handles.shrink_to_fit()
     @freed = 0
@@ -62,7 +64,7 @@ pub fn Roster.strike(edit self, handle: Handle, blocks: Blocks, edit positions: 
 
   at = @position_of(handle, blocks, edit positions)
   @handles[at] = Handle.blank()
-  @note_freed(blocks)
+  @note_freed(blocks, positions)
 }
 
 // Positions are only noted once one is wanted, so a heap that never resizes pays nothing for them.

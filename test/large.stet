@@ -1,5 +1,5 @@
 // Runs a million small blocks and a few hundred megabytes of large ones through one heap, checking
-// the span after every call and each block's contents when it's freed.
+// the span after every call and each block's contents when it's resized or freed.
 
 import random
 import tightheap { Handle, Slack, TightHeap }
@@ -32,6 +32,21 @@ fn free(edit heap: TightHeap, kept: Kept) {
   check_span(heap)
 }
 
+// Resizes a block, and then gives it new contents.
+fn resize(edit heap: TightHeap, edit kept: Kept, size: Size) {
+  var expected = contents(kept.size, kept.seed)
+  expected.truncate(size)
+  expected.grow_to(size, 0)
+  if not heap.resize(kept.handle, size) or heap.bytes(kept.handle) != expected[..] {
+    fail Broken { rule: "a resized block was damaged or lost" }
+  }
+
+  kept.size = size
+  kept.seed += 1
+  if edit heap.bytes(kept.handle) is some(bytes) { bytes.copy_from(contents(size, kept.seed)) }
+  check_span(heap)
+}
+
 fn main() {
   var heap = TightHeap(1 << 30, Slack.percent(25), id: 1), rng = random.new(7)
   var blocks = List.filled_by(1_000_000, _ => add(edit heap, edit rng))
@@ -39,6 +54,17 @@ fn main() {
     at = rng.below(blocks.size)
     free(edit heap, blocks[at])
     blocks[at] = add(edit heap, edit rng)
+  }
+
+  // Resizing in order would take hours if each block had to be searched for, as empty ones would
+  // be.
+  for edit kept in blocks {
+    resize(edit heap, edit kept, if kept.size < 8 { 0 } else { kept.size / 2 })
+  }
+
+  for at in reverse 0..blocks.size {
+    size = blocks[at].size
+    resize(edit heap, edit blocks[at], size + 1 + rng.below(size + 1))
   }
 
   Console.print("{heap.live_bytes()} live bytes in a span of {heap.span()}")

@@ -43,6 +43,23 @@ fn Trial.free(edit self, id: Int) {
   @compare()
 }
 
+// It keeps its marks, and gets new ones where it has grown.
+fn Trial.resize(edit self, id: Int, size: Size) {
+  kept = min(@model.sizes[id], size)
+  check(@heap.resize(@handles[id], size) and @model.resize(id, size), "a live block can be resized")
+  edit bytes = @heap.bytes(@handles[id]) else fail Broken { rule: "a resized block is found" }
+  for at in marked_places(size) {
+    if at >= kept { check(bytes[at] == 0, "added bytes are zeros") }
+  }
+
+  // A block's last byte is always marked, so a new last byte has to be.
+  for at in marked_places(size) {
+    if at >= min(kept, size - 1) { bytes[at] = mark(id, at) }
+  }
+
+  @compare()
+}
+
 fn Trial.offset(self, id: Int) -> Int {
   @heap.location(@handles[id])?.offset else fail Broken { rule: "a live block is found" }
 }
@@ -92,10 +109,21 @@ fn move_from_a_high_offset(edit trial: Trial) {
   check(trial.offset(ids[4]) < 4 * gib, "that block has moved down")
 }
 
+// One block passes the others, and grows until the heap is full. It's then cropped, and passes
+// back.
+fn resize_past_the_others(edit trial: Trial) {
+  volume = trial.add(900 * mib)
+  trial.resize(volume, 900 * mib + trial.heap.available_bytes())
+  check(trial.offset(volume) > 4 * gib, "the volume has passed the others")
+  trial.resize(volume, 300 * mib)
+  check(trial.offset(volume) == 0, "the volume has passed back")
+}
+
 fn main() {
   heap = TightHeap(6 * gib, Slack(1, 9), id: 1)
   model = Model(Fraction { numerator: 1, denominator: 9 }, heap.groups().size)
   var trial = Trial { heap, model }
   move_a_huge_block(edit trial)
   move_from_a_high_offset(edit trial)
+  resize_past_the_others(edit trial)
 }

@@ -29,6 +29,25 @@ test "bookkeeping stays as stated, however many blocks have come and gone" {
   expect heap.groups()[1].counts.rebuilds == 0
 }
 
+test "bookkeeping stays as stated, however often blocks are resized" {
+  region_size = 3_000_000
+  (small, large) = each((0, 1), (1, 2))
+  var heap = TightHeap(region_size, Slack.percent(25), id: 1), rng = random.new(1)
+  _ = heap.allocate(2_000_000)
+  handles = List.filled_by(2000, _ => heap.allocate(small))
+  for round in 0..50_000 {
+    expect heap.resize(
+      handles[rng.below(handles.size)],
+      if rng.chance(0.5) { small } else { large },
+    )
+    if round % 100 == 0 {
+      expect bookkeeping(heap, region_size) <= 44 * heap.block_count() + 256 * heap.groups().size
+    }
+  }
+
+  expect heap.groups()[2].counts.rebuilds == 0
+}
+
 test "the smallest heaps' bookkeeping is as stated too" {
   region_size = each(0, 1, 2, 3, 8, 100)
   var heap = TightHeap(region_size, Slack.percent(0), id: 1)
@@ -94,4 +113,15 @@ test "a block that just misses every buffer costs several times as much" {
   rounds = 100
   for _ in 0..rounds { _ = heap.free(heap.allocate(size)) }
   expect (bytes_copied(heap) - before).ceil_div(rounds * size) == copies
+}
+
+test "two volumes that grow by turns in one size group cost far more than one" {
+  (volumes, copies) = each((1, 0), (2, 711))
+  var heap = TightHeap(2_097_152, Slack.percent(10), id: 1)
+  handles = List.filled_by(volumes, _ => heap.allocate(65_536))
+  for slices in 1..=100 {
+    for handle in handles { expect heap.resize(handle, 65_536 + 512 * slices) }
+  }
+
+  expect bytes_copied(heap) / (volumes * 100 * 512) == copies
 }
