@@ -117,7 +117,14 @@ pub fn Blocks.move(edit self, handle: Handle, offset: Size, buffered_in: u8?) {
 
 // Notes that a live block now has another size.
 pub fn Blocks.resize(edit self, handle: Handle, size: Size) {
+  spec was = (old self).at(handle)
+
   proved require @has(handle)
+  claim never panics
+  claim @has(handle) and @at(handle).size == size
+  claim @at(handle).offset == was.offset and @at(handle).buffered_in == was.buffered_in
+  claim only_changes(old self, self, handle) and @count == old @count
+  claim totals_trade(old self, self, handle)
 
   @slots[handle.index].size = size
 }
@@ -211,7 +218,7 @@ spec fn Block.live_size(self) -> Int {
   if @is_live() { @size } else { 0 }
 }
 
-spec fn Block.size_in(self, group: Int) -> Int {
+pub spec fn Block.size_in(self, group: Int) -> Int {
   if group_of(@size) == group { @live_size() } else { 0 }
 }
 
@@ -233,5 +240,17 @@ pub spec fn totals_gain(
       and after.settled_bytes(group)
         == before.settled_bytes(group)
           + (if group == group_of(size) and buffered_in is none { gain } else { 0 })
+  }
+}
+
+// Whether the totals count one live block as it is now, in place of what it was.
+pub spec fn totals_trade(before: Blocks, after: Blocks, handle: Handle) -> Bool {
+  if not (before.has(handle) and after.has(handle)) { return false }
+  was = before.at(handle)
+  now = after.at(handle)
+  after.live_bytes() == before.live_bytes() - was.size + now.size and every group: GroupNumber {
+    after.group_bytes(group) == before.group_bytes(group) - was.size_in(group) + now.size_in(group)
+      and after.settled_bytes(group)
+        == before.settled_bytes(group) - was.settled_in(group) + now.settled_in(group)
   }
 }

@@ -48,6 +48,9 @@ pub type Layout {
   claim @live <= @capacity and @live == live_below(@groups, @groups.size)
   claim are_in_line(@groups) and buffers_are_sound(@groups, @slack)
   claim holes_are_recorded(@groups)
+
+  // Empty blocks never get past group 0's buffer.
+  claim every number, group in @groups { (group.lowest == 0) == (number == 0) }
   claim every method {
     @slack == old @slack and @region_size == old @region_size and @capacity == old @capacity
   }
@@ -143,7 +146,10 @@ pub fn Layout.remove_buffered(edit self, size: Size, cut: Size) {
   proved require group_of(size) < @groups.size and cut <= @groups[group_of(size)].buffered
   claim @live == old @live - cut
   claim gains(old @groups, @groups, size, -cut) and keeps_places(old @groups, @groups)
-  claim every number, group in @groups { group.settled == (old @groups)[number].settled }
+  claim every number, group in @groups {
+    was = (old @groups)[number]
+    group.settled == was.settled and group.filled == was.filled and group.room() == was.room()
+  }
 
   @live -= cut
   @groups[group_of(size)].buffered -= cut
@@ -153,6 +159,7 @@ pub fn Layout.remove_buffered(edit self, size: Size, cut: Size) {
 // buffer. If none has room, it returns the first of the groups that it has laid out afresh.
 pub fn Layout.remove_settled(edit self, size: Size, cut: Size) -> GroupNumber? {
   proved require group_of(size) < @groups.size and cut <= @groups[group_of(size)].settled
+  proved require cut <= size
   claim (result is not none) == overflows(old @groups, size.bit_width(), cut)
   claim if result is some(first) { spares(old @groups, @groups, first) }
   claim @live == old @live - cut
@@ -163,8 +170,12 @@ pub fn Layout.remove_settled(edit self, size: Size, cut: Size) -> GroupNumber? {
   claim if result is some(first) {
     first <= group_of(size) and is_rebuilt(old @groups, @groups, first)
   } else {
-    keeps_places(old @groups, @groups)
-      and every number, group in @groups { group.buffered == (old @groups)[number].buffered }
+    keeps_places(old @groups, @groups) and every number, group in @groups {
+      was = (old @groups)[number]
+      group.buffered == was.buffered
+        and group.filled == was.filled
+        and group.room() == room_after_hole(old @groups, number, group_of(size), cut)
+    }
   }
 
   own = group_of(size)
@@ -188,7 +199,24 @@ pub fn Layout.remove_settled(edit self, size: Size, cut: Size) -> GroupNumber? {
 // Lengthens a block of this size into the room of `holder`'s buffer, which it has to touch. If the
 // block is in the payload, that gains what the buffer loses.
 pub fn Layout.extend(edit self, size: Size, is_buffered: Bool, holder: GroupNumber, growth: Size) {
+  proved require group_of(size) <= holder < @groups.size, is_buffered or holder == group_of(size)
+  proved require growth <= @available(), growth <= @groups[holder].room()
+  claim @live == old @live + growth and gains(old @groups, @groups, size, growth)
+  claim every number, group in @groups {
+    was = (old @groups)[number]
+    gain = if number == holder { growth } else { 0 }
+    settled_gain = if is_buffered { 0 } else { gain }
+    group.start == was.start
+      and group.end() == was.end()
+      and group.lowest == was.lowest
+      and group.next_offset() == was.next_offset() + gain
+      and group.payload_size == was.payload_size + settled_gain
+      and group.settled == was.settled + settled_gain
+  }
+
   own = group_of(size)
+  proof live_grows(@groups, own, @groups.size)
+  proof lie_in_region(self)
   @live += growth
   if is_buffered {
     @groups[own].buffered += growth
@@ -203,6 +231,8 @@ pub fn Layout.extend(edit self, size: Size, is_buffered: Bool, holder: GroupNumb
 
 // Whether the buffers have room for a block's hole, if it needs one, and then for a new block.
 pub fn Layout.can_rebuffer(self, size: Size, is_buffered: Bool, new_size: Size) -> Bool {
+  claim result == @has_room_to_move(size, is_buffered, new_size)
+
   hole_holder = if is_buffered { none } else { buffer_with_room(@groups, group_of(size), size) }
   if not is_buffered and hole_holder is none { return false }
   for number in group_of(new_size)..@groups.size {
@@ -220,7 +250,19 @@ pub fn Layout.rebuffer(
   is_buffered: Bool,
   new_size: Size,
 ) -> (GroupNumber, Size) {
-  proved require @can_rebuffer(size, is_buffered, new_size)
+  spec own = group_of(size)
+  spec new_group = group_of(new_size)
+
+  proved require @can_trade(size, is_buffered, new_size)
+  proved require @has_room_to_move(size, is_buffered, new_size)
+  claim @live == old @live - size + new_size and trades(old @groups, @groups, size, new_size)
+  claim new_group <= result.0 < @groups.size and result.1 == (old @groups)[result.0].next_offset()
+  claim keeps_places(old @groups, @groups) and @groups[result.0].lowest <= new_group
+  claim every number, group in @groups {
+    was = (old @groups)[number]
+    group.settled == was.settled - (if number == own and not is_buffered { size } else { 0 })
+      and group.filled == was.filled + (if number == result.0 { new_size } else { 0 })
+  }
 
   if is_buffered { @remove_buffered(size, cut: size) } else { _ = @remove_settled(size, cut: size) }
   :buffered(holder, offset) = @add(new_size) else never
@@ -230,12 +272,24 @@ pub fn Layout.rebuffer(
 // Trades a block for one of `new_size` in its payload, with one rebuild. It returns the first of
 // the groups that it has laid out afresh.
 pub fn Layout.replace(edit self, size: Size, is_buffered: Bool, new_size: Size) -> GroupNumber {
+  proved require @can_trade(size, is_buffered, new_size)
+  claim @live == old @live - size + new_size and trades(old @groups, @groups, size, new_size)
+  claim result == (old self).first_rebuilt_to_move(size, new_size)
+  claim is_rebuilt(old @groups, @groups, result) and group_of(new_size) < @groups.size
+  claim (size == 0 or result <= group_of(size)) and (new_size == 0 or result <= group_of(new_size))
+
   own = group_of(size)
+  proof live_grows(@groups, own, @groups.size)
+  proof groups_ascend(new_size, @capacity)
+  proof groups_ascend(min(size, new_size), max(size, new_size))
   @live += new_size - size
   if is_buffered { @groups[own].buffered -= size } else { @groups[own].settled -= size }
+  proof live_grows(@groups, group_of(new_size), @groups.size)
   @groups[group_of(new_size)].buffered += new_size
 
   first = first_affected(@groups, group_to_rebuild(size, new_size))
+  proof boundary_is_tight(old @groups, @groups, @slack, first)
+  proof @slack.less_fits(@live, @capacity, @region_size)
   lay_out(edit @groups, first, @slack)
   first
 }
@@ -251,7 +305,7 @@ fn buffer_with_room(groups: [Group], own: GroupNumber, size: Size) -> GroupNumbe
   proved require groups.size <= 64
   claim (result is none) == overflows(groups, own, size)
   claim if result is some(holder) {
-    own <= holder < groups.size and groups[holder].room() >= size
+    own <= holder < groups.size and is_earliest(groups, holder, own, size)
   }
 
   for number in own..groups.size {
@@ -321,6 +375,38 @@ pub spec fn overflows(groups: [Group], own: Int, size: Int) -> Bool {
   every number in 0..groups.size { number < own or groups[number].room() < size }
 }
 
+// Whether `holder`'s buffer is the first from group `own` up that has room for `size` bytes.
+pub spec fn is_earliest(groups: [Group], holder: Int, own: Int, size: Int) -> Bool {
+  0 <= own <= holder < groups.size
+    and groups[holder].room() >= size
+    and every number in own..holder { groups[number].room() < size }
+}
+
+// Returns the room that a buffer has left once a hole from group `own` has been recorded.
+pub spec fn room_after_hole(groups: [Group], number: Int, own: Int, size: Int) -> Int {
+  group = groups.get(number) else return 0
+  group.room() - (if is_earliest(groups, number, own, size) { size } else { 0 })
+}
+
+// Whether buffers have room, first for a block's hole, if it needs one, and then for a new block.
+pub spec fn Layout.has_room_to_move(self, size: Size, is_buffered: Bool, new_size: Size) -> Bool {
+  own = size.bit_width()
+  if is_buffered {
+    return not overflows(@groups, new_size.bit_width(), new_size)
+  }
+
+  not overflows(@groups, own, size) and any number in new_size.bit_width()..@groups.size {
+    room_after_hole(@groups, number, own, size) >= new_size
+  }
+}
+
+// Whether a block of this size is counted here, and the heap could hold it at its new size.
+pub spec fn Layout.can_trade(self, size: Size, is_buffered: Bool, new_size: Size) -> Bool {
+  group = @groups.get(group_of(size)) else return false
+  size <= (if is_buffered { group.buffered } else { group.settled })
+    and @live - size + new_size <= @capacity
+}
+
 // Whether no buffer from group `first` up has taken anything from a group below that.
 pub spec fn is_boundary(groups: [Group], first: Int) -> Bool {
   every number in 0..groups.size { number < first or groups[number].lowest >= first }
@@ -343,6 +429,23 @@ pub spec fn Layout.first_rebuilt(self, size: Size) -> Int {
 // The same, for any number of bytes that belong to group `own`.
 pub spec fn Layout.first_rebuilt_for(self, own: Int, size: Int) -> Int {
   if overflows(@groups, own, size) { last_boundary(@groups, own) } else { @groups.size }
+}
+
+// Returns the first group that's rebuilt when a block can't be resized in any other way.
+pub spec fn Layout.first_rebuilt_to_move(self, size: Size, new_size: Size) -> Int {
+  decider = if size == 0 or (0 < new_size < size) { new_size } else { size }
+  last_boundary(@groups, decider.bit_width())
+}
+
+// Whether the groups' live bytes count a block of `new_size` in place of one of `size`.
+pub spec fn trades(before: [Group], after: [Group], size: Size, new_size: Size) -> Bool {
+  after.size == before.size and every number, group in after {
+    group.settled + group.buffered
+      == before[number].settled
+        + before[number].buffered
+        - (if number == group_of(size) { size } else { 0 })
+        + (if number == group_of(new_size) { new_size } else { 0 })
+  }
 }
 
 // Whether the live bytes of the group for `size` have changed by `gain`, and no other group's have.

@@ -60,10 +60,21 @@ pub fn Roster.note_freed(edit self, blocks: Blocks, positions: Positions) {
 
 // Takes a live block off the roster, by leaving a blank handle that's treated as a freed one.
 pub fn Roster.strike(edit self, handle: Handle, blocks: Blocks, edit positions: Positions) {
-  proved require @handles.has(handle)
+  proved require @handles.has(handle), blocks.has(handle), ascend(@handles, blocks)
+  claim ascend(@handles, blocks)
+  claim every other: Handle {
+    if blocks.has(other) {
+      @handles.has(other) == (other != handle and (old @handles).has(other))
+    } else if @handles.has(other) {
+      (old @handles).has(other) or other == Handle.blank()
+    } else {
+      true
+    }
+  }
 
   at = @position_of(handle, blocks, edit positions)
   @handles[at] = Handle.blank()
+  proof live_ones_ascend(@handles, blocks)
   @note_freed(blocks, positions)
 }
 
@@ -75,6 +86,7 @@ fn Roster.position_of(
   edit positions: Positions,
 ) -> Size {
   proved require @handles.has(handle)
+  claim @handles == old @handles and result < @handles.size and @handles[result] == handle
 
   for at in @indexed..@handles.size {
     listed = @handles[at]
