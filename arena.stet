@@ -2,18 +2,20 @@
 
 must only panic explicitly
 
-part cargo, proofs/arena
+part cargo, proofs/arena, proofs/cargo
 
-import ./blocks { Block, Blocks, Handle, only_changes, only_moves, totals_gain }
+import ./blocks { Block, Blocks, Handle, only_changes, only_moves, totals_gain, totals_trade }
 import ./counts { Counts }
 import ./layout {
   Group, GroupNumber, filled_between, filled_grows, group_of, is_rebuilt, lie_apart,
 }
 import ./roster {
   Positions, Roster, Stretch, ascend, is_planned, lie_within, live_ones_ascend, total_fits,
-  total_size,
+  total_fits_around, total_size,
 }
-import ./slide { Run, add_run, are_in_order, end_by, land_from, parts_arrive, slide, swap_parts }
+import ./slide {
+  Run, add_run, are_in_order, carries, end_by, land_from, parts_arrive, slide, swap_parts,
+}
 
 pub type Arena {
   pub readonly region: List<u8>,
@@ -131,11 +133,27 @@ pub fn Arena.remove(edit self, handle: Handle) -> Block? {
 }
 
 // Moves a live block's end, without setting any bytes that it gains. It stays in its size group.
-pub fn Arena.resize(edit self, handle: Handle, size: Size) { @blocks.resize(handle, size) }
+pub fn Arena.resize(edit self, handle: Handle, size: Size) {
+  spec was = (old @blocks).at(handle)
+
+  proved require @blocks.has(handle),
+    group_of(size) == was.group(),
+    was.offset + size <= @region.size
+  proved require size <= was.size
+    or is_last(handle, @blocks, shelf_of(size, was.buffered_in), was.offset)
+  claim @has_changed(old self, handle, was.offset, size, was.buffered_in)
+
+  @blocks.resize(handle, size)
+}
 
 // Gives a live block a new size, and a place after the others in a payload or buffer, without
 // setting its bytes.
 pub fn Arena.relocate(edit self, handle: Handle, offset: Size, size: Size, buffered_in: u8?) {
+  proved require @blocks.has(handle), offset + size <= @region.size
+  proved require group_of(size) < @counts.size and (buffered_in else 0) < @counts.size
+  proved require is_last(handle, @blocks, shelf_of(size, buffered_in), offset)
+  claim @has_changed(old self, handle, offset, size, buffered_in)
+
   block = @blocks.get(handle) else never
   if block.buffered_in is some(holder) {
     @buffers[holder].strike(handle, @blocks, edit @positions)
@@ -143,12 +161,39 @@ pub fn Arena.relocate(edit self, handle: Handle, offset: Size, size: Size, buffe
     @payloads[group_of(block.size)].strike(handle, @blocks, edit @positions)
   }
 
+  spec (payloads, buffers) = (@payloads, @buffers)
   @blocks.resize(handle, size)
   @blocks.move(handle, offset, buffered_in)
   if buffered_in is some(holder) {
     @buffers[holder].push(handle)
   } else {
     @payloads[group_of(size)].push(handle)
+  }
+
+  prove every number in 0..@counts.size {
+    lists(@payloads[number].handles, @blocks, :payload(number))
+  } by {
+    relocated_is_listed(
+      (old @payloads)[number].handles,
+      payloads[number].handles,
+      old @blocks,
+      @blocks,
+      :payload(number),
+      handle,
+    )
+  }
+
+  prove every number in 0..@counts.size {
+    lists(@buffers[number].handles, @blocks, :buffer(number))
+  } by {
+    relocated_is_listed(
+      (old @buffers)[number].handles,
+      buffers[number].handles,
+      old @blocks,
+      @blocks,
+      :buffer(number),
+      handle,
+    )
   }
 }
 
@@ -163,9 +208,11 @@ pub fn Arena.rebuild(
   old_groups: ProofOnly<List<Group>>,
   cargo: Cargo? = none,
 ) {
-  spec plan = Plan { before: old_groups, after: groups, first, top }
+  spec plan = Plan { before: old_groups, after: groups, first, top, cargo }
 
   proved require plan.suits(self), @follows(old_groups)
+  proved require if cargo is some(kept) { is_vacant(@blocks, kept.from, kept.size) }
+  claim if cargo is some(kept) { kept.lies_at(kept.to, old @region, @region) }
   claim spares(old self, self, first)
     and @region[..groups[first].start] == (old @region)[..groups[first].start]
   claim every number in first..@counts.size {
@@ -188,13 +235,14 @@ pub fn Arena.rebuild(
     none => @close_holes(groups, first, none, proof_only(plan))
     some(kept) if kept.was_buffered => @lift_over(kept, free_from, groups, first, proof_only(plan))
     some(kept) => {
-      from = @pass_blocks(kept)
+      from = @pass_blocks(kept, proof_only(plan))
       @close_holes(groups, first, Cargo { ..kept, from }, proof_only(plan))
     }
   }
 
   for number in first..@buffers.size {
     invariant plan.is_kept(old self, self) and plan.is_settling(@blocks, ends, number)
+    invariant if cargo is some(kept) { kept.lies_at(kept.to, old @region, @region) }
 
     @set_down(number, edit ends, proof_only(plan))
   }
@@ -214,11 +262,20 @@ fn Arena.lift_buffers(edit self, first: GroupNumber, top: Size, plan: ProofOnly<
   spec was = old @blocks
 
   proved require plan.suits(self), @follows(plan.before), first == plan.first, top == plan.top
+  proved require if plan.cargo is some(cargo) { is_vacant(@blocks, cargo.from, cargo.size) }
   claim plan.is_kept(old self, self) and plan.is_lifted(@blocks)
+  claim top <= result and result + plan.buffered_cargo(@counts.size) <= @region.size
+  claim if plan.cargo is some(cargo) {
+    cargo.lies_at(cargo.from, old @region, @region)
+      and is_vacant(@blocks, cargo.from, cargo.size)
+      and is_vacant(@blocks, result, cargo.size)
+  }
 
   var runs = List<Run>(), end = top
   for number in first..@buffers.size {
-    invariant top <= end <= top + filled_between(plan.before, first, number)
+    invariant top
+      <= end
+      <= top + filled_between(plan.before, first, number) - plan.buffered_cargo(number)
     invariant are_in_order(runs)
       and end_by(runs, plan.read_to(number), end)
       and land_from(runs, top)
@@ -239,6 +296,11 @@ fn Arena.lift_buffers(edit self, first: GroupNumber, top: Size, plan: ProofOnly<
     spec source = Stretch { start: group.buffer_start(), end: group.buffer_start() + group.filled }
     spec (payloads, buffers, blocks) = (@payloads, @buffers, @blocks)
     proof total_fits(@buffers[number].handles, @blocks, source)
+    proof if plan.cargo is some(cargo) and cargo.was_buffered and cargo.holder == number {
+      gap = Stretch { start: cargo.from, end: cargo.from + cargo.size }
+      total_fits_around(@buffers[number].handles, @blocks, source, gap)
+    }
+
     proof filled_grows(plan.before, first, number + 1, @buffers.size)
     end = @buffers[number].pack(edit @blocks, end, edit runs, edit @counts, proof_only(source))
     proof still_listed(payloads, buffers, blocks, @payloads, @buffers, @blocks, :buffer(number))
@@ -261,10 +323,13 @@ fn Arena.close_holes(
   spec was = old @blocks
 
   proved require plan.suits(self),
-    plan.is_lifted(@blocks),
+    plan.slides(cargo, @blocks),
+    plan.is_in_order(@blocks, cargo),
     first == plan.first,
     groups == plan.after
   claim plan.is_kept(old self, self) and plan.is_settling(@blocks, result, first)
+  claim @region[plan.top..] == (old @region)[plan.top..]
+  claim if cargo is some(kept) { kept.lies_at(kept.to, old @region, @region) }
 
   var ends: [Size; 64] = [0; 64], runs = List<Run>()
   for number in first..@payloads.size {
@@ -273,8 +338,12 @@ fn Arena.close_holes(
     }
 
     invariant are_in_order(runs)
-      and end_by(runs, plan.read_to(number), plan.written_to(number))
+      and end_by(runs, plan.source_start(number, cargo), plan.written_to(number))
       and land_from(runs, groups[first].start)
+    invariant if cargo is some(kept) and kept.new_group < number {
+      carries(runs, Run { from: kept.from, to: kept.to, size: kept.size })
+    }
+
     invariant only_moves(was, @blocks) and spares_counts(old @counts, @counts, first)
     invariant every group: GroupNumber { @blocks.settled_bytes(group) == was.settled_bytes(group) }
     invariant all_listed(@payloads, @buffers, @blocks)
@@ -289,9 +358,10 @@ fn Arena.close_holes(
       }
     }
 
+    proof sources_ascend(plan, was, number, cargo)
     spec source = Stretch {
-      start: plan.before[number].start,
-      end: plan.before[number].buffer_start(),
+      start: plan.source_start(number, cargo),
+      end: plan.source_end(number, cargo),
     }
 
     spec (payloads, buffers, blocks) = (@payloads, @buffers, @blocks)
@@ -322,6 +392,7 @@ fn Arena.set_down(edit self, holder: GroupNumber, edit ends: [Size; 64], plan: P
     plan.first <= holder < @counts.size,
     plan.is_settling(@blocks, ends, holder)
   claim plan.is_kept(old self, self) and plan.is_settling(@blocks, ends, holder + 1)
+  claim plan.keeps_cargo(old @region, @region)
 
   buffer = replace(edit @buffers[holder], Roster())
   for at, handle in buffer.handles {
@@ -330,6 +401,7 @@ fn Arena.set_down(edit self, holder: GroupNumber, edit ends: [Size; 64], plan: P
     invariant keeps_bytes(old @blocks, old @region, @blocks, @region)
     invariant @region.size == old @region.size
       and @region[..plan.base()] == (old @region)[..plan.base()]
+    invariant plan.keeps_cargo(old @region, @region)
     invariant spares_counts(old @counts, @counts, plan.first)
     invariant @payloads.size == @counts.size and @buffers.size == @counts.size
     invariant every other: Handle {
@@ -384,6 +456,26 @@ pub spec fn is_placed(block: Block, groups: [Group]) -> Bool {
   }
 }
 
+// Whether all that has changed is one block's entry, which now has these values.
+pub spec fn Arena.has_changed(
+  self,
+  before: Arena,
+  handle: Handle,
+  offset: Size,
+  size: Size,
+  buffered_in: u8?,
+) -> Bool {
+  block = @blocks.get(handle) else return false
+  block.offset == offset
+    and block.size == size
+    and block.buffered_in == buffered_in
+    and only_changes(before.blocks, @blocks, handle)
+    and totals_trade(before.blocks, @blocks, handle)
+    and @blocks.count == before.blocks.count
+    and @region == before.region
+    and @counts == before.counts
+}
+
 // Whether the same blocks are live and hold the same bytes, and the groups below `first` have their
 // blocks where they were and the same counts.
 pub spec fn spares(before: Arena, after: Arena, first: Int) -> Bool {
@@ -432,6 +524,13 @@ pub spec fn shelf_of(size: Size, buffered_in: u8?) -> Shelf {
 // Whether a handle's block is live, and in this payload or buffer.
 pub spec fn is_on(handle: Handle, blocks: Blocks, shelf: Shelf) -> Bool {
   blocks.has(handle) and shelf_of(blocks.at(handle).size, blocks.at(handle).buffered_in) == shelf
+}
+
+// Whether all of a shelf's blocks but this one end by `offset`.
+pub spec fn is_last(handle: Handle, blocks: Blocks, shelf: Shelf, offset: Int) -> Bool {
+  every other: Handle {
+    if other != handle and is_on(other, blocks, shelf) { blocks.at(other).end() <= offset }
+  }
 }
 
 spec fn all_listed(payloads: [Roster], buffers: [Roster], blocks: Blocks) -> Bool {

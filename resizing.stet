@@ -57,8 +57,8 @@ fn TightHeap.move_by_rebuild(edit self, local: LocalHandle, block: Block, size: 
     from: block.offset,
     to: @layout.groups[new_group].buffer_start() - size,
     size: min(block.size, size),
+    holder: block.holder(),
     was_buffered,
-    old_group: group_of(block.size),
     new_group,
     seam,
   }

@@ -198,6 +198,71 @@ pub fn Roster.pack(
   end
 }
 
+// Moves each live block that starts from `low` up to `high` by `distance`, and returns whether
+// there were any. It counts them as swapped, and leaves the copying to its caller.
+pub fn Roster.shift(
+  self,
+  edit blocks: Blocks,
+  low: Size,
+  high: Size,
+  distance: Int,
+  edit counts: Counts,
+) -> Bool {
+  spec was = old blocks
+
+  proved require ascend(@handles, blocks)
+  proved require every handle in @handles {
+    if starts_in(handle, blocks, low, high) {
+      0 <= blocks.at(handle).offset + distance <= Size.largest()
+    }
+  }
+
+  claim result == any handle in @handles { starts_in(handle, was, low, high) }
+  claim is_shifted(@handles, was, blocks, low, high, distance)
+  claim counts.rebuilds == old counts.rebuilds
+
+  var has_shifted = false
+  for at, handle in @handles {
+    invariant has_shifted == any done in @handles[..at] { starts_in(done, was, low, high) }
+    invariant is_shifted(@handles[..at], was, blocks, low, high, distance)
+
+    @look_ahead(at, blocks)
+    block = blocks.get(handle) else continue
+    if low <= block.offset < high {
+      blocks.move(handle, block.offset + distance, block.buffered_in)
+      counts.add_swap(block.size)
+      has_shifted = true
+    }
+  }
+
+  has_shifted
+}
+
+pub spec fn starts_in(handle: Handle, blocks: Blocks, low: Int, high: Int) -> Bool {
+  blocks.has(handle) and low <= blocks.at(handle).offset < high
+}
+
+// Whether all that has changed is that those of `handles` from `low` up to `high` have moved.
+pub spec fn is_shifted(
+  handles: [Handle],
+  before: Blocks,
+  after: Blocks,
+  low: Int,
+  high: Int,
+  distance: Int,
+) -> Bool {
+  only_moves(before, after)
+    and (every group: GroupNumber { after.settled_bytes(group) == before.settled_bytes(group) })
+    and every handle: Handle {
+      if handles.has(handle) and starts_in(handle, before, low, high) {
+        after.at(handle).offset == before.at(handle).offset + distance
+          and after.at(handle).buffered_in == before.at(handle).buffered_in
+      } else {
+        after.get(handle) == before.get(handle)
+      }
+    }
+}
+
 // A part of the region.
 pub spec data Stretch { start: Size, end: Size } where start <= end
 

@@ -20,9 +20,35 @@ proof fn live_ones_are_listed(
   live_ones_ascend(handles, after)
 }
 
+// Moving one block to the end of a shelf leaves all the rosters right.
+proof fn relocated_is_listed(
+  old_handles: [Handle],
+  handles: [Handle],
+  before: Blocks,
+  after: Blocks,
+  shelf: Shelf,
+  moved: Handle,
+) {
+  require lists(old_handles, before, shelf), only_changes(before, after, moved)
+  require before.has(moved), after.has(moved), ascend(handles, before), not handles.has(moved)
+  require every other in handles { old_handles.has(other) or other == Handle.blank() }
+  require every other in old_handles {
+    other == moved or not before.has(other) or handles.has(other)
+  }
+
+  require if is_on(moved, after, shelf) { is_last(moved, before, shelf, after.at(moved).offset) }
+  claim lists(if is_on(moved, after, shelf) { handles + [moved] } else { handles }, after, shelf)
+}
+
 // What a rebuild has to do: take the groups from `first` up from one layout to another, with the
-// buffered blocks waiting from `top` up.
-spec data Plan { before: List<Group>, after: List<Group>, first: GroupNumber, top: Size }
+// buffered blocks waiting from `top` up, and bring any cargo to its place.
+spec data Plan {
+  before: List<Group>,
+  after: List<Group>,
+  first: GroupNumber,
+  top: Size,
+  cargo: Cargo?,
+}
 
 spec fn Plan.suits(self, arena: Arena) -> Bool {
   is_rebuilt(@before, @after, @first)
@@ -31,6 +57,7 @@ spec fn Plan.suits(self, arena: Arena) -> Bool {
     and @after.size == arena.counts.size
     and @top + filled_between(@before, @first, @before.size) <= arena.region.size
     and @has_room(arena.blocks)
+    and if @cargo is some(cargo) { @can_carry(cargo, arena.blocks) }
 }
 
 // Where the rebuilt groups begin.
@@ -202,6 +229,11 @@ proof fn has_free_place(plan: Plan, blocks: Blocks, ends: [Size; 64], holder: In
   own = block.group()
 
   require own < plan.after.size
+  require if plan.cargo is some(cargo) { plan.can_carry(cargo, blocks) }
+
+  claim if plan.cargo is some(cargo) {
+    ends[own] + block.size <= cargo.to or cargo.to + cargo.size <= ends[own]
+  }
 
   claim own >= plan.first and plan.base() <= ends[own] and ends[own] + block.size <= plan.top
   claim every other: Handle {

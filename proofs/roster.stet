@@ -26,3 +26,33 @@ pub proof fn total_fits(handles: [Handle], blocks: Blocks, stretch: Stretch) {
     total_fits(handles[..handles.size - 1], blocks, Stretch { start: stretch.start, end })
   }
 }
+
+// They leave room for any gap in the stretch that none of them touches.
+pub proof fn total_fits_around(handles: [Handle], blocks: Blocks, stretch: Stretch, gap: Stretch) {
+  require ascend(handles, blocks), lie_within(handles, blocks, stretch)
+  require stretch.start <= gap.start, gap.end <= stretch.end
+  require every handle in handles {
+    if blocks.has(handle) {
+      blocks.at(handle).end() <= gap.start or gap.end <= blocks.at(handle).offset
+    }
+  }
+
+  claim total_size(handles, blocks) <= stretch.end - stretch.start - (gap.end - gap.start)
+  decreases handles.size
+
+  if handles.last() is some(last) {
+    rest = handles[..handles.size - 1]
+    if not blocks.has(last) {
+      total_fits_around(rest, blocks, stretch, gap)
+    } else if gap.end <= blocks.at(last).offset {
+      total_fits_around(
+        rest,
+        blocks,
+        Stretch { start: stretch.start, end: blocks.at(last).offset },
+        gap,
+      )
+    } else {
+      total_fits(rest, blocks, Stretch { start: stretch.start, end: blocks.at(last).offset })
+    }
+  }
+}
