@@ -9,6 +9,7 @@ pub type Change =
   | store(contents: List<u8>)
   | write(handle: Handle, at: Int, byte: u8)
   | free(handle: Handle)
+  | resize(handle: Handle, size: Size)
 
 // My block holds what I last wrote to it, whatever is done with all the others.
 pub fn write_then_change_others(
@@ -25,6 +26,35 @@ pub fn write_then_change_others(
   for change in changes {
     if change.target() != mine { apply(edit heap, change) }
   }
+}
+
+// Cropping my block always works. If I then grow it back, whatever is done with the others in
+// between, it holds what I kept and then zeros, so nothing that I or anyone else dropped shows
+// through.
+pub fn crop_then_grow_back(
+  edit heap: TightHeap,
+  mine: Handle,
+  size: Size,
+  changes: [Change],
+) -> Bool {
+  claim if (old heap).bytes(mine) is some(was) and size <= was.size {
+    succeeds
+      and heap.bytes(mine) is some(now)
+      and now.size == (if result { was.size } else { size })
+      and now[..size] == was[..size]
+      and every at in size..now.size { now[at] == 0 }
+  }
+
+  full_size = heap.bytes(mine)?.size else return false
+  _ = heap.resize(mine, size)
+  spec cropped = heap.bytes(mine)
+  for change in changes {
+    invariant heap.bytes(mine) == cropped
+
+    if change.target() != mine { apply(edit heap, change) }
+  }
+
+  heap.resize(mine, full_size) catch _ { false }
 }
 
 // Once I've freed my block, its handle finds nothing ever after.
@@ -59,15 +89,22 @@ pub fn add_to_both_then_change(
   handles
 }
 
-// Writing or freeing through my handle changes nothing in a heap with another id. `home` is my own
-// heap as it was at any time when my block was live, so it needn't be live now.
-pub fn misuse(home: TightHeap, mine: Handle, edit other: TightHeap, at: Int, byte: u8) -> Bool {
+// Writing, resizing or freeing through my handle changes nothing in a heap with another id. `home`
+// is my own heap as it was at any time when my block was live, so it needn't be live now.
+pub fn misuse(
+  home: TightHeap,
+  mine: Handle,
+  edit other: TightHeap,
+  at: Int,
+  byte: u8,
+  size: Size,
+) -> Bool {
   claim if home.bytes(mine) is not none and home.id != (old other).id {
-    not result and identical(other, old other)
+    succeeds and not result and identical(other, old other)
   }
 
   if edit other.bytes(mine) is some(bytes) and 0 <= at < bytes.size { bytes[at] = byte }
-  other.free(mine)
+  other.resize(mine, size) or other.free(mine)
 }
 
 spec fn finds_nothing(heap: TightHeap, handle: Handle) -> Bool {
@@ -77,7 +114,7 @@ spec fn finds_nothing(heap: TightHeap, handle: Handle) -> Bool {
 fn Change.target(self) -> Handle? {
   match self {
     :allocate(_) | :store(_) => none
-    :write(handle, _, _) | :free(handle) => handle
+    :write(handle, _, _) | :free(handle) | :resize(handle, _) => handle
   }
 }
 
@@ -108,6 +145,7 @@ fn apply(edit heap: TightHeap, change: Change) {
       if edit heap.bytes(handle) is some(bytes) and 0 <= at < bytes.size { bytes[at] = byte }
     }
     :free(handle) => _ = heap.free(handle)
+    :resize(handle, size) => _ = heap.resize(handle, size) catch _ { return }
   }
 }
 

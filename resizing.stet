@@ -4,21 +4,55 @@ part of tightheap
 
 // Cuts a block down within its size group, and treats the rest as a freed block's bytes.
 fn TightHeap.shrink_in_place(edit self, local: LocalHandle, block: Block, size: Size) {
+  spec handle = Handle(old @id, local)
+  spec rebuilt_from = (old @layout).first_rebuilt_for(block.group(), block.size - size)
+
+  proved require @arena.blocks.get(local) == block,
+    group_of(size) == block.group(),
+    size < block.size
+  claim @has_resized(old self, handle, size)
+  claim if block.buffered_in is none and rebuilt_from < @layout.groups.size {
+    @spares_groups_below(old self, rebuilt_from, handle)
+  } else {
+    @stays_put(old self, handle)
+  }
+
+  proof @arena.blocks.is_counted(local)
   cut = block.size - size
   @arena.resize(local, size)
+  spec cut_down = @arena
   if block.buffered_in is not none {
-    @layout.remove_buffered(size, cut)
+    @layout.remove_buffered(block.size, cut)
     return
   }
 
   old_span = @layout.span()
-  if @layout.remove_settled(size, cut) is some(first) {
+  if @layout.remove_settled(block.size, cut) is some(first) {
+    proof lifted_blocks_fit(old @layout, @layout, first)
+    prove every number, group in @layout.groups {
+      group.settled + group.buffered == @arena.blocks.group_bytes(number)
+    }
+
+    prove every number in 0..first {
+      @layout.groups[number].settled == @arena.blocks.settled_bytes(number)
+    }
+
     @arena.rebuild(
       @layout.groups,
       first,
       max(old_span, @layout.span()),
       proof_only(old @layout.groups),
     )
+    prove @arena.follows(@layout.groups)
+    prove every number, group in @layout.groups {
+      group.settled == @arena.blocks.settled_bytes(number)
+    }
+
+    prove only_moves(cut_down.blocks, @arena.blocks)
+    prove every other: LocalHandle { @arena.bytes(other) == cut_down.bytes(other) }
+    prove every other: LocalHandle {
+      if other != local { @arena.bytes(other) == (old @arena).bytes(other) }
+    }
   }
 }
 
@@ -26,18 +60,38 @@ fn TightHeap.shrink_in_place(edit self, local: LocalHandle, block: Block, size: 
 // be the buffer that the block is in or that follows its payload, as any other with room comes
 // after a payload that isn't empty.
 fn TightHeap.can_grow_in_place(self, block: Block, growth: Int) -> Bool {
+  proved require block.holder() < @layout.groups.size
+
   holder = @layout.groups[block.holder()]
   block.offset + block.size == holder.next_offset() and growth <= holder.room()
 }
 
 fn TightHeap.grow_in_place(edit self, local: LocalHandle, block: Block, size: Size) {
+  spec handle = Handle(old @id, local)
+
+  proved require @can_resize(local, block, size), group_of(size) == block.group(), size > block.size
+  proved require @can_grow_in_place(block, size - block.size)
+  claim @has_resized(old self, handle, size) and @stays_put(old self, handle)
+
+  proof lie_in_region(@layout)
+  proof lie_apart_from(self, handle)
   @layout.extend(size, block.buffered_in is not none, block.holder(), size - block.size)
   @arena.resize(local, size)
 }
 
 // Moves a block to where a new one would go, as if it had first been freed.
 fn TightHeap.move_to_buffer(edit self, local: LocalHandle, block: Block, size: Size) {
+  spec handle = Handle(old @id, local)
+
+  proved require @can_resize(local, block, size)
+  proved require @layout.has_room_to_move(block.size, block.buffered_in is not none, size)
+  claim @has_resized(old self, handle, size) and @rebuilds_nothing(old self, handle)
+  claim @location(handle)?.buffered_in is not none
+
+  proof @arena.blocks.is_counted(local)
+  proof lie_in_region(@layout)
   (holder, offset) = @layout.rebuffer(block.size, block.buffered_in is not none, size)
+  proof lie_in_region(@layout)
   kept = min(block.size, size)
   if kept > 0 { @arena.copy_kept(block.offset, offset, kept, group_of(size)) }
   @arena.relocate(local, offset, size, u8(holder))
@@ -45,14 +99,37 @@ fn TightHeap.move_to_buffer(edit self, local: LocalHandle, block: Block, size: S
 
 // Puts a block last in its new group's payload, with one rebuild.
 fn TightHeap.move_by_rebuild(edit self, local: LocalHandle, block: Block, size: Size) {
+  spec handle = Handle(old @id, local)
+  spec rebuilt_from = (old @layout).first_rebuilt_to_move(block.size, size)
+
+  proved require @can_resize(local, block, size), size != block.size
+  claim @has_resized(old self, handle, size)
+    and @spares_groups_below(old self, rebuilt_from, handle)
+
+  proof @arena.blocks.is_counted(local)
+  proof lie_in_region(@layout)
+  proof lie_apart_from(self, handle)
+
   // The block sits out the rebuild as an empty one, and the bytes that it keeps go as cargo.
   @arena.relocate(local, @layout.groups[0].next_offset(), 0, 0)
 
   new_group = group_of(size)
   old_span = @layout.span()
+  proof groups_ascend(size, @layout.capacity)
   seam = @layout.groups[new_group].buffer_start()
   was_buffered = block.buffered_in is not none
   first = @layout.replace(block.size, was_buffered, size)
+  proof lifted_blocks_fit(old @layout, @layout, first)
+  proof @arena.blocks.settled_are_in_group(new_group)
+  prove every number, group in @layout.groups {
+    group.settled + group.buffered
+      == @arena.blocks.group_bytes(number) + (if number == new_group { size } else { 0 })
+  }
+
+  prove every number in 0..first {
+    @layout.groups[number].settled == @arena.blocks.settled_bytes(number)
+  }
+
   cargo = Cargo {
     from: block.offset,
     to: @layout.groups[new_group].buffer_start() - size,
@@ -70,5 +147,19 @@ fn TightHeap.move_by_rebuild(edit self, local: LocalHandle, block: Block, size: 
     proof_only(old @layout.groups),
     if cargo.size > 0 { cargo } else { none },
   )
+  prove every number, group in @layout.groups {
+    added = if number == new_group { size } else { 0 }
+    group.settled == @arena.blocks.settled_bytes(number) + added
+      and group.settled + group.buffered == @arena.blocks.group_bytes(number) + added
+  }
+
   if size > 0 { @arena.relocate(local, cargo.to, size, none) }
+  prove every other: LocalHandle {
+    if other != local { @arena.bytes(other) == (old @arena).bytes(other) }
+  }
+}
+
+// Whether this is a handle's block, and the heap could hold it at this size.
+spec fn TightHeap.can_resize(self, local: LocalHandle, block: Block, size: Size) -> Bool {
+  @arena.blocks.get(local) == block and size - block.size <= @available_bytes()
 }

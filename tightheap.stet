@@ -12,10 +12,10 @@ must only panic explicitly
 part resizing, proofs/tightheap
 
 import ./arena { Arena, Cargo }
-import ./blocks { Block }
+import ./blocks { Block, only_moves }
 import ./counts { count_is_full }
 import ./handles { LocalHandle }
-import ./layout { Layout, group_of, lie_in_region, lifted_blocks_fit }
+import ./layout { Layout, group_of, groups_ascend, lie_in_region, lifted_blocks_fit }
 import ./slack
 
 pub type Counts = counts.Counts
@@ -244,6 +244,30 @@ pub fn TightHeap.free(edit self, handle: Handle) -> Bool {
 // added are zeros. It returns false, and does nothing, if the block has been freed or is another
 // heap's. It only fails if the growth is more than `available_bytes()`.
 pub fn TightHeap.resize(edit self, handle: Handle, size: Size) -> Bool fails Refusal {
+  claim if (old self).location(handle) is some(was) {
+    growth = size - was.size
+    room = (old self).available_bytes()
+    fails == (growth > room)
+      and (if fails refusal {
+        refusal is :no_room(wanted, available) and wanted == growth and available == room
+      })
+      and (if succeeds { result })
+      and if fails or growth == 0 { identical(self, old self) }
+  } else {
+    succeeds and not result and identical(self, old self)
+  }
+
+  claim if succeeds and result {
+    @has_resized(old self, handle, size) and @moves_no_more(old self, handle, size)
+  }
+
+  claim if succeeds and (old self).bytes(handle) is some(was) and @bytes(handle) is some(now) {
+    every at in was.size..now.size { now[at] == 0 }
+  }
+
+  claim never panics except [count_is_full]
+  claim terminates
+
   local = handle.within(@id) else return false
   block = @arena.blocks.get(local) else return false
   growth = size - block.size
@@ -262,6 +286,7 @@ pub fn TightHeap.resize(edit self, handle: Handle, size: Size) -> Bool fails Ref
   }
 
   if growth > 0 {
+    proof lie_apart_from(self, handle)
     edit bytes = @bytes(handle) else never
     bytes[block.size..].fill(0)
   }
@@ -344,7 +369,7 @@ pub spec fn TightHeap.has_added(self, before: TightHeap, added: Handle, size: Si
     and @live_bytes() == before.live_bytes() + size
     and @block_count() == before.block_count() + 1
     and @keeps_others(before, added)
-    and @spares_groups_below(before, before.layout.first_rebuilt(size))
+    and @spares_groups_below(before, before.layout.first_rebuilt(size), added)
 }
 
 // Whether this heap is `before` without one of its blocks. Freeing a buffered block rebuilds
@@ -362,7 +387,67 @@ pub spec fn TightHeap.has_removed(self, before: TightHeap, removed: Handle) -> B
     and @live_bytes() == before.live_bytes() - was.size
     and @block_count() == before.block_count() - 1
     and @keeps_others(before, removed)
-    and @spares_groups_below(before, first)
+    and @spares_groups_below(before, first, removed)
+}
+
+// Whether this heap is `before` with one block at a new size, holding as many of its first bytes as
+// fit.
+pub spec fn TightHeap.has_resized(self, before: TightHeap, resized: Handle, size: Size) -> Bool {
+  was = before.bytes(resized) else return false
+  now = @bytes(resized) else return false
+  kept = min(was.size, size)
+  now.size == size
+    and now[..kept] == was[..kept]
+    and @live_bytes() == before.live_bytes() - was.size + size
+    and @block_count() == before.block_count()
+    and @keeps_others(before, resized)
+}
+
+// Whether a resize has moved and rebuilt only what it had to. The first case that applies decides.
+pub spec fn TightHeap.moves_no_more(self, before: TightHeap, resized: Handle, size: Size) -> Bool {
+  was = before.location(resized) else return false
+  holder = before.layout.groups.get(was.buffered_in else was.group) else return false
+  keeps_group = size.bit_width() == was.group
+  if keeps_group and size <= was.size {
+    first = before.layout.first_rebuilt_for(was.group, was.size - size)
+    if was.buffered_in is none and size < was.size and first < before.layout.groups.size {
+      @spares_groups_below(before, first, resized)
+    } else {
+      @stays_put(before, resized)
+    }
+  } else if keeps_group
+      and was.offset + was.size == holder.next_offset()
+      and size - was.size <= holder.room() {
+    @stays_put(before, resized)
+  } else if before.layout.has_room_to_move(was.size, was.buffered_in is not none, size) {
+    @rebuilds_nothing(before, resized) and @location(resized)?.buffered_in is not none
+  } else {
+    @spares_groups_below(before, before.layout.first_rebuilt_to_move(was.size, size), resized)
+  }
+}
+
+// Whether no block has moved or been counted, not even the one that was resized.
+pub spec fn TightHeap.stays_put(self, before: TightHeap, resized: Handle) -> Bool {
+  @rebuilds_nothing(before, resized)
+    and @location(resized)?.offset == before.location(resized)?.offset
+    and @arena.counts == before.arena.counts
+}
+
+// Whether every group and every other block is where it was, and no counts have changed but those
+// of the resized block's moves.
+pub spec fn TightHeap.rebuilds_nothing(self, before: TightHeap, resized: Handle) -> Bool {
+  @layout.groups.size == before.layout.groups.size
+    and (every number, group in @layout.groups {
+      was = before.layout.groups[number]
+      counts = before.arena.counts[number]
+      group.start == was.start
+        and group.end() == was.end()
+        and @arena.counts[number].rebuilds == counts.rebuilds
+        and (@location(resized)?.group == number or @arena.counts[number] == counts)
+    })
+    and every handle: Handle {
+      handle == resized or @location(handle) == before.location(handle)
+    }
 }
 
 // Whether a handle is past use here, so that it finds nothing and won't be given out. Another
@@ -382,8 +467,13 @@ pub spec fn TightHeap.keeps_others(self, before: TightHeap, changed: Handle) -> 
 }
 
 // Whether just the groups from `first` up have been rebuilt. The earlier ones have the same places
-// and counts, and none of their blocks has moved.
-pub spec fn TightHeap.spares_groups_below(self, before: TightHeap, first: Int) -> Bool {
+// and counts, and none of their blocks has moved, except that an empty one may have been resized.
+pub spec fn TightHeap.spares_groups_below(
+  self,
+  before: TightHeap,
+  first: Int,
+  changed: Handle,
+) -> Bool {
   @layout.groups.size == before.layout.groups.size
     and (every number, group in @layout.groups {
       was = before.layout.groups[number]
@@ -398,7 +488,7 @@ pub spec fn TightHeap.spares_groups_below(self, before: TightHeap, first: Int) -
     })
     and every handle: Handle {
       if before.location(handle) is some(was) and @location(handle) is some(now) {
-        was.group >= first or now == was
+        was.group >= first or now == was or (handle == changed and was.size == 0)
       }
     }
 }

@@ -3,7 +3,7 @@
 part of layout
 
 // A larger block is never in a smaller group.
-proof fn groups_ascend(small: Size, large: Size) {
+pub proof fn groups_ascend(small: Size, large: Size) {
   require small <= large
   claim group_of(small) <= group_of(large)
 }
