@@ -74,7 +74,6 @@ pub fn Roster.strike(edit self, handle: Handle, blocks: Blocks, edit positions: 
 
   at = @position_of(handle, blocks, edit positions)
   @handles[at] = Handle.blank()
-  proof live_ones_ascend(@handles, blocks)
   @note_freed(blocks, positions)
 }
 

@@ -186,8 +186,6 @@ proof fn destination_is_vacant(plan: Plan, blocks: Blocks, ends: [Size; 64], car
 
   prove every number in plan.first..plan.after.size {
     ends[number] <= plan.after[number].start + blocks.group_bytes(number)
-  } by {
-    blocks.settled_are_in_group(number)
   }
 }
 
