@@ -43,6 +43,8 @@ fn TightHeap.shrink_in_place(edit self, local: LocalHandle, block: Block, size: 
       max(old_span, @layout.span()),
       proof_only(old @layout.groups),
     )
+
+    // The heap's own claims hold again, and the rebuild has changed no block's bytes.
     prove @arena.follows(@layout.groups)
     prove every number, group in @layout.groups {
       group.settled == @arena.blocks.settled_bytes(number)
