@@ -29,14 +29,40 @@ fn main() {
 | `TightHeap(region_size, slack, id)` | Sets aside the region. It holds `region_size / (1 + slack)` live bytes. The id is any `u64`, from 0 to 2^64 - 1. |
 | `allocate(size)`, `store(contents)` | Add a block of zeros, or a copy of some bytes, and return its handle. They fail with `:no_room` if it's larger than `available_bytes()`, or with `:out_of_handles` at 2^32 blocks. |
 | `bytes(handle)` | Returns the block, which you can change in place, or none if it has been freed or is another heap's. |
+| `resize(handle, size)` | Gives the block a new size, which may be 0. It keeps its handle and its first bytes, and any that are added are zeros. It returns false if the block has been freed or is another heap's. It fails with `:no_room(growth, available)` if the growth is more than `available_bytes()`, so shrinking never fails. |
 | `free(handle)` | Frees the block. It returns false if that had been done already, or if it's another heap's. |
 | `groups()` | Returns each size group's place in the region, and its counts of moves, bytes copied and rebuilds. |
 | `location(handle)` | Says where a block is now, and in which buffer, if any. |
 | `span()`, `live_bytes()`, `available_bytes()`, `block_count()` | Return the totals. |
 
-**Give every heap its own id,** including one that replaces a heap that's gone. You can count your heaps, or draw their ids at random. To a heap, a handle from one with a different id is like a freed one: `bytes` and `location` return none, and `free` returns false. Two heaps with the same id can't be told apart, so there a handle usually finds some other block, and nothing warns you.
+**Give every heap its own id,** including one that replaces a heap that's gone. You can count your heaps, or draw their ids at random. To a heap, a handle from one with a different id is like a freed one: `bytes` and `location` return none, and `resize` and `free` return false. Two heaps with the same id can't be told apart, so there a handle usually finds some other block, and nothing warns you.
 
 demo/main.stet is a longer example.
+
+## Growing a volume
+```stet
+import local/tightheap { Handle, Slack, TightHeap }
+
+// Returns false if the volume has been freed. It fails, and changes nothing, if the slice won't fit.
+fn add_slice(edit heap: TightHeap, volume: Handle, slice: [u8]) -> Bool {
+  size = heap.bytes(volume)?.size else return false
+  _ = heap.resize(volume, size + slice.size)
+  if edit heap.bytes(volume) is some(voxels) { voxels[size..].copy_from(slice) }
+  true
+}
+
+fn main() {
+  var heap = TightHeap(2 << 30, Slack.percent(10), id: 1)
+  for _ in 0..4 { _ = heap.allocate(200 << 20) }
+  volume = heap.allocate(50 << 20)
+  slice = List.filled(512 << 10, u8(128))
+  for _ in 0..100 { _ = add_slice(edit heap, volume, slice) }
+}
+```
+
+The volume grows into its group's buffer, and is never copied. That buffer runs out 13 times, and each of those rebuilds moves the four larger blocks up. That copies 208 bytes for each byte added, and takes about a second in all. With no larger blocks, nothing is copied.
+
+Only one block at a time can touch a buffer, so volumes that grow by turns in one size group keep passing each other. Two of them copied 711 bytes for each byte added, so add their slices in batches if you can.
 
 ## How it works
     | payload 1 | buffer 1 | payload 2 | buffer 2 | payload 3 | buffer 3 |   unused
@@ -44,12 +70,21 @@ demo/main.stet is a longer example.
 
 Group n's payload holds the blocks of 2^(n-1) to 2^n - 1 bytes, and its buffer is `slack / (2 + slack)` of its size. A new block goes in the earliest buffer with room, from its own group up. Freeing a block in a payload leaves a hole, which is recorded by taking up as much room in a buffer. When no buffer has room, the affected groups and those above are rebuilt in place, with no holes and empty buffers. A rebuild copies a block in a payload at most once, and a buffered one twice.
 
+A resize does the first of these that applies. It never needs room for two copies, or a free handle.
+1. The same size changes nothing.
+2. A block that shrinks within its size group stays put, and the bytes cut off are treated as a freed block's. If that takes a rebuild, the block keeps its place in the order.
+3. A block that grows within its size group stays put, if it ends just where a buffer's next block would begin and that buffer has room. If it's in a payload, that gains what the buffer loses.
+4. If buffers have room, first for its hole and then for a new block of the new size, it moves to where that block would go.
+5. Otherwise there's one rebuild, and the block goes last in its new group's payload, unless it's now empty.
+
+A copy of a resized block counts for its new group, by the bytes that it keeps. If it leaves a payload in a rebuild and has to pass other payload blocks, it first swaps places with them, by reversing their bytes twice. Each reversal counts as a copy, so **it and the blocks that it passes are copied at most 3 times.** The other blocks are copied as usual.
+
 ## What it costs
-**Bookkeeping** is kept outside the region. It's at most 44 bytes for each block, at the most blocks that have been live at once, plus 256 for each size group and 512 for the heap. Its lists may reserve as much again, and a rebuild briefly uses up to 24 more for each block that it moves. Ten million blocks took 32 bytes each. A handle that you hold takes 16 bytes.
+**Bookkeeping** is kept outside the region. It's at most 44 bytes for each block, at the most blocks that have been live at once, plus 256 for each size group and 512 for the heap. Its lists may reserve as much again, and a rebuild briefly uses up to 24 more for each block that it moves. That holds however often blocks are resized. Ten million blocks took 32 bytes each. A handle that you hold takes 16 bytes.
 
 **Copying** comes in batches, and one call may move every block. Ordinary churn copies up to about `4 / slack + 3` bytes for each byte allocated, which is 43 at 10%. That's no limit: a block that's just too large for several groups' buffers moves them all each time that it comes or goes, and such a load copied 210 at 10%, and 3,216 at 1%.
 
-**A slack of 0** leaves no buffers, so adding or freeing a block visits every block in its size group and above, even if none has to move. Allocating 80,000 equal blocks took 9 s, where 1% took 0.07 s, and twice as many take four times as long.
+**A slack of 0** leaves no buffers, so adding, resizing or freeing a block visits every block in its size group and above, even if none has to move. Allocating 80,000 equal blocks took 9 s, where 1% took 0.07 s, and twice as many take four times as long.
 
 **Time.** bench/main.stet frees a random block and allocates another, and on one core each such pair took:
 
@@ -62,24 +97,25 @@ Later runs took up to three times as long, so measure on your own machine. To bu
 
 ## What's proved
 These hold for every region size, slack, id and series of calls. The claims are in tightheap.stet, and those about several calls are in proved.stet.
-- **Contents.** A new block holds zeros, or the bytes that you stored. It then holds what you last wrote to it, whatever is allocated, written or freed around it, and through any rebuild.
-- **Handles.** A handle finds its own block until it's freed, and nothing ever after. None is given out twice.
-- **Other heaps.** A heap keeps the id that you gave it. A handle never reads, writes, locates or frees a block in a heap with a different id, and trying changes nothing, whether its own block is live or freed. Heaps with different ids never give out equal handles.
+- **Contents.** A new block holds zeros, or the bytes that you stored. It then holds what you last wrote to it, whatever is allocated, written, resized or freed around it, and through any rebuild. After a resize, it has the size that you asked for, and holds the bytes that it kept and then only zeros.
+- **Handles.** A handle finds its own block until it's freed, however it's resized, and nothing ever after. None is given out twice.
+- **Other heaps.** A heap keeps the id that you gave it. A handle never reads, writes, locates, resizes or frees a block in a heap with a different id, and trying changes nothing, whether its own block is live or freed. Heaps with different ids never give out equal handles.
 - **Places.** No two blocks share a byte. Each lies inside `span()`, and inside its own group's payload or the buffer that `location` names, as `groups()` reports them. That buffer is its own size group's or a larger one's.
 - **The span** is inside the region, and never more than `live_bytes()` plus the chosen slack. `live_bytes()` is the total size of the live blocks.
-- **Earlier groups.** A call rebuilds only if no buffer from the block's group up has room for the block or its hole. It rebuilds the groups from some point up, and those before that keep their places, their counts, and their blocks' places and bytes. A call that doesn't rebuild moves nothing.
-- **Refusals.** A block is refused exactly when it's larger than `available_bytes()` or the handles have run out, and the failure says which, with the right sizes. Handles run out only when each of their 2^32 slots is in use or has held 2^31 blocks. Freeing a live block is never refused. A refusal changes nothing, and nor does freeing a handle that finds no block.
-- **No panics.** `allocate`, `store` and `free` always end, and a rebuild's temporary copies always fit in the region, however full it is. Every index and sum in the package is in range.
+- **Earlier groups.** A call rebuilds only if the buffers have no room for the block or its hole, from its group up, and a resize only where the list above says. It rebuilds the groups from some point up, and those before that keep their places, their counts, and their blocks' places and bytes, except that an empty block leaves group 0 when it grows. A call that doesn't rebuild moves nothing but the block that it resizes, and not even that in the first three cases of the list.
+- **Refusals.** A block is refused exactly when it's larger than `available_bytes()` or the handles have run out, and the failure says which, with the right sizes. Handles run out only when each of their 2^32 slots is in use or has held 2^31 blocks. A resize is refused exactly when its growth is more than `available_bytes()`, and the failure gives both. Shrinking or freeing a live block is never refused. A refusal changes nothing, and nor does freeing or resizing a handle that finds no block.
+- **No panics.** `allocate`, `store`, `resize` and `free` always end, and a rebuild's temporary copies always fit in the region, however full it is. Every index and sum in the package is in range.
 
 Where the proofs stop:
 - A call panics if it would take a group's count past 2^63, which needs decades of copying. So does passing a denominator of 0, or a size below 0 or above 2^56.
 - Running out of memory, for the region or for the bookkeeping, stops the program.
-- A handle from another heap with the same id does no damage to this one's rules, but it may find or free one of its blocks.
-- "No buffer has room" goes by the heap's own record of each buffer. That buffers are as large as described above and their records are exact, so that no rebuild comes sooner or reaches lower than it has to, is only tested.
+- A handle from another heap with the same id does no damage to this one's rules, but it may find, resize or free one of its blocks.
+- Whether a buffer has room, and where its next block would begin, goes by the heap's own record of each buffer. That buffers are as large as described above and their records are exact, so that no rebuild comes sooner or reaches lower than it has to, is only tested.
 
 ## What's only tested
 Every call of generated and long runs is compared with a plain version, at whole percents and at any fraction, with blocks of up to a megabyte. test/past_4_gib.stet compares offsets and counts too, with a block and offsets past 4 GiB, and needs 6 GB. That's what shows:
-- The counts of moves and bytes copied are exact.
+- The counts of moves and bytes copied are exact, and no block is copied more often than described above.
+- A resized block that has to move goes to the place that the list above gives.
 - A block takes the earliest buffer with room, rebuilds are no larger or more frequent than described above, and they keep the blocks' order.
 - A heap's id has no effect on where its blocks go or on its counts.
 
