@@ -1,19 +1,21 @@
 # Notes
 
 ## Open questions about the spec
-None.
+- **May a cleared heap remember which handles it has given out?** Rule 5 needs it to, so that's what it does. A handle slot that has held 2^31 blocks is retired, and a clear doesn't bring it back. Each such slot keeps 24 bytes of bookkeeping, and lowers by one the 2^32 blocks at which `:out_of_handles` comes. Only there does a cleared heap refuse what a new one wouldn't.
 
 ## Rules that must always hold
 1. After every call, the occupied span is at most the live bytes plus the chosen fraction of them.
 2. My block holds what I last wrote to it, however often it has been moved, and shares no byte with another.
 3. A block is buffered only in its own size group or a larger one.
 4. A rebuild leaves the groups before it untouched: their blocks, their bytes and their counts. Only the block that's being resized may enter or leave one, as an empty block does group 0.
-5. My handle finds my block until I free it, however it's resized, and finds nothing ever after.
-6. The counts of moves and bytes copied are what really happened.
-7. A call that's refused changes nothing, and freeing a live block is never refused.
+5. My handle finds my block until I free it or clear the heap, however it's resized, and finds nothing ever after.
+6. The counts of moves and bytes copied are what really happened since the heap was made or last cleared.
+7. A call that's refused changes nothing, and freeing a live block or clearing the heap is never refused.
 8. My handle never reads, writes, locates, resizes or frees a block in a heap with another id, and trying changes nothing in either heap. Handles from heaps with different ids are never equal.
 9. After a resize, my handle finds the bytes that I kept and then only zeros, and every other block holds what it did.
 10. A resize is refused only if its growth doesn't fit, so shrinking never is.
+11. After a clear, no block is live, the span is 0, and the heap's whole capacity is available.
+12. From then on, the heap places, counts and refuses exactly as a new one would, except that retired handle slots stay retired.
 
 ## Other rules
 - The region's size is fixed when the heap is made.
@@ -29,6 +31,7 @@ None.
 - A resize's rebuild starts where it would if a block of the smaller size had found no room, or of the other size if the smaller is 0. That goes by the buffers as they were before the call, even if one had room for the hole.
 - That rebuild puts the resized block last in its new payload, after the buffered ones. A block that shrinks within its group keeps its place in the order instead, and one that's now empty goes in group 0's buffer.
 - A buffer's next block begins after all the room that it has given to blocks, including freed and cut-off bytes. So a block that has shrunk can't grow back in place. Recorded holes use up a buffer's room, but don't move that point.
-- Bytes that are freed or cut off aren't wiped, but no call can read them.
+- Bytes that are freed, cleared or cut off aren't wiped, but no call can read them.
+- A clear doesn't give back the table of handles, which later blocks reuse.
 - A heap can't be copied.
 - While one block is being written, no other can be read. To fill one from another, `copy` the source's bytes first.
