@@ -132,6 +132,18 @@ pub fn Arena.remove(edit self, handle: Handle) -> Block? {
   block
 }
 
+// Frees every block, and starts the counts again. A new table would give out the old handles again,
+// so this one stays. The blocks are found by the rosters, since the table and `positions` are as
+// long as the most blocks that there have ever been.
+pub fn Arena.clear(edit self) {
+  for number in 0..@counts.size {
+    @payloads[number].clear(edit @blocks)
+    @buffers[number].clear(edit @blocks)
+  }
+
+  @counts.fill(Counts {})
+}
+
 // Moves a live block's end, without setting any bytes that it gains. It stays in its size group.
 pub fn Arena.resize(edit self, handle: Handle, size: Size) {
   spec was = (old @blocks).at(handle)

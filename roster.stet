@@ -58,6 +58,17 @@ pub fn Roster.note_freed(edit self, blocks: Blocks, positions: Positions) {
   }
 }
 
+// Frees all of the roster's blocks. It gives up its own memory too, or else each group would keep
+// room for the most blocks that it had ever had.
+pub fn Roster.clear(edit self, edit blocks: Blocks) {
+  for at, handle in @handles {
+    @look_ahead(at, blocks)
+    _ = blocks.remove(handle)
+  }
+
+  self = Roster()
+}
+
 // Takes a live block off the roster, by leaving a blank handle that's treated as a freed one.
 pub fn Roster.strike(edit self, handle: Handle, blocks: Blocks, edit positions: Positions) {
   proved require @handles.has(handle), blocks.has(handle), ascend(@handles, blocks)

@@ -294,6 +294,15 @@ pub fn TightHeap.resize(edit self, handle: Handle, size: Size) -> Bool fails Ref
   true
 }
 
+// Frees every block, without copying any, and returns how many there were. The heap then works as a
+// new one would, with its counts at 0, and the handles that it has given out find nothing.
+pub fn TightHeap.clear(edit self) -> Size {
+  count = @block_count()
+  @arena.clear()
+  @layout = Layout(@layout.region_size, @layout.slack)
+  count
+}
+
 // Adds a block without setting its bytes.
 fn TightHeap.place(edit self, size: Size) -> Handle fails Refusal {
   claim fails == (old self).refuses(size)

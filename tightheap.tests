@@ -69,3 +69,11 @@ test "each group counts the moves of its own blocks" {
     counts: Counts { moves: 2, bytes_copied: 140, rebuilds: 2 },
   }
 }
+
+test "a clear keeps the id, and touches no byte of the region" {
+  var heap = TightHeap(1100, Slack.percent(10), id: 7)
+  for text in ["a rather longer block than the others", "ab", "c"] { _ = heap.store(text) }
+  region = copy heap.arena.region
+  expect heap.clear() == 3
+  expect heap.id == 7 and heap.arena.region == region
+}
