@@ -98,6 +98,13 @@ pub fn Model.remove(edit self, id: Int) -> Bool {
   true
 }
 
+// It's then as good as new. It returns how many blocks there were.
+pub fn Model.clear(edit self) -> Int {
+  count = @sizes.size
+  self = Model(@slack, @groups.size)
+  count
+}
+
 pub fn Model.resize(edit self, id: Int, size: Int) -> Bool {
   was = Item { id, size: @sizes.get(id) else return false }
   now = Item { id, size }

@@ -86,6 +86,14 @@ fn Trial.resize(edit self, id: Int, size: Size) {
   bytes.copy_from(contents)
 }
 
+// Returns the handles that had been given out. Ids then start again, as in a new trial.
+fn Trial.clear(edit self) -> List<Handle> {
+  expect @heap.clear() == @model.clear()
+  @contents = Map()
+  @check_against_model()
+  replace(edit @handles, [])
+}
+
 fn Trial.run(edit self, step: Step) {
   groups = @heap.groups()
   locations = @handles.map(handle => @heap.location(handle))
@@ -197,7 +205,8 @@ test "any calls keep the rules, at any fraction" (
   for step in steps { trial.run(step) }
 }
 
-// Each of another heap's handles, live or freed, finds nothing here and changes nothing.
+// Each of these handles, from another heap or from before a clear, finds nothing here and changes
+// nothing.
 fn Trial.try_strangers(edit self, strangers: [Handle]) {
   (groups, span) = (@heap.groups(), @heap.span())
   for handle in strangers {
@@ -265,19 +274,64 @@ fn resize_long(slack: Fraction, most_bits: Bits) {
   capacity = 8 << most_bits
   var trial = Trial(capacity + slack.of_bytes(capacity), slack, heap_id: 1)
   var rng = random.new(slack.numerator)
-  for _ in 0..500 {
-    (pick, seed) = (u16(rng.below(1 << 16)), u16(rng.below(1 << 16)))
-    trial.run(match rng.below(20) {
-      0..=4 => :store(rng.between(0, most_bits), seed)
-      5..=7 => :free(pick)
-      8..=13 => :resize(pick, rng.between(0, most_bits), seed)
-      14..=18 => :nudge(pick, i8(rng.between(-4, 4)))
-      else => :fill_up(pick)
-    })
+  for _ in 0..500 { trial.run(draw_step(edit rng, most_bits)) }
+}
+
+fn draw_step(edit rng: random.Rng, most_bits: Bits) -> Step {
+  (pick, seed) = (u16(rng.below(1 << 16)), u16(rng.below(1 << 16)))
+  match rng.below(20) {
+    0..=4 => :store(rng.between(0, most_bits), seed)
+    5..=7 => :free(pick)
+    8..=13 => :resize(pick, rng.between(0, most_bits), seed)
+    14..=18 => :nudge(pick, i8(rng.between(-4, 4)))
+    else => :fill_up(pick)
   }
 }
 
 test "long runs of resizes keep the rules, in a full region too" {
   percent = u32(each(0, 1, 10, 50, 100, 1000))
   resize_long(Fraction { numerator: percent, denominator: 100 }, each(3, 7, 11))
+}
+
+// What a caller can tell of a heap, other than its handles and its blocks' bytes.
+fn Trial.view(self) -> (Int, Int, List<GroupReport>, List<Location?>) {
+  locations = @handles.map(handle => @heap.location(handle))
+  (@heap.span(), @heap.available_bytes(), @heap.groups(), locations)
+}
+
+// Runs each study in a new heap, and in one that has been cleared of the earlier studies. A clear
+// isn't a Step, since the other tests' runs would then seldom get far.
+fn run_studies(region_size: Size, slack: Fraction, heap_id: u64, studies: [List<Step>]) {
+  var reused = Trial(region_size, slack, heap_id), closed = List<Handle>()
+  for steps in studies {
+    var fresh = Trial(region_size, slack, heap_id)
+    for step in steps {
+      reused.run(step)
+      fresh.run(step)
+      expect reused.view() == fresh.view()
+      reused.try_strangers(closed)
+    }
+
+    closed.append(reused.clear())
+    expect reused.view() == Trial(region_size, slack, heap_id).view()
+  }
+}
+
+test "after a clear, any calls go as they do in a new heap" (
+  region_size: u16,
+  slack: Fraction,
+  heap_id: u64,
+  studies: List<List<Step>>,
+) {
+  run_studies(region_size, slack, heap_id, studies)
+}
+
+test "so do long studies that fill the region" {
+  slack = Fraction { numerator: u32(each(0, 1, 10, 100, 1000)), denominator: 100 }
+  most_bits = each(3, 11)
+  capacity = 8 << most_bits
+  var rng = random.new(slack.numerator)
+  studies =
+    [200, 20, 0, 200].map(steps => List.filled_by(steps, _ => draw_step(edit rng, most_bits)))
+  run_studies(capacity + slack.of_bytes(capacity), slack, heap_id: 1, studies)
 }
