@@ -60,6 +60,12 @@ fn Trial.resize(edit self, id: Int, size: Size) {
   @compare()
 }
 
+fn Trial.clear(edit self) {
+  check(@heap.clear() == @model.clear(), "a clear counts the live blocks")
+  check(@handles.all(handle => @heap.bytes(handle) is none), "a clear frees every block")
+  @compare()
+}
+
 fn Trial.offset(self, id: Int) -> Int {
   @heap.location(@handles[id])?.offset else fail Broken { rule: "a live block is found" }
 }
@@ -119,11 +125,20 @@ fn resize_past_the_others(edit trial: Trial) {
   check(trial.offset(volume) == 0, "the volume has passed back")
 }
 
+// The full heap is cleared, and then one block takes all of its room.
+fn clear_and_refill(edit trial: Trial, capacity: Size) {
+  _ = trial.add(trial.heap.available_bytes())
+  trial.clear()
+  check(trial.offset(trial.add(capacity)) == 0, "the whole capacity is available again")
+}
+
 fn main() {
   heap = TightHeap(6 * gib, Slack(1, 9), id: 1)
   model = Model(Fraction { numerator: 1, denominator: 9 }, heap.groups().size)
+  capacity = heap.available_bytes()
   var trial = Trial { heap, model }
   move_a_huge_block(edit trial)
   move_from_a_high_offset(edit trial)
   resize_past_the_others(edit trial)
+  clear_and_refill(edit trial, capacity)
 }

@@ -48,6 +48,27 @@ test "bookkeeping stays as stated, however often blocks are resized" {
   expect heap.groups()[2].counts.rebuilds == 0
 }
 
+test "bookkeeping stays as stated, however often the heap is cleared" {
+  // The region is whole pages, or else what it's rounded up by would be taken for bookkeeping.
+  region_size = 1 << 18
+  (most_blocks, resizes) = (each(3, 500), each(false, true))
+  var heap = TightHeap(region_size, Slack.percent(25), id: 1), rng = random.new(1)
+  limit = 44 * most_blocks + 256 * heap.groups().size + 512
+
+  // Each study's blocks are in another size group.
+  for study in 0..30_000 / most_blocks {
+    size = (1 << (study % 9)) / 2
+    handles = List.filled_by(most_blocks, _ => heap.allocate(size))
+    if resizes {
+      for handle in handles { expect heap.resize(handle, rng.below(256)) }
+    }
+
+    expect bookkeeping(heap, region_size) <= limit
+    expect heap.clear() == most_blocks
+    expect bookkeeping(heap, region_size) <= limit
+  }
+}
+
 test "the smallest heaps' bookkeeping is as stated too" {
   region_size = each(0, 1, 2, 3, 8, 100)
   var heap = TightHeap(region_size, Slack.percent(0), id: 1)
