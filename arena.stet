@@ -4,7 +4,9 @@ must only panic explicitly
 
 part cargo, proofs/arena, proofs/cargo
 
-import ./blocks { Block, Blocks, Handle, only_changes, only_moves, totals_gain, totals_trade }
+import ./blocks {
+  Block, Blocks, Handle, only_changes, only_frees, only_moves, totals_gain, totals_trade,
+}
 import ./counts { Counts }
 import ./layout {
   Group, GroupNumber, filled_between, filled_grows, group_of, is_rebuilt, lie_apart,
@@ -136,11 +138,29 @@ pub fn Arena.remove(edit self, handle: Handle) -> Block? {
 // so this one stays. The blocks are found by the rosters, since the table and `positions` are as
 // long as the most blocks that there have ever been.
 pub fn Arena.clear(edit self) {
+  claim @blocks.is_empty() and only_frees(old @blocks, @blocks) and @region == old @region
+  claim @counts.size == old @counts.size and every counts in @counts { counts == Counts {} }
+
   for number in 0..@counts.size {
+    invariant only_frees(old @blocks, @blocks)
+    invariant every handle: Handle {
+      if @blocks.has(handle) { @blocks.at(handle).holder() >= number }
+    }
+
+    invariant every done in 0..number {
+      @payloads[done].handles.is_empty() and @buffers[done].handles.is_empty()
+    }
+
+    invariant every later in number..@counts.size {
+      @payloads[later].handles == (old @payloads)[later].handles
+        and @buffers[later].handles == (old @buffers)[later].handles
+    }
+
     @payloads[number].clear(edit @blocks)
     @buffers[number].clear(edit @blocks)
   }
 
+  proof @blocks.none_are_live()
   @counts.fill(Counts {})
 }
 

@@ -180,6 +180,22 @@ pub spec fn only_changes(before: Blocks, after: Blocks, changed: Handle) -> Bool
   }
 }
 
+// Whether each handle finds what it did or else has been freed, and all that had been still are.
+pub spec fn only_frees(before: Blocks, after: Blocks) -> Bool {
+  every handle: Handle {
+    (after.get(handle) == before.get(handle) or after.has_freed(handle))
+      and (not before.has_freed(handle) or after.has_freed(handle))
+  }
+}
+
+// Whether no handle finds a block, and every total is 0.
+pub spec fn Blocks.is_empty(self) -> Bool {
+  @count == 0
+    and @live_bytes() == 0
+    and (every group: GroupNumber { @group_bytes(group) == 0 and @settled_bytes(group) == 0 })
+    and every handle: Handle { not @has(handle) }
+}
+
 pub spec fn Blocks.is_new(self) -> Bool { @slots.is_empty() }
 
 // Returns a live block.

@@ -32,6 +32,9 @@ pub data Group {
   lowest: GroupNumber,
 }
 
+// Returns a group as it is in a heap that's new or has just been cleared.
+pub fn Group.unused(number: GroupNumber) -> Group { Group { start: 0, lowest: number } }
+
 pub fn Group.buffer_start(self) -> Int { @start + @payload_size }
 pub fn Group.end(self) -> Int { @buffer_start() + @buffer_size }
 pub fn Group.next_offset(self) -> Int { @buffer_start() + @filled }
@@ -63,12 +66,21 @@ pub type Placement =
 
 pub fn Layout.new(region_size: Size, slack: Slack) -> Layout {
   claim result.slack == slack and result.region_size == region_size and result.live == 0
-  claim every group in result.groups { group.settled == 0 and group.buffered == 0 }
+  claim every number, group in result.groups { group == Group.unused(number) }
   claim result.capacity == slack.capacity_of(region_size)
 
   capacity = slack.capacity_of(region_size)
-  groups = List.filled_by(group_of(capacity) + 1, number => Group { start: 0, lowest: number })
+  groups = List.filled_by(group_of(capacity) + 1, number => Group.unused(number))
   Layout { slack, region_size, capacity, live: 0, groups }
+}
+
+// Forgets every block and hole.
+pub fn Layout.clear(edit self) {
+  claim @live == 0 and @groups.size == old @groups.size
+  claim every number, group in @groups { group == Group.unused(number) }
+
+  @live = 0
+  @groups = List.filled_by(@groups.size, number => Group.unused(number))
 }
 
 // Returns where the last buffer ends.

@@ -2,7 +2,7 @@
 // its proofs, and can't be imported.
 
 import ./counts { count_is_full }
-import ./tightheap { Handle, TightHeap }
+import ./tightheap { Handle, Slack, TightHeap }
 
 pub type Change =
   | allocate(size: Size)
@@ -10,6 +10,7 @@ pub type Change =
   | write(handle: Handle, at: Int, byte: u8)
   | free(handle: Handle)
   | resize(handle: Handle, size: Size)
+  | clear
 
 // My block holds what I last wrote to it, whatever is done with all the others.
 pub fn write_then_change_others(
@@ -24,7 +25,7 @@ pub fn write_then_change_others(
   if bytes.size != contents.size { return }
   bytes.copy_from(contents)
   for change in changes {
-    if change.target() != mine { apply(edit heap, change) }
+    if not change.touches(mine) { apply(edit heap, change) }
   }
 }
 
@@ -51,7 +52,7 @@ pub fn crop_then_grow_back(
   for change in changes {
     invariant heap.bytes(mine) == cropped
 
-    if change.target() != mine { apply(edit heap, change) }
+    if not change.touches(mine) { apply(edit heap, change) }
   }
 
   heap.resize(mine, full_size) catch _ { false }
@@ -67,6 +68,33 @@ pub fn free_then_change(edit heap: TightHeap, mine: Handle, changes: [Change]) {
 
     apply(edit heap, change)
   }
+}
+
+// Once I've closed a study, none of its handles ever finds a block of a later one.
+pub fn clear_then_change(edit heap: TightHeap, mine: Handle, changes: [Change]) {
+  claim if (old heap).bytes(mine) is not none { finds_nothing(heap, mine) }
+
+  if heap.bytes(mine) is none { return }
+  _ = heap.clear()
+  for change in changes {
+    invariant heap.has_freed(mine)
+
+    apply(edit heap, change)
+  }
+}
+
+// Whatever was done with a heap, clearing it brings back the totals and reports that it began with.
+pub fn change_then_clear(region_size: Size, slack: Slack, id: u64, changes: [Change]) -> TightHeap {
+  spec fresh = TightHeap(region_size, slack, id)
+
+  claim result.id == id and result.groups() == fresh.groups()
+  claim result.span() == fresh.span() and result.available_bytes() == fresh.available_bytes()
+  claim result.live_bytes() == fresh.live_bytes() and result.block_count() == fresh.block_count()
+
+  var heap = TightHeap(region_size, slack, id)
+  for change in changes { apply(edit heap, change) }
+  _ = heap.clear()
+  heap
 }
 
 // Heaps with different ids never give out the same handle, and neither finds the other's, whatever
@@ -111,16 +139,17 @@ spec fn finds_nothing(heap: TightHeap, handle: Handle) -> Bool {
   heap.bytes(handle) is none and heap.location(handle) is none
 }
 
-fn Change.target(self) -> Handle? {
+fn Change.touches(self, mine: Handle) -> Bool {
   match self {
-    :allocate(_) | :store(_) => none
-    :write(handle, _, _) | :free(handle) | :resize(handle, _) => handle
+    :allocate(_) | :store(_) => false
+    :write(handle, _, _) | :free(handle) | :resize(handle, _) => handle == mine
+    :clear => true
   }
 }
 
 fn apply(edit heap: TightHeap, change: Change) {
   claim every handle: Handle {
-    if (old heap).bytes(handle) is not none and change.target() != handle {
+    if (old heap).bytes(handle) is not none and not change.touches(handle) {
       heap.bytes(handle) == (old heap).bytes(handle)
     }
   }
@@ -146,6 +175,7 @@ fn apply(edit heap: TightHeap, change: Change) {
     }
     :free(handle) => _ = heap.free(handle)
     :resize(handle, size) => _ = heap.resize(handle, size) catch _ { return }
+    :clear => _ = heap.clear()
   }
 }
 

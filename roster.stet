@@ -4,7 +4,7 @@ must only panic explicitly
 
 part proofs/roster
 
-import ./blocks { Blocks, Handle, only_moves }
+import ./blocks { Blocks, Handle, only_frees, only_moves }
 import ./counts { Counts }
 import ./layout { GroupNumber, group_of }
 import ./slide { Run, add_run, are_in_order, carries, end_by, land_from }
@@ -61,7 +61,13 @@ pub fn Roster.note_freed(edit self, blocks: Blocks, positions: Positions) {
 // Frees all of the roster's blocks. It gives up its own memory too, or else each group would keep
 // room for the most blocks that it had ever had.
 pub fn Roster.clear(edit self, edit blocks: Blocks) {
+  claim @handles.is_empty() and only_frees(old blocks, blocks)
+  claim every handle in old @handles { not blocks.has(handle) }
+
   for at, handle in @handles {
+    invariant only_frees(old blocks, blocks)
+    invariant every done in @handles[..at] { not blocks.has(done) }
+
     @look_ahead(at, blocks)
     _ = blocks.remove(handle)
   }

@@ -15,7 +15,7 @@ import ./arena { Arena, Cargo }
 import ./blocks { Block, only_moves }
 import ./counts { count_is_full }
 import ./handles { LocalHandle }
-import ./layout { Layout, group_of, groups_ascend, lie_in_region, lifted_blocks_fit }
+import ./layout { Group, Layout, group_of, groups_ascend, lie_in_region, lifted_blocks_fit }
 import ./slack
 
 pub type Counts = counts.Counts
@@ -297,9 +297,27 @@ pub fn TightHeap.resize(edit self, handle: Handle, size: Size) -> Bool fails Ref
 // Frees every block, without copying any, and returns how many there were. The heap then works as a
 // new one would, with its counts at 0, and the handles that it has given out find nothing.
 pub fn TightHeap.clear(edit self) -> Size {
+  claim result == (old self).block_count()
+  claim @block_count() == 0 and @live_bytes() == 0 and @span() == 0
+  claim @available_bytes() == @layout.capacity
+  claim every handle: Handle {
+    @bytes(handle) is none
+      and if (old self).bytes(handle) is not none or (old self).has_freed(handle) {
+        @has_freed(handle)
+      }
+  }
+
+  claim every number, group in @layout.groups {
+    group == Group.unused(number) and @arena.counts[number] == Counts {}
+  }
+
+  claim @arena.region == old @arena.region
+  claim never panics
+  claim terminates
+
   count = @block_count()
   @arena.clear()
-  @layout = Layout(@layout.region_size, @layout.slack)
+  @layout.clear()
   count
 }
 

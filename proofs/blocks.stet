@@ -30,6 +30,15 @@ pub proof fn Blocks.all_are_settled(self, group: Int) {
   }
 }
 
+pub proof fn Blocks.none_are_live(self) {
+  require every handle: Handle { not @has(handle) }
+  claim @is_empty()
+
+  prove every index, slot in @slots { not slot.is_live() } by {
+    prove not @has(Handle { index: u32(index), generation: slot.generation })
+  }
+}
+
 // Different blocks of one payload add up to no more than its settled bytes.
 pub proof fn Blocks.settled_are_counted(self, handles: [Handle], group: Int) {
   require every handle in handles {
