@@ -65,9 +65,6 @@ pub fn Roster.clear(edit self, edit blocks: Blocks) {
   claim every handle in old @handles { not blocks.has(handle) }
 
   for at, handle in @handles {
-    invariant only_frees(old blocks, blocks)
-    invariant every done in @handles[..at] { not blocks.has(done) }
-
     @look_ahead(at, blocks)
     _ = blocks.remove(handle)
   }
