@@ -31,7 +31,8 @@ fn main() {
 | `bytes(handle)` | Returns the block, which you can change in place, or none if it has been freed or is another heap's. |
 | `resize(handle, size)` | Gives the block a new size, which may be 0. It keeps its handle and its first bytes, and any that are added are zeros. It returns false if the block has been freed or is another heap's. It fails with `:no_room(growth, available)` if the growth is more than `available_bytes()`, so shrinking never fails. |
 | `free(handle)` | Frees the block. It returns false if that had been done already, or if it's another heap's. |
-| `groups()` | Returns each size group's place in the region, and its counts of moves, bytes copied and rebuilds. |
+| `clear()` | Frees every block, and returns how many there were, counting empty ones. It's never refused. |
+| `groups()` | Returns each size group's place in the region, and its counts of moves, bytes copied and rebuilds since the heap was made or last cleared. |
 | `location(handle)` | Says where a block is now, and in which buffer, if any. |
 | `span()`, `live_bytes()`, `available_bytes()`, `block_count()` | Return the totals. |
 
@@ -64,6 +65,13 @@ The volume grows into its group's buffer, and is never copied. That buffer runs 
 
 Only one block at a time can touch a buffer, so volumes that grow by turns in one size group keep passing each other. Two of them copied 711 bytes for each byte added, so add their slices in batches if you can.
 
+## Closing a study
+To load the next study into the same region, call `heap.clear()`. It copies no block, where freeing them one by one keeps repacking the rest.
+
+The heap keeps its region, slack and id, and is then as good as new. Its counts start again from 0, and later blocks get the places, counts and refusals that they would in a new heap. The closed study's handles are freed ones, so they never find a later study's blocks. Its bytes aren't wiped, but no call can read them.
+
+To keep old handles from coming back, a heap retires a handle slot once that has held 2^31 blocks, and a clear doesn't undo that. Each retired slot is one fewer of the 2^32 blocks that the heap can hold.
+
 ## How it works
     | payload 1 | buffer 1 | payload 2 | buffer 2 | payload 3 | buffer 3 |   unused
     0                                                                   span
@@ -80,9 +88,11 @@ A resize does the first of these that applies. It never needs room for two copie
 A copy of a resized block counts for its new group, by the bytes that it keeps. If it leaves a payload in a rebuild and has to pass other payload blocks, it first swaps places with them, by reversing their bytes twice. Each reversal counts as a copy, so **it and the blocks that it passes are copied at most 3 times.** The other blocks are copied as usual.
 
 ## What it costs
-**Bookkeeping** is kept outside the region. It's at most 44 bytes for each block, at the most blocks that have been live at once, plus 256 for each size group and 512 for the heap. Its lists may reserve as much again, and a rebuild briefly uses up to 24 more for each block that it moves. That holds however often blocks are resized. Ten million blocks took 32 bytes each. A handle that you hold takes 16 bytes.
+**Bookkeeping** is kept outside the region. It's at most 44 bytes for each block, at the most blocks that have been live at once, plus 256 for each size group and 512 for the heap. Its lists may reserve as much again, and a rebuild briefly uses up to 24 more for each block that it moves. That holds however often blocks are resized or the heap is cleared, apart from 24 bytes for each retired slot. A clear keeps the table of handles for later blocks. Ten million blocks took 32 bytes each. A handle that you hold takes 16 bytes.
 
 **Copying** comes in batches, and one call may move every block. Ordinary churn copies up to about `4 / slack + 3` bytes for each byte allocated, which is 43 at 10%. That's no limit: a block that's just too large for several groups' buffers moves them all each time that it comes or goes, and such a load copied 210 at 10%, and 3,216 at 1%.
+
+**Clearing** takes time for each live block and each size group, and not for the blocks' sizes or for those that have gone. A study of 1,004 blocks and 1.4 GB took 0.03 ms, and a million blocks took 6 ms. Like `free`, it now and then has to double the list of vacant slots, which took 2 ms at 8 million.
 
 **A slack of 0** leaves no buffers, so adding, resizing or freeing a block visits every block in its size group and above, even if none has to move. Allocating 80,000 equal blocks took 9 s, where 1% took 0.07 s, and twice as many take four times as long.
 
@@ -98,13 +108,14 @@ Later runs took up to three times as long, so measure on your own machine. To bu
 ## What's proved
 These hold for every region size, slack, id and series of calls. The claims are in tightheap.stet, and those about several calls are in proved.stet.
 - **Contents.** A new block holds zeros, or the bytes that you stored. It then holds what you last wrote to it, whatever is allocated, written, resized or freed around it, and through any rebuild. After a resize, it has the size that you asked for, and holds the bytes that it kept and then only zeros.
-- **Handles.** A handle finds its own block until it's freed, however it's resized, and nothing ever after. None is given out twice.
+- **Handles.** A handle finds its own block until it's freed or the heap is cleared, however it's resized, and nothing ever after. None is given out twice.
 - **Other heaps.** A heap keeps the id that you gave it. A handle never reads, writes, locates, resizes or frees a block in a heap with a different id, and trying changes nothing, whether its own block is live or freed. Heaps with different ids never give out equal handles.
 - **Places.** No two blocks share a byte. Each lies inside `span()`, and inside its own group's payload or the buffer that `location` names, as `groups()` reports them. That buffer is its own size group's or a larger one's.
 - **The span** is inside the region, and never more than `live_bytes()` plus the chosen slack. `live_bytes()` is the total size of the live blocks.
-- **Earlier groups.** A call rebuilds only if the buffers have no room for the block or its hole, from its group up, and a resize only where the list above says. It rebuilds the groups from some point up, and those before that keep their places, their counts, and their blocks' places and bytes, except that an empty block leaves group 0 when it grows. A call that doesn't rebuild moves nothing but the block that it resizes, and not even that in the first three cases of the list.
+- **Earlier groups.** A call rebuilds only if the buffers have no room for the block or its hole, from its group up, and a resize only where the list above says. It rebuilds the groups from some point up, and those before that keep their places, their counts, and their blocks' places and bytes, except that an empty block leaves group 0 when it grows. A call that doesn't rebuild moves nothing but the block that it resizes, and not even that in the first three cases of the list. A clear is no rebuild, and resets every group.
 - **Refusals.** A block is refused exactly when it's larger than `available_bytes()` or the handles have run out, and the failure says which, with the right sizes. Handles run out only when each of their 2^32 slots is in use or has held 2^31 blocks. A resize is refused exactly when its growth is more than `available_bytes()`, and the failure gives both. Shrinking or freeing a live block is never refused. A refusal changes nothing, and nor does freeing or resizing a handle that finds no block.
-- **No panics.** `allocate`, `store`, `resize` and `free` always end, and a rebuild's temporary copies always fit in the region, however full it is. Every index and sum in the package is in range.
+- **Clearing** is never refused, and returns `block_count()`. Afterwards no handle finds a block, and the totals and `groups()` are those of a new heap with the same region size, slack and id. No byte of the region changes.
+- **No panics.** `allocate`, `store`, `resize`, `free` and `clear` always end, and a rebuild's temporary copies always fit in the region, however full it is. Every index and sum in the package is in range.
 
 Where the proofs stop:
 - A call panics if it would take a group's count past 2^63, which needs decades of copying. So does passing a denominator of 0, or a size below 0 or above 2^56.
@@ -118,5 +129,6 @@ Every call of generated and long runs is compared with a plain version, at whole
 - A resized block that has to move goes to the place that the list above gives.
 - A block takes the earliest buffer with room, rebuilds are no larger or more frequent than described above, and they keep the blocks' order.
 - A heap's id has no effect on where its blocks go or on its counts.
+- After a clear, blocks go to the same places, with the same counts, as in a new heap. Those runs are also compared with a real new heap after every call.
 
-The bookkeeping's size and the average copying are tested on sample loads. Failing with `:out_of_handles` is proved, but no test runs it, since it takes 2^32 blocks.
+The bookkeeping's size, the average copying and a clear's time are tested on sample loads. Failing with `:out_of_handles` is proved, but no test runs it, since it takes 2^32 blocks.
