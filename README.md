@@ -92,7 +92,7 @@ A copy of a resized block counts for its new group, by the bytes that it keeps. 
 
 **Copying** comes in batches, and one call may move every block. Ordinary churn copies up to about `4 / slack + 3` bytes for each byte allocated, which is 43 at 10%. That's no limit: a block that's just too large for several groups' buffers moves them all each time that it comes or goes, and such a load copied 210 at 10%, and 3,216 at 1%.
 
-**Clearing** takes time for each live block and each size group, and not for the blocks' sizes or for those that have gone. A study of 1,004 blocks and 1.4 GB took 0.03 ms, and a million blocks took 6 ms. Like `free`, it now and then has to double the list of vacant slots, which took 2 ms at 8 million.
+**Clearing** takes time for each live block and each size group, and not for the blocks' sizes or for those that have gone. A study of 1,004 blocks and 1.4 GB took 0.03 ms, and a million blocks took 6 ms. Like `free`, it now and then has to double the list of vacant slots, which took 0.3 ms at 8 million.
 
 **A slack of 0** leaves no buffers, so adding, resizing or freeing a block visits every block in its size group and above, even if none has to move. Allocating 80,000 equal blocks took 9 s, where 1% took 0.07 s, and twice as many take four times as long.
 
