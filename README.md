@@ -112,16 +112,19 @@ These hold for every region size, slack, id and series of calls. The claims are 
 - **Other heaps.** A heap keeps the id that you gave it. A handle never reads, writes, locates, resizes or frees a block in a heap with a different id, and trying changes nothing, whether its own block is live or freed. Heaps with different ids never give out equal handles.
 - **Places.** No two blocks share a byte. Each lies inside `span()`, and inside its own group's payload or the buffer that `location` names, as `groups()` reports them. That buffer is its own size group's or a larger one's.
 - **The span** is inside the region, and never more than `live_bytes()` plus the chosen slack. `live_bytes()` is the total size of the live blocks.
-- **Earlier groups.** A call rebuilds only if the buffers have no room for the block or its hole, from its group up, and a resize only where the list above says. It rebuilds the groups from some point up, and those before that keep their places, their counts, and their blocks' places and bytes, except that an empty block leaves group 0 when it grows. A call that doesn't rebuild moves nothing but the block that it resizes, and not even that in the first three cases of the list. A clear is no rebuild, and resets every group.
-- **Refusals.** A block is refused exactly when it's larger than `available_bytes()` or the handles have run out, and the failure says which, with the right sizes. Handles run out only when each of their 2^32 slots is in use or has held 2^31 blocks. A resize is refused exactly when its growth is more than `available_bytes()`, and the failure gives both. Shrinking or freeing a live block is never refused. A refusal changes nothing, and nor does freeing or resizing a handle that finds no block.
+- **When groups are rebuilt.** Adding or freeing a block rebuilds only if no buffer, from its group up, has room for the block or its hole. A resize rebuilds only in cases 2 and 5 of the list under "How it works". A clear resets every group, and doesn't count as a rebuild.
+- **Earlier groups.** A rebuild covers the groups from some point up. Those before that keep their places, their counts, and their blocks' places and bytes, except that an empty block leaves group 0 when it grows.
+- **Without a rebuild,** no block moves, except the one that's resized in case 4.
+- **Refusals.** A new block is refused exactly when it's larger than `available_bytes()`, or all 2^32 handle slots are in use or retired. A resize is refused exactly when its growth is more than `available_bytes()`. The failure gives the true reason and sizes. Shrinking or freeing a live block is never refused. A refusal changes nothing, and nor does freeing or resizing a handle that finds no block.
 - **Clearing** is never refused, and returns `block_count()`. Afterwards no handle finds a block, and the totals and `groups()` are those of a new heap with the same region size, slack and id. No byte of the region changes.
-- **No panics.** `allocate`, `store`, `resize`, `free` and `clear` always end, and a rebuild's temporary copies always fit in the region, however full it is. Every index and sum in the package is in range.
+- **No panics,** apart from those listed next. `allocate`, `store`, `resize`, `free` and `clear` always end, and a rebuild's temporary copies always fit in the region, however full it is. Every index and sum in the package is in range.
 
 Where the proofs stop:
-- A call panics if it would take a group's count past 2^63, which needs decades of copying. So does passing a denominator of 0, or a size below 0 or above 2^56.
+- A call panics if you pass a denominator of 0, or a size below 0 or above 2^56. It also panics if it would take a group's count past 2^63, which needs decades of copying.
 - Running out of memory, for the region or for the bookkeeping, stops the program.
-- A handle from another heap with the same id does no damage to this one's rules, but it may find, resize or free one of its blocks.
-- Whether a buffer has room, and where its next block would begin, goes by the heap's own record of each buffer. That buffers are as large as described above and their records are exact, so that no rebuild comes sooner or reaches lower than it has to, is only tested.
+- A handle from another heap with the same id is taken for one of this heap's, so it may read, overwrite, resize or free one of your blocks.
+- The proofs trust the heap's own record of each buffer's room, and of where its next block would begin. It's only tested that those records and the reported `buffer_used` are exact, and that buffers are as large as described above. So it isn't proved that a rebuild never comes sooner, or reaches lower, than it has to.
+- It isn't proved that a handle slot lasts for 2^31 blocks before it's retired. Tests show that slots are reused, and that one is retired at the end of its count.
 
 ## What's only tested
 Every call of generated and long runs is compared with a plain version, at whole percents and at any fraction, with blocks of up to a megabyte. test/past_4_gib.stet compares offsets and counts too, with a block and offsets past 4 GiB, and needs 6 GB. That's what shows:
