@@ -29,3 +29,32 @@ I didn't reach `:out_of_handles`, which takes about 100 GB.
 3. **Should an impossible size be refused, and not panic?** `allocate(-1)`, `allocate(2^56 + 1)` and `resize(handle, -1)` stop the program, the last even for a freed handle, while `allocate(2^56)` fails with `:no_room`. README.md says so. A caller that takes a size from a damaged file has to check it first.
 
 I also tried three gaps that the owner has already accepted, and they're as README.md says. A handle reads another patient's block in a heap with the same id, a slack of 0 took 7 s for 80,000 blocks, and a region of 64 TiB stops the program.
+
+## 2027-01-09, a second look at the same code
+**No bug found.** The two items for the owner are serious costs, but both follow the resize ticket's rules.
+
+### What I tried
+All of it was done from separate programs that import the package, where the review above hadn't looked.
+- 3.2 million random calls against a second model of the tickets' and README.md's rules, written in Python. Sizes favored ties, and a buffer's exact room or one byte more. Every answer, offset, group report and count agreed, and every block kept its bytes. Each of resize cases 2 to 5 came up at least 49,000 times, and a block passed others 105,000 times.
+- Every byte of six blocks in a 14 GiB region, after each of 14 resizes. Blocks of over 4 GiB passed each other, and three of the resizes filled the heap.
+- 80 loads of ordinary churn, with five mixes of sizes and slacks from 1% to 100%. None copied more than README.md's `4 / slack + 3`. Loading in sorted, reversed or random order, or by growing each image from a header or in chunks, copied at most 101 bytes for each byte loaded.
+- Four cores sharing one heap through a `locked port`, in a caller's release. A smaller load gave the same totals natively, as JavaScript and as Wasm. `stet release` of the package and a caller's `stet prove deps` both pass.
+- Peak memory with 17 million blocks, which stayed within README.md's figures, and replacing a heap 300 times, which leaked nothing.
+- More misuse. Writing past a block's end panics. Keeping its bytes across a resize, encoding a handle, and copying a heap inside a record or a `Frozen` don't compile. A slack's denominator can't be set to 0, by assignment or from JSON.
+
+### For the owner to decide
+These have a slack of 10%. The three questions above are still open.
+1. **Should growing a small block be allowed to rebuild everything above it?** This widens the first question above, since growing costs as much as cropping, and a cure for crops alone would leave it. In a 4 GB region, add 2,000 blocks of 512 KB and a scratch block of 1,000 bytes. Resize that to 1 MB and back, 400 times. That took **83 s and copied 2.5 TB**, which is the whole heap three times in each call. A scratch block that goes back to 0 bytes copies nothing, and 100 such rounds took 1 ms.
+
+   The counts don't always show this cost. Add a million blocks of 16 bytes, and resize one more from 16 bytes to 1 MB and back, 1,000 times. That took 7 s, though only 32 KB were copied, where starting from 32 bytes took 9 ms. README.md warns of such time only for a slack of 0.
+2. **Should two volumes that grow by turns cost this much?** README.md names this gap, but its "711 bytes for each byte added" is for two of 64 MB with no larger blocks, unlike the example that it follows. The cost goes by the volumes' size, however little is added, so it can be a hundred times that. Here each volume is resized in turn, in a 4 GB region.
+
+   | Volumes | Larger blocks | Added to each | Bytes copied for each added | Time |
+   |-|-|-|-:|-:|
+   | One of 64 MB | Four of 200 MB | 512 KB, 100 times | 176 | 0.5 s |
+   | Two of 64 MB | None | 512 KB, 100 times | 711 | 6 s |
+   | Two of 64 MB | Four of 200 MB | 512 KB, 100 times | 2,311 | 9 s |
+   | Two of 1 GB | None | 512 KB, 100 times | 8,391 | 32 s |
+   | Two of 64 MB | None | 4 KB, 2,000 times | **69,535** | 34 s |
+
+   README.md warns only of volumes in one size group, but it happens across groups too. Beside four blocks of 200 MB, add 4 KB 200 times to a volume of 1 MB, or to one of 4 MB, and almost nothing is copied. Do it to both by turns, and 2,159 bytes are copied for each byte added.
