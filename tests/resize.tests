@@ -5,7 +5,14 @@ import tightheap { Handle, Location, Slack, TightHeap }
 
 // A heap at 10% slack. Its blocks are named by the order in which they were added, and all of their
 // contents are checked after every call.
-type Case { heap: TightHeap, handles: List<Handle> = [], contents: List<List<u8>> = [] }
+type Case {
+  heap: TightHeap,
+  handles: List<Handle> = [],
+  contents: List<List<u8>> = [],
+
+  // Each group that counted anything for the last resize, with its moves and bytes copied.
+  moved: List<(Int, Int, Int)> = [],
+}
 
 fn Case.new(sizes: [Int], region_size: Size = 1100) -> Case {
   var case = Case { heap: TightHeap(region_size, Slack.percent(10), id: 1) }
@@ -33,9 +40,13 @@ fn Case.resize(edit self, block: Int, size: Size) -> List<Int> {
   @check_contents()
 
   var rebuilt = List<Int>()
+  @moved = []
   for number, group in @heap.groups() {
-    if group.counts.rebuilds == before[number].counts.rebuilds { continue }
-    expect group.counts.rebuilds == before[number].counts.rebuilds + 1
+    (was, now) = (before[number].counts, group.counts)
+    (moves, copied) = (now.moves - was.moves, now.bytes_copied - was.bytes_copied)
+    if (moves, copied) != (0, 0) { @moved.push((number, moves, copied)) }
+    if now.rebuilds == was.rebuilds { continue }
+    expect now.rebuilds == was.rebuilds + 1
     rebuilt.push(number)
   }
 
@@ -201,4 +212,27 @@ test "a volume that grows by slices is never copied, though the larger blocks ar
 
   expect rebuilt == rebuilds and case.copies(16) == (0, 0) and case.copies(17) == (0, 0)
   expect case.heap.groups().sum(group => group.counts.bytes_copied) - before == copied
+}
+
+fn groups_from(first: Int) -> List<Int> { List.filled_by(15 - first, n => first + n) }
+
+test "a cropped block goes in an earlier buffer, and only its old group and those above are rebuilt" {
+  var case = Case([420, 2000, 4200], region_size: 11_000)
+  expect case.offsets() == [0, 440, 2535]
+  expect case.resize(1, 20) == groups_from(11)
+  expect case.offsets() == [0, 420, 440] and case.heap.span() == 4840
+  expect case.heap.location(case.handles[1])?.buffered_in == 9 and case.buffer_used(9) == 20
+  expect case.moved == [(5, 1, 20), (13, 1, 4200)]
+}
+
+test "a crop that's a byte too large for that buffer rebuilds from its new group" {
+  var case = Case([420, 2000, 4200], region_size: 11_000)
+  expect case.resize(1, 21) == groups_from(5) and case.offsets() == [22, 0, 462]
+}
+
+test "so does one whose buffer is rebuilt anyway" {
+  var case = Case([420, 2000, 4200, 100], region_size: 11_000)
+  expect case.heap.location(case.handles[3])?.buffered_in == 13
+  expect case.resize(1, 20) == groups_from(5)
+  expect case.offsets() == [124, 0, 564, 20] and case.heap.span() == 4964
 }
