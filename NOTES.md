@@ -7,7 +7,7 @@
 1. After every call, the occupied span is at most the live bytes plus the chosen fraction of them.
 2. My block holds what I last wrote to it, however often it has been moved, and shares no byte with another.
 3. A block is buffered only in its own size group or a larger one.
-4. A rebuild leaves the groups before it untouched: their blocks, their bytes and their counts. Only the block that's being resized may enter or leave one, as an empty block does group 0.
+4. A rebuild leaves the groups before it untouched: their blocks, their bytes and their counts. Only the block that's being resized may enter or leave one. That move is no part of the rebuild, and shows only in their counts of moves and bytes copied, their live bytes and their buffer used.
 5. My handle finds my block until I free it or clear the heap, however it's resized, and finds nothing ever after.
 6. The counts of moves and bytes copied are what really happened since the heap was made or last cleared.
 7. A call that's refused changes nothing, and freeing a live block or clearing the heap is never refused.
@@ -16,6 +16,7 @@
 10. A resize is refused only if its growth doesn't fit, so shrinking never is.
 11. After a clear, no block is live, the span is 0, and the heap's whole capacity is available.
 12. From then on, the heap places, counts and refuses exactly as a new one would, except that retired handle slots stay retired.
+13. When a buffer before the rebuild can take a cropped block, the resize copies only what a free and an add would, plus the kept bytes once.
 
 ## Other rules
 - The region's size is fixed when the heap is made.
@@ -28,7 +29,7 @@
 - A block that's freed while in a buffer keeps its room there until a rebuild, and needs no other record. So freeing it never starts one.
 - A rebuild keeps the order of a payload's blocks, and puts buffered ones after them. A payload's block that's already in place isn't copied or counted, and nor is the new block that set the rebuild off.
 - A group's count of rebuilds includes those that passed over it while it was empty.
-- A resize's rebuild starts where it would if a block of the smaller size had found no room, or of the other size if the smaller is 0. That goes by the buffers as they were before the call, even if one had room for the hole.
+- If no earlier buffer can take the smaller size, a resize's rebuild starts where it would if a block of that size had found no room. If that size is 0, it always goes by the other. That goes by the buffers as they were before the call, even if one had room for the hole.
 - That rebuild puts the resized block last in its new payload, after the buffered ones. A block that shrinks within its group keeps its place in the order instead, and one that's now empty goes in group 0's buffer.
 - A buffer's next block begins after all the room that it has given to blocks, including freed and cut-off bytes. So a block that has shrunk can't grow back in place. Recorded holes use up a buffer's room, but don't move that point.
 - Bytes that are freed, cleared or cut off aren't wiped, but no call can read them.

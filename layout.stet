@@ -281,6 +281,14 @@ pub fn Layout.rebuffer(
   (holder, offset)
 }
 
+// Whether a buffer can take a block's new size, before the group where a rebuild for its old size
+// would start.
+pub fn Layout.can_buffer_before_rebuild(self, size: Size, new_size: Size) -> Bool {
+  if not 0 < new_size < size { return false }
+  holder = buffer_with_room(@groups, group_of(new_size), new_size) else return false
+  holder < first_affected(@groups, group_of(size))
+}
+
 // Trades a block for one of `new_size` in its payload, with one rebuild. It returns the first of
 // the groups that it has laid out afresh.
 pub fn Layout.replace(edit self, size: Size, is_buffered: Bool, new_size: Size) -> GroupNumber {

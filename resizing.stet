@@ -99,6 +99,22 @@ fn TightHeap.move_to_buffer(edit self, local: LocalHandle, block: Block, size: S
   @arena.relocate(local, offset, size, u8(holder))
 }
 
+// Crops a block as a free and an add would, where only the free rebuilds. The block first leaves
+// for its buffer, which is before the rebuild, so that needn't take it along.
+fn TightHeap.move_then_rebuild(edit self, local: LocalHandle, block: Block, size: Size) {
+  old_span = @layout.span()
+  first = @layout.remove_settled(block.size, cut: block.size) else never
+  :buffered(holder, offset) = @layout.add(size) else never
+  @arena.copy_kept(block.offset, offset, size, group_of(size))
+  @arena.relocate(local, offset, size, u8(holder))
+  @arena.rebuild(
+    @layout.groups,
+    first,
+    max(old_span, @layout.span()),
+    proof_only(old @layout.groups),
+  )
+}
+
 // Puts a block last in its new group's payload, with one rebuild.
 fn TightHeap.move_by_rebuild(edit self, local: LocalHandle, block: Block, size: Size) {
   spec handle = Handle(old @id, local)

@@ -115,7 +115,7 @@ pub fn Model.resize(edit self, id: Int, size: Int) -> Bool {
   if keeps_group and size < was.size {
     @shrink(was, now)
   } else if not (keeps_group and @grow(was, now)) and not @move_to_buffer(was, now) {
-    @move_by_rebuild(was, now)
+    if @has_earlier_buffer(was, now) { @free_and_add(was, now) } else { @move_by_rebuild(was, now) }
   }
 
   true
@@ -171,6 +171,23 @@ fn Model.move_to_buffer(edit self, was: Item, now: Item) -> Bool {
   if kept > 0 { moved.groups[size_group(now.size)].count(1, kept) }
   self = moved
   true
+}
+
+// Whether a buffer can take the smaller size, before where a rebuild for the larger would start.
+fn Model.has_earlier_buffer(self, was: Item, now: Item) -> Bool {
+  (smaller, larger) = (min(was.size, now.size), max(was.size, now.size))
+  smaller > 0 and any number in size_group(smaller)..@first_rebuilt(size_group(larger)) {
+    group = @groups[number]
+    now.size < was.size and group.buffer_used() + now.size <= group.buffer_size
+  }
+}
+
+fn Model.free_and_add(edit self, was: Item, now: Item) {
+  @sizes[was.id] = was.size
+  _ = @remove(was.id)
+  @substitute(was, [Item { id: nobody, size: was.size }])
+  @add(now.id, now.size)
+  @groups[size_group(now.size)].count(1, min(was.size, now.size))
 }
 
 fn Model.move_by_rebuild(edit self, was: Item, now: Item) {
@@ -236,11 +253,15 @@ fn Model.absorb(edit self, entry: Entry) -> Bool {
   false
 }
 
-// `swapped` has the offsets of any blocks that have just been passed by a resized one.
-fn Model.rebuild(edit self, overflowed: Int, incoming: [Item], swapped: Map<Int, Int> = Map()) {
+fn Model.first_rebuilt(self, overflowed: Int) -> Int {
   var first = overflowed
   while @groups[first..].any(g => g.buffer.any(entry => entry.group < first)) { first -= 1 }
+  first
+}
 
+// `swapped` has the offsets of any blocks that have just been passed by a resized one.
+fn Model.rebuild(edit self, overflowed: Int, incoming: [Item], swapped: Map<Int, Int> = Map()) {
+  first = @first_rebuilt(overflowed)
   before = @spots()
   var arrivals = List<Item>()
   for edit group in @groups[first..] {

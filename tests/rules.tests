@@ -147,8 +147,8 @@ fn Trial.check_packing(self) {
   expect end <= @heap.span()
 }
 
-// No block of a group that wasn't rebuilt has moved, unless it was resized, and after a rebuild
-// those groups are as they were.
+// No block of a group that wasn't rebuilt has moved, unless it was resized. After a rebuild, those
+// groups are as they were, but for a resized block's own move.
 fn Trial.check_earlier_groups(self, groups: [GroupReport], locations: [Location?]) {
   now = @heap.groups()
   var first = now.size
@@ -156,12 +156,22 @@ fn Trial.check_earlier_groups(self, groups: [GroupReport], locations: [Location?
     first -= 1
   }
 
-  if first < now.size { expect now[..first] == groups[..first] }
-  for id, was in locations {
-    if @heap.location(@handles[id]) is some(at) and at.group < first and was?.size == at.size {
-      expect was == at
+  var expected = copy groups[..first]
+  for id, location in locations {
+    was = location else continue
+    at = @heap.location(@handles[id]) else continue
+    if was.size == at.size {
+      if at.group < first { expect was == at }
+    } else if at.size > 0 and at.group < first <= was.group {
+      edit own = expected[at.group]
+      own.live_bytes += at.size
+      own.counts.moves += 1
+      own.counts.bytes_copied += at.size
+      expected[at.buffered_in else at.group].buffer_used += at.size
     }
   }
+
+  if first < now.size { expect now[..first] == expected }
 }
 
 fn Trial.check_against_model(self) {
