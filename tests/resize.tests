@@ -236,3 +236,32 @@ test "so does one whose buffer is rebuilt anyway" {
   expect case.resize(1, 20) == groups_from(5)
   expect case.offsets() == [124, 0, 564, 20] and case.heap.span() == 4964
 }
+
+test "a block grows out of an earlier buffer, and only its new group and those above are rebuilt" {
+  var case = Case([420, 2000, 4200], region_size: 11_000)
+  _ = case.resize(1, 20)
+  expect case.resize(1, 2000) == groups_from(11)
+  expect case.offsets() == [0, 440, 2535] and case.heap.span() == 6935 and case.buffer_used(9) == 20
+  expect case.moved == [(11, 1, 20), (13, 1, 4200)]
+}
+
+test "an earlier buffer takes a growing block's hole, and then the block, in a full heap" {
+  var case = Case([10, 420, 4200], region_size: 11_000)
+  expect case.offsets() == [0, 10, 450]
+  expect case.heap.resize(case.handles[0], 5381) fails :no_room(5371, 5370)
+  case.check_contents()
+
+  expect case.resize(0, 5380) == [13, 14] and case.heap.available_bytes() == 0
+  expect case.offsets() == [4650, 10, 450] and case.heap.span() == 10_486
+  expect case.buffer_used(9) == 10 and case.moved == [(13, 1, 10)]
+
+  expect case.resize(0, 10) == [13, 14]
+  expect case.offsets() == [430, 10, 450] and case.heap.span() == 4850
+  expect case.heap.location(case.handles[0])?.buffered_in == 9
+  expect case.buffer_used(9) == 20 and case.moved == [(4, 1, 10)]
+}
+
+test "a hole that's a byte too large for that buffer rebuilds from its own group" {
+  var case = Case([21, 420, 4200], region_size: 11_000)
+  expect case.resize(0, 2000) == groups_from(5) and case.offsets() == [440, 0, 2535]
+}
