@@ -41,19 +41,22 @@ fn Run.free_and_add(edit self, block: Int, size: Size) -> List<GroupReport>? {
   rebuilds =
     List.filled_by(reports.size, n => reports[n].counts.rebuilds - before[n].counts.rebuilds)
   first = try rebuilds.find_where(count => count > 0)
-  if not (0 < size < was.size and now.buffered_in is some(holder) and holder < first) {
-    return none
-  }
+
+  // A hole that was recorded in a rebuilt buffer would have brought its own group into the rebuild.
+  smaller = if size < was.size { now } else { was }
+  if smaller.size == 0 or (smaller.buffered_in else smaller.group) >= first { return none }
 
   reports[now.group].counts.moves += 1
-  reports[now.group].counts.bytes_copied += min(was.size, size)
+  reports[now.group].counts.bytes_copied += smaller.size
   reports
 }
 
-// Makes random calls, which often fill the heap, and returns how many resizes had to match.
-fn weigh_resizes(slack: Slack, most_bits: Int, seed: u64) -> Int {
+type Kind = crop | growth_from_buffer | growth_from_payload
+
+// Makes random calls, which often fill the heap, and lists the resizes that had to match.
+fn weigh_resizes(slack: Slack, most_bits: Int, seed: u64) -> List<Kind> {
   region_size = 8 << most_bits
-  var rng = random.new(seed), calls = List<Call>(), live = List<Int>(), matched = 0
+  var rng = random.new(seed), calls = List<Call>(), live = List<Int>(), matched = List<Kind>()
   var run = Run(region_size, slack, [])
   for _ in 0..120 {
     drawn = rng.below(1 << rng.between(0, most_bits))
@@ -67,14 +70,21 @@ fn weigh_resizes(slack: Slack, most_bits: Int, seed: u64) -> Int {
       run.make(calls[calls.size - 1])
     } else {
       block = live[rng.below(live.size)]
-      most = run.location(block).size + run.heap.available_bytes()
+      was = run.location(block)
+      most = was.size + run.heap.available_bytes()
       size = if roll == 9 { most } else { min(drawn, most) }
       var twin = Run(region_size, slack, calls)
       calls.push(:resize(block, size))
       run.make(calls[calls.size - 1])
       if twin.free_and_add(block, size) is some(reports) {
         expect run.heap.groups() == reports and run.locations() == twin.locations()
-        matched += 1
+        growth: Kind = if was.buffered_in is none {
+          :growth_from_payload
+        } else {
+          :growth_from_buffer
+        }
+
+        matched.push(if size < was.size { :crop } else { growth })
       }
     }
   }
@@ -92,9 +102,12 @@ test "if an earlier buffer takes the smaller size, a resize is a free, an add an
   _ = weigh_resizes(Slack.percent(percent), most_bits, seed)
 }
 
-test "that comes up often, at any slack that leaves room in the buffers" {
+test "each kind of those comes up often, at any slack that leaves room in the buffers" {
   slack = Slack.percent(u32(each(5, 10, 50, 200)))
-  var matched = 0
-  for seed in 0..10 { matched += weigh_resizes(slack, most_bits: 12, u64(seed)) }
-  expect matched >= 10
+  var matched = List<Kind>()
+  for seed in 0..10 {
+    matched.append(weigh_resizes(slack, most_bits: 12, u64(seed)))
+  }
+
+  for kind in Kind.all { expect matched.count(one => one == kind) >= 10 }
 }
