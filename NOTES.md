@@ -16,7 +16,7 @@
 10. A resize is refused only if its growth doesn't fit, so shrinking never is.
 11. After a clear, no block is live, the span is 0, and the heap's whole capacity is available.
 12. From then on, the heap places, counts and refuses exactly as a new one would, except that retired handle slots stay retired.
-13. When a buffer before the rebuild can take a cropped block, the resize copies only what a free and an add would, plus the kept bytes once.
+13. When a buffer before the rebuild can take the smaller of a block's two sizes, a resize copies only what a free and an add would, plus the kept bytes once.
 
 ## Other rules
 - The region's size is fixed when the heap is made.

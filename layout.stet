@@ -281,12 +281,19 @@ pub fn Layout.rebuffer(
   (holder, offset)
 }
 
-// Whether a buffer can take a block's new size, before the group where a rebuild for its old size
-// would start.
-pub fn Layout.can_buffer_before_rebuild(self, size: Size, new_size: Size) -> Bool {
-  if not 0 < new_size < size { return false }
-  holder = buffer_with_room(@groups, group_of(new_size), new_size) else return false
-  holder < first_affected(@groups, group_of(size))
+// Whether a buffer can take the smaller of a block's two sizes, before the group where a rebuild
+// for the larger would start. It takes a shrinking block, or what a growing one leaves behind.
+pub fn Layout.can_buffer_before_rebuild(
+  self,
+  size: Size,
+  buffered_in: u8?,
+  new_size: Size,
+) -> Bool {
+  smaller = min(size, new_size)
+  if smaller == 0 { return false }
+  first = first_affected(@groups, group_of(max(size, new_size)))
+  if size < new_size and buffered_in is some(holder) { return holder < first }
+  buffer_with_room(@groups, group_of(smaller), smaller) is some(holder) and holder < first
 }
 
 // Trades a block for one of `new_size` in its payload, with one rebuild. It returns the first of

@@ -115,6 +115,23 @@ fn TightHeap.move_then_rebuild(edit self, local: LocalHandle, block: Block, size
   )
 }
 
+// Grows a block as a free and an add would, where only the add rebuilds. The block is before the
+// rebuild, so it waits where it is until its new place is ready.
+fn TightHeap.rebuild_then_move(edit self, local: LocalHandle, block: Block, size: Size) {
+  if block.buffered_in is not none {
+    @layout.remove_buffered(block.size, cut: block.size)
+  } else {
+    _ = @layout.remove_settled(block.size, cut: block.size)
+  }
+
+  spec freed = @layout
+  old_span = @layout.span()
+  :rebuilt(first, offset) = @layout.add(size) else never
+  @arena.rebuild(@layout.groups, first, max(old_span, @layout.span()), proof_only(freed.groups))
+  @arena.copy_kept(block.offset, offset, block.size, group_of(size))
+  @arena.relocate(local, offset, size, none)
+}
+
 // Puts a block last in its new group's payload, with one rebuild.
 fn TightHeap.move_by_rebuild(edit self, local: LocalHandle, block: Block, size: Size) {
   spec handle = Handle(old @id, local)

@@ -281,8 +281,12 @@ pub fn TightHeap.resize(edit self, handle: Handle, size: Size) -> Bool fails Ref
     @grow_in_place(local, block, size)
   } else if @layout.can_rebuffer(block.size, block.buffered_in is not none, size) {
     @move_to_buffer(local, block, size)
-  } else if @layout.can_buffer_before_rebuild(block.size, size) {
-    @move_then_rebuild(local, block, size)
+  } else if @layout.can_buffer_before_rebuild(block.size, block.buffered_in, size) {
+    if growth < 0 {
+      @move_then_rebuild(local, block, size)
+    } else {
+      @rebuild_then_move(local, block, size)
+    }
   } else {
     @move_by_rebuild(local, block, size)
   }

@@ -53,9 +53,9 @@ fn Run.free_and_add(edit self, block: Int, size: Size) -> List<GroupReport>? {
 
 type Kind = crop | growth_from_buffer | growth_from_payload
 
-// Makes random calls, which often fill the heap, and lists the resizes that had to match.
+// Makes random calls, some of which fill the heap, and lists the resizes that had to match.
 fn weigh_resizes(slack: Slack, most_bits: Int, seed: u64) -> List<Kind> {
-  region_size = 8 << most_bits
+  region_size = 16 << most_bits
   var rng = random.new(seed), calls = List<Call>(), live = List<Int>(), matched = List<Kind>()
   var run = Run(region_size, slack, [])
   for _ in 0..120 {
@@ -72,7 +72,7 @@ fn weigh_resizes(slack: Slack, most_bits: Int, seed: u64) -> List<Kind> {
       block = live[rng.below(live.size)]
       was = run.location(block)
       most = was.size + run.heap.available_bytes()
-      size = if roll == 9 { most } else { min(drawn, most) }
+      size = if rng.chance(0.03) { most } else { min(drawn, most) }
       var twin = Run(region_size, slack, calls)
       calls.push(:resize(block, size))
       run.make(calls[calls.size - 1])
@@ -105,7 +105,7 @@ test "if an earlier buffer takes the smaller size, a resize is a free, an add an
 test "each kind of those comes up often, at any slack that leaves room in the buffers" {
   slack = Slack.percent(u32(each(5, 10, 50, 200)))
   var matched = List<Kind>()
-  for seed in 0..10 {
+  for seed in 0..60 {
     matched.append(weigh_resizes(slack, most_bits: 12, u64(seed)))
   }
 

@@ -178,7 +178,8 @@ fn Model.has_earlier_buffer(self, was: Item, now: Item) -> Bool {
   (smaller, larger) = (min(was.size, now.size), max(was.size, now.size))
   smaller > 0 and any number in size_group(smaller)..@first_rebuilt(size_group(larger)) {
     group = @groups[number]
-    now.size < was.size and group.buffer_used() + now.size <= group.buffer_size
+    group.buffer_used() + smaller <= group.buffer_size
+      or (was.size < now.size and group.buffer.has(Entry.block(was)))
   }
 }
 

@@ -168,6 +168,15 @@ fn Trial.check_earlier_groups(self, groups: [GroupReport], locations: [Location?
       own.counts.moves += 1
       own.counts.bytes_copied += at.size
       expected[at.buffered_in else at.group].buffer_used += at.size
+    } else if was.size > 0 and was.group < first <= at.group {
+      expected[was.group].live_bytes -= was.size
+      if was.buffered_in is none {
+        edit holder = expected[was.group..].first_where(group => {
+          group.buffer_used + was.size <= group.buffer_size
+        }) else panic("no earlier buffer had room for the hole")
+
+        holder.buffer_used += was.size
+      }
     }
   }
 
