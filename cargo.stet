@@ -39,6 +39,9 @@ pub fn Arena.copy_kept(edit self, from: Size, to: Size, size: Size, group: Group
       and (number == group or counts == (old @counts)[number])
   }
 
+  claim @counts[group].moves == (old @counts)[group].moves + 1
+    and @counts[group].bytes_copied == (old @counts)[group].bytes_copied + size
+
   @region.copy_items(from, to, size)
   @counts[group].add_move(size)
 }

@@ -116,6 +116,8 @@ pub fn Layout.add(edit self, size: Size) -> Placement {
   claim gains(old @groups, @groups, size, size)
   claim match result {
     :buffered(holder, offset) => (old self).first_rebuilt(size) == @groups.size
+      and is_earliest(old @groups, holder, group_of(size), size)
+      and spares_above(old @groups, @groups, holder)
       and offset == (old @groups)[holder].buffer_start() + (old @groups)[holder].filled
       and keeps_places(old @groups, @groups)
       and @groups[holder].lowest <= group_of(size)
@@ -163,6 +165,8 @@ pub fn Layout.remove_buffered(edit self, size: Size, cut: Size) {
     group.settled == was.settled and group.filled == was.filled and group.room() == was.room()
   }
 
+  claim spares_above(old @groups, @groups, group_of(size))
+
   @live -= cut
   @groups[group_of(size)].buffered -= cut
 }
@@ -187,6 +191,7 @@ pub fn Layout.remove_settled(edit self, size: Size, cut: Size) -> GroupNumber? {
       group.buffered == was.buffered
         and group.filled == was.filled
         and group.room() == room_after_hole(old @groups, number, group_of(size), cut)
+        and (group.lowest == was.lowest or is_earliest(old @groups, number, group_of(size), cut))
     }
   }
 
@@ -286,9 +291,15 @@ pub fn Layout.rebuffer(
 pub fn Layout.can_buffer_before_rebuild(
   self,
   size: Size,
-  buffered_in: u8?,
+  buffered_in: Int?,
   new_size: Size,
 ) -> Bool {
+  proved require if buffered_in is some(holder) {
+    holder < @groups.size and @groups[holder].lowest <= group_of(size) <= holder
+  }
+
+  claim result == @has_earlier_buffer(size, buffered_in, new_size)
+
   smaller = min(size, new_size)
   if smaller == 0 { return false }
   first = first_affected(@groups, group_of(max(size, new_size)))
@@ -427,6 +438,17 @@ pub spec fn Layout.has_room_to_move(self, size: Size, is_buffered: Bool, new_siz
   }
 }
 
+// Whether one of the buffers from the smaller size's group up, and before a rebuild for the larger,
+// has room for the smaller size or holds a block that grows.
+pub spec fn Layout.has_earlier_buffer(self, size: Size, buffered_in: Int?, new_size: Size) -> Bool {
+  smaller = min(size, new_size)
+  smaller > 0 and any number, group in @groups {
+    smaller.bit_width() <= number < @first_rebuilt_for_larger(size, new_size)
+      and (group.room() >= smaller
+        or (size < new_size and buffered_in is some(holder) and holder == number))
+  }
+}
+
 // Whether a block of this size is counted here, and the heap could hold it at its new size.
 pub spec fn Layout.can_trade(self, size: Size, is_buffered: Bool, new_size: Size) -> Bool {
   group = @groups.get(group_of(size)) else return false
@@ -456,6 +478,11 @@ pub spec fn Layout.first_rebuilt(self, size: Size) -> Int {
 // The same, for any number of bytes that belong to group `own`.
 pub spec fn Layout.first_rebuilt_for(self, own: Int, size: Int) -> Int {
   if overflows(@groups, own, size) { last_boundary(@groups, own) } else { @groups.size }
+}
+
+// Returns the group where a rebuild would start if the larger of two sizes had found no room.
+pub spec fn Layout.first_rebuilt_for_larger(self, size: Size, new_size: Size) -> Int {
+  last_boundary(@groups, max(size, new_size).bit_width())
 }
 
 // Returns the first group that's rebuilt when a block can't be resized in any other way.
@@ -520,6 +547,12 @@ spec fn live_below(groups: [Group], count: Int) -> Int {
 pub spec fn spares(before: [Group], after: [Group], first: Int) -> Bool {
   after.size == before.size
     and every number in 0..before.size { number >= first or after[number] == before[number] }
+}
+
+// Whether the groups above `last` are as they were.
+pub spec fn spares_above(before: [Group], after: [Group], last: Int) -> Bool {
+  after.size == before.size
+    and every number in 0..before.size { number <= last or after[number] == before[number] }
 }
 
 // Whether the groups lie end to end from offset 0.

@@ -102,22 +102,69 @@ fn TightHeap.move_to_buffer(edit self, local: LocalHandle, block: Block, size: S
 // Crops a block as a free and an add would, where only the free rebuilds. The block first leaves
 // for its buffer, which is before the rebuild, so that needn't take it along.
 fn TightHeap.move_then_rebuild(edit self, local: LocalHandle, block: Block, size: Size) {
+  spec handle = Handle(old @id, local)
+  spec rebuilt_from = (old @layout).first_rebuilt_for_larger(block.size, size)
+
+  proved require @can_cross(local, block, size), size < block.size
+  claim @has_resized(old self, handle, size) and @crosses_rebuild(old self, rebuilt_from, handle)
+
+  proof @arena.blocks.is_counted(local)
+  proof lie_in_region(@layout)
+  prove block.buffered_in is none
+  prove overflows(@layout.groups, block.group(), block.size)
   old_span = @layout.span()
   first = @layout.remove_settled(block.size, cut: block.size) else never
+  prove first == rebuilt_from
+  proof lifted_blocks_fit(old @layout, @layout, first)
   :buffered(holder, offset) = @layout.add(size) else never
+  prove holder < first
+  proof lie_in_region(@layout)
   @arena.copy_kept(block.offset, offset, size, group_of(size))
   @arena.relocate(local, offset, size, u8(holder))
-  @arena.rebuild(
-    @layout.groups,
-    first,
-    max(old_span, @layout.span()),
-    proof_only(old @layout.groups),
-  )
+
+  // The rebuild finds the earlier groups as they'll stay, and the others as they were.
+  spec found = @layout.groups[..first] + (old @layout.groups)[first..]
+  spec moved = @arena
+  proof filled_is_same(old @layout.groups, found, first, found.size)
+  prove is_rebuilt(found, @layout.groups, first)
+  prove lie_apart(found, old_span)
+  prove @arena.follows(found)
+  prove every number, group in @layout.groups {
+    group.settled + group.buffered == @arena.blocks.group_bytes(number)
+  }
+
+  prove every number in 0..first {
+    @layout.groups[number].settled == @arena.blocks.settled_bytes(number)
+  }
+
+  prove every other: LocalHandle {
+    if other != local { @arena.bytes(other) == (old @arena).bytes(other) }
+  }
+
+  @arena.rebuild(@layout.groups, first, max(old_span, @layout.span()), proof_only(found))
+  prove @arena.follows(@layout.groups)
+  prove every number, group in @layout.groups {
+    group.settled == @arena.blocks.settled_bytes(number)
+  }
+
+  prove only_moves(moved.blocks, @arena.blocks)
+  prove every other: LocalHandle { @arena.bytes(other) == moved.bytes(other) }
+  prove every other: LocalHandle {
+    if other != local { @arena.bytes(other) == (old @arena).bytes(other) }
+  }
 }
 
 // Grows a block as a free and an add would, where only the add rebuilds. The block is before the
 // rebuild, so it waits where it is until its new place is ready.
 fn TightHeap.rebuild_then_move(edit self, local: LocalHandle, block: Block, size: Size) {
+  spec handle = Handle(old @id, local)
+  spec rebuilt_from = (old @layout).first_rebuilt_for_larger(block.size, size)
+
+  proved require @can_cross(local, block, size), size > block.size
+  claim @has_resized(old self, handle, size) and @crosses_rebuild(old self, rebuilt_from, handle)
+
+  proof @arena.blocks.is_counted(local)
+  prove block.holder() < rebuilt_from
   if block.buffered_in is not none {
     @layout.remove_buffered(block.size, cut: block.size)
   } else {
@@ -125,11 +172,60 @@ fn TightHeap.rebuild_then_move(edit self, local: LocalHandle, block: Block, size
   }
 
   spec freed = @layout
+  prove keeps_places(old @layout.groups, freed.groups)
+  prove every number in rebuilt_from..freed.groups.size {
+    freed.groups[number].lowest == (old @layout.groups)[number].lowest
+  }
+
+  prove overflows(freed.groups, group_of(size), size)
+  proof boundary_stays(old @layout, freed, block.size, size)
+  prove @arena.follows(freed.groups)
   old_span = @layout.span()
   :rebuilt(first, offset) = @layout.add(size) else never
+  prove first == rebuilt_from and block.group() < first <= group_of(size)
+  proof lifted_blocks_fit(freed, @layout, first)
+  proof lie_in_region(@layout)
+  prove every number, group in @layout.groups {
+    group.settled + group.buffered
+      == @arena.blocks.group_bytes(number)
+        + (if number == group_of(size) { size } else { 0 })
+        - block.size_in(number)
+  }
+
+  prove every number in 0..first {
+    @layout.groups[number].settled == @arena.blocks.settled_bytes(number) - block.settled_in(number)
+  }
+
   @arena.rebuild(@layout.groups, first, max(old_span, @layout.span()), proof_only(freed.groups))
+  spec rebuilt = @arena
+  prove every number in first..@layout.groups.size {
+    @layout.groups[number].payload_size
+      == @arena.blocks.group_bytes(number) + (if number == group_of(size) { size } else { 0 })
+  }
+
+  prove every number, group in @layout.groups {
+    added = if number == group_of(size) { size } else { 0 }
+    group.settled == @arena.blocks.settled_bytes(number) + added - block.settled_in(number)
+      and group.settled + group.buffered
+        == @arena.blocks.group_bytes(number) + added - block.size_in(number)
+  }
+
+  prove @arena.follows(@layout.groups)
+  prove @arena.blocks.get(local) == block
+  prove every other: LocalHandle { @arena.bytes(other) == (old @arena).bytes(other) }
+  prove is_vacant(@arena.blocks, offset, size)
   @arena.copy_kept(block.offset, offset, block.size, group_of(size))
+  prove every other: LocalHandle { @arena.bytes(other) == rebuilt.bytes(other) }
   @arena.relocate(local, offset, size, none)
+  prove @arena.follows(@layout.groups)
+  prove every number, group in @layout.groups {
+    group.settled == @arena.blocks.settled_bytes(number)
+      and group.settled + group.buffered == @arena.blocks.group_bytes(number)
+  }
+
+  prove every other: LocalHandle {
+    if other != local { @arena.bytes(other) == (old @arena).bytes(other) }
+  }
 }
 
 // Puts a block last in its new group's payload, with one rebuild.
@@ -197,4 +293,11 @@ fn TightHeap.move_by_rebuild(edit self, local: LocalHandle, block: Block, size: 
 // Whether this is a handle's block, and the heap could hold it at this size.
 spec fn TightHeap.can_resize(self, local: LocalHandle, block: Block, size: Size) -> Bool {
   @arena.blocks.get(local) == block and size - block.size <= @available_bytes()
+}
+
+// Whether a resize needs a rebuild, and a buffer before that can take the smaller size.
+spec fn TightHeap.can_cross(self, local: LocalHandle, block: Block, size: Size) -> Bool {
+  @can_resize(local, block, size)
+    and not @layout.has_room_to_move(block.size, block.buffered_in is not none, size)
+    and @layout.has_earlier_buffer(block.size, block.buffered_in, size)
 }

@@ -11,11 +11,14 @@ must only panic explicitly
 
 part resizing, proofs/tightheap
 
-import ./arena { Arena, Cargo }
+import ./arena { Arena, Cargo, is_vacant }
 import ./blocks { Block, only_moves }
 import ./counts { count_is_full }
 import ./handles { LocalHandle }
-import ./layout { Group, Layout, group_of, groups_ascend, lie_in_region, lifted_blocks_fit }
+import ./layout {
+  Group, Layout, boundary_stays, filled_is_same, group_of, groups_ascend, is_rebuilt, keeps_places,
+  lie_apart, overflows, lie_in_region, lifted_blocks_fit,
+}
 import ./slack
 
 pub type Counts = counts.Counts
@@ -454,6 +457,8 @@ pub spec fn TightHeap.moves_no_more(self, before: TightHeap, resized: Handle, si
     @stays_put(before, resized)
   } else if before.layout.has_room_to_move(was.size, was.buffered_in is not none, size) {
     @rebuilds_nothing(before, resized) and @location(resized)?.buffered_in is not none
+  } else if before.layout.has_earlier_buffer(was.size, was.buffered_in, size) {
+    @crosses_rebuild(before, before.layout.first_rebuilt_for_larger(was.size, size), resized)
   } else {
     @spares_groups_below(before, before.layout.first_rebuilt_to_move(was.size, size), resized)
   }
@@ -480,6 +485,48 @@ pub spec fn TightHeap.rebuilds_nothing(self, before: TightHeap, resized: Handle)
     })
     and every handle: Handle {
       handle == resized or @location(handle) == before.location(handle)
+    }
+}
+
+// Whether just the groups from `first` up have been rebuilt, and the resized block has gone into an
+// earlier buffer, or come out of an earlier group. The earlier groups have the same places, their
+// other blocks haven't moved, and all that they've counted is one move of a block that has arrived.
+pub spec fn TightHeap.crosses_rebuild(
+  self,
+  before: TightHeap,
+  first: Int,
+  resized: Handle,
+) -> Bool {
+  from = before.location(resized) else return false
+  to = @location(resized) else return false
+  (if to.size < from.size {
+    to.buffered_in is some(holder) and holder < first <= from.group
+  } else {
+    to.buffered_in is none and from.group < first <= to.group
+  })
+    and @layout.groups.size == before.layout.groups.size
+    and (every number, group in @layout.groups {
+      was = before.layout.groups[number]
+      (counted, counts) = (before.arena.counts[number], @arena.counts[number])
+      if number < first {
+        group.start == was.start
+          and group.payload_size == was.payload_size
+          and group.buffer_size == was.buffer_size
+          and counts.rebuilds == counted.rebuilds
+          and if number == to.group {
+            counts.moves == counted.moves + 1
+              and counts.bytes_copied == counted.bytes_copied + to.size
+          } else {
+            counts == counted
+          }
+      } else {
+        counts.rebuilds == counted.rebuilds + 1
+      }
+    })
+    and every handle: Handle {
+      if before.location(handle) is some(was) and was.group < first and handle != resized {
+        @location(handle) == was
+      }
     }
 }
 

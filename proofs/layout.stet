@@ -167,3 +167,29 @@ pub proof fn filled_grows(groups: [Group], first: Int, count: Int, more: Int) {
 
   if count < more { filled_grows(groups, first, count, more - 1) }
 }
+
+// What the buffers from `first` up have handed out doesn't depend on the earlier groups.
+pub proof fn filled_is_same(one: [Group], other: [Group], first: Int, count: Int) {
+  require spares_above(one, other, first - 1)
+  claim filled_between(one, first, count) == filled_between(other, first, count)
+
+  if count > 0 { filled_is_same(one, other, first, count - 1) }
+}
+
+// What the buffers before a rebuild take doesn't change where it starts.
+pub proof fn boundary_stays(before: Layout, after: Layout, size: Size, new_size: Size) {
+  first = before.first_rebuilt_for_larger(size, new_size)
+
+  require size < new_size, after.groups.size == before.groups.size
+  require every number in first..before.groups.size {
+    after.groups[number].lowest == before.groups[number].lowest
+  }
+
+  require overflows(after.groups, new_size.bit_width(), new_size)
+
+  claim after.first_rebuilt(new_size) == first
+
+  prove is_boundary(after.groups, first)
+  prove is_boundary(before.groups, last_boundary(after.groups, new_size.bit_width()))
+    or last_boundary(after.groups, new_size.bit_width()) < first
+}
