@@ -109,9 +109,7 @@ fn TightHeap.move_then_rebuild(edit self, local: LocalHandle, block: Block, size
   claim @has_resized(old self, handle, size) and @crosses_rebuild(old self, rebuilt_from, handle)
 
   proof @arena.blocks.is_counted(local)
-  proof lie_in_region(@layout)
   prove block.buffered_in is none
-  prove overflows(@layout.groups, block.group(), block.size)
   old_span = @layout.span()
   first = @layout.remove_settled(block.size, cut: block.size) else never
   prove first == rebuilt_from
@@ -126,27 +124,10 @@ fn TightHeap.move_then_rebuild(edit self, local: LocalHandle, block: Block, size
   spec found = @layout.groups[..first] + (old @layout.groups)[first..]
   spec moved = @arena
   proof filled_is_same(old @layout.groups, found, first, found.size)
-  prove is_rebuilt(found, @layout.groups, first)
-  prove lie_apart(found, old_span)
   prove @arena.follows(found)
-  prove every number, group in @layout.groups {
-    group.settled + group.buffered == @arena.blocks.group_bytes(number)
-  }
-
-  prove every number in 0..first {
-    @layout.groups[number].settled == @arena.blocks.settled_bytes(number)
-  }
-
-  prove every other: LocalHandle {
-    if other != local { @arena.bytes(other) == (old @arena).bytes(other) }
-  }
-
   @arena.rebuild(@layout.groups, first, max(old_span, @layout.span()), proof_only(found))
-  prove @arena.follows(@layout.groups)
-  prove every number, group in @layout.groups {
-    group.settled == @arena.blocks.settled_bytes(number)
-  }
 
+  // The rebuild has changed no block's bytes.
   prove only_moves(moved.blocks, @arena.blocks)
   prove every other: LocalHandle { @arena.bytes(other) == moved.bytes(other) }
   prove every other: LocalHandle {
@@ -164,7 +145,6 @@ fn TightHeap.rebuild_then_move(edit self, local: LocalHandle, block: Block, size
   claim @has_resized(old self, handle, size) and @crosses_rebuild(old self, rebuilt_from, handle)
 
   proof @arena.blocks.is_counted(local)
-  prove block.holder() < rebuilt_from
   if block.buffered_in is not none {
     @layout.remove_buffered(block.size, cut: block.size)
   } else {
@@ -172,37 +152,13 @@ fn TightHeap.rebuild_then_move(edit self, local: LocalHandle, block: Block, size
   }
 
   spec freed = @layout
-  prove keeps_places(old @layout.groups, freed.groups)
-  prove every number in rebuilt_from..freed.groups.size {
-    freed.groups[number].lowest == (old @layout.groups)[number].lowest
-  }
-
-  prove overflows(freed.groups, group_of(size), size)
   proof boundary_stays(old @layout, freed, block.size, size)
-  prove @arena.follows(freed.groups)
   old_span = @layout.span()
   :rebuilt(first, offset) = @layout.add(size) else never
-  prove first == rebuilt_from and block.group() < first <= group_of(size)
   proof lifted_blocks_fit(freed, @layout, first)
-  proof lie_in_region(@layout)
-  prove every number, group in @layout.groups {
-    group.settled + group.buffered
-      == @arena.blocks.group_bytes(number)
-        + (if number == group_of(size) { size } else { 0 })
-        - block.size_in(number)
-  }
-
-  prove every number in 0..first {
-    @layout.groups[number].settled == @arena.blocks.settled_bytes(number) - block.settled_in(number)
-  }
-
   @arena.rebuild(@layout.groups, first, max(old_span, @layout.span()), proof_only(freed.groups))
-  spec rebuilt = @arena
-  prove every number in first..@layout.groups.size {
-    @layout.groups[number].payload_size
-      == @arena.blocks.group_bytes(number) + (if number == group_of(size) { size } else { 0 })
-  }
 
+  // The layout already counts the block at its new size, and the arena still has it as it was.
   prove every number, group in @layout.groups {
     added = if number == group_of(size) { size } else { 0 }
     group.settled == @arena.blocks.settled_bytes(number) + added - block.settled_in(number)
@@ -212,12 +168,8 @@ fn TightHeap.rebuild_then_move(edit self, local: LocalHandle, block: Block, size
 
   prove @arena.follows(@layout.groups)
   prove @arena.blocks.get(local) == block
-  prove every other: LocalHandle { @arena.bytes(other) == (old @arena).bytes(other) }
-  prove is_vacant(@arena.blocks, offset, size)
   @arena.copy_kept(block.offset, offset, block.size, group_of(size))
-  prove every other: LocalHandle { @arena.bytes(other) == rebuilt.bytes(other) }
   @arena.relocate(local, offset, size, none)
-  prove @arena.follows(@layout.groups)
   prove every number, group in @layout.groups {
     group.settled == @arena.blocks.settled_bytes(number)
       and group.settled + group.buffered == @arena.blocks.group_bytes(number)

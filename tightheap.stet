@@ -11,13 +11,13 @@ must only panic explicitly
 
 part resizing, proofs/tightheap
 
-import ./arena { Arena, Cargo, is_vacant }
+import ./arena { Arena, Cargo }
 import ./blocks { Block, only_moves }
 import ./counts { count_is_full }
 import ./handles { LocalHandle }
 import ./layout {
-  Group, Layout, boundary_stays, filled_is_same, group_of, groups_ascend, is_rebuilt, keeps_places,
-  lie_apart, overflows, lie_in_region, lifted_blocks_fit,
+  Group, Layout, boundary_stays, filled_is_same, group_of, groups_ascend, lie_in_region,
+  lifted_blocks_fit,
 }
 import ./slack
 
