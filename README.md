@@ -63,7 +63,23 @@ fn main() {
 
 The volume grows into its group's buffer, and is never copied. That buffer runs out 13 times, and each of those rebuilds moves the four larger blocks up. That copies 208 bytes for each byte added, and takes about a second in all. With no larger blocks, nothing is copied.
 
-Only one block at a time can touch a buffer, so volumes that grow by turns in one size group keep passing each other. Two of them copied 711 bytes for each byte added, so add their slices in batches if you can.
+That's the best case. **When a block can't grow in place, the cost goes by its whole size, however little is added.** It usually has to be copied, and any rebuild moves the larger blocks too. So there's no limit to the bytes copied for each byte added. A block can't grow in place if:
+- Another block has been put after it, in its payload or in the buffer that it touches, even one that has been freed since. A buffer takes blocks from any smaller group, so that can be a tiny block, or a volume of quite another size.
+- The buffer has too little room left. The holes of other blocks use it up too.
+- Its size reaches the next power of two, or it has shrunk and its cut-off bytes are still in the way.
+
+| Load, at 10% slack | Bytes copied for each added |
+|-|-:|
+| The example above | 208 |
+| The same, with a 512 KB block that comes and goes before each slice | 1,600 |
+| The same, with a 100-byte label added after each slice | 815 |
+| The same, with one such block or all the labels allocated before the volume | 208 |
+| Two volumes of 64 MB that grow by turns, by 4 KB | 69,535 |
+| The same, by 512 KB | 711 |
+| The same, by 5 MB | 70 |
+| Volumes of 1 MB and 4 MB that grow by turns, by 4 KB, beside four blocks of 200 MB | 2,159 |
+
+So grow in larger steps, and one volume at a time if you can. Keep one scratch block and reuse it, and add small blocks before or after the growing. If you know how large a volume may get, allocate that much, and crop it at the end.
 
 ## Closing a study
 To load the next study into the same region, call `heap.clear()`. It copies no block, where freeing them one by one keeps repacking the rest.

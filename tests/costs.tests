@@ -136,13 +136,55 @@ test "a block that just misses every buffer costs several times as much" {
   expect (bytes_copied(heap) - before).ceil_div(rounds * size) == copies
 }
 
-test "two volumes that grow by turns in one size group cost far more than one" {
-  (volumes, copies) = each((1, 0), (2, 711))
+// The loads from here on are README.md's, with a byte for each KB.
+fn heap_with_larger_blocks(count: Int) -> TightHeap {
   var heap = TightHeap(2_097_152, Slack.percent(10), id: 1)
-  handles = List.filled_by(volumes, _ => heap.allocate(65_536))
-  for slices in 1..=100 {
-    for handle in handles { expect heap.resize(handle, 65_536 + 512 * slices) }
+  for _ in 0..count { _ = heap.allocate(204_800) }
+  heap
+}
+
+test "volumes that grow by turns cost far more than one, and less with larger steps" {
+  (larger, sizes, step, rounds, copies): (Int, List<Int>, Int, Int, Int) = each(
+    (0, [65_536], 512, 100, 0),
+    (0, [65_536, 65_536], 5120, 10, 70),
+    (0, [65_536, 65_536], 512, 100, 711),
+    (0, [65_536, 65_536], 4, 2000, 69_535),
+    (4, [1024, 4096], 4, 200, 2159),
+  )
+
+  var heap = heap_with_larger_blocks(larger)
+  handles = sizes.map(size => heap.allocate(size))
+  before = bytes_copied(heap)
+  for round in 1..=rounds {
+    for at, handle in handles { expect heap.resize(handle, sizes[at] + step * round) }
   }
 
-  expect bytes_copied(heap) / (volumes * 100 * 512) == copies
+  expect (bytes_copied(heap) - before) / (sizes.size * rounds * step) == copies
+}
+
+type Company = scratch_each_time | scratch_kept | label_each_time | labels_first
+
+test "other blocks stop a volume from growing in place, unless they were there first" {
+  (company, copies) = each(
+    (Company.scratch_each_time, 1600),
+    (Company.scratch_kept, 208),
+    (Company.label_each_time, 815),
+    (Company.labels_first, 208),
+  )
+
+  var heap = heap_with_larger_blocks(4)
+  if company is :scratch_kept { _ = heap.allocate(512) }
+  if company is :labels_first {
+    for _ in 0..100 { _ = heap.allocate(1) }
+  }
+
+  volume = heap.allocate(51_200)
+  before = bytes_copied(heap)
+  for slices in 1..=100 {
+    if company is :scratch_each_time { _ = heap.free(heap.allocate(512)) }
+    expect heap.resize(volume, 51_200 + 512 * slices)
+    if company is :label_each_time { _ = heap.allocate(1) }
+  }
+
+  expect (bytes_copied(heap) - before) / (100 * 512) == copies
 }
