@@ -125,6 +125,16 @@ fn resize_past_the_others(edit trial: Trial) {
   check(trial.offset(volume) == 0, "the volume has passed back")
 }
 
+// A block grows out of the volume's buffer until the heap is full, and is cropped back into it.
+fn resize_from_an_earlier_buffer(edit trial: Trial) {
+  scratch = trial.add(10 * mib)
+  check(trial.offset(scratch) == 300 * mib, "the block is in the volume's buffer")
+  trial.resize(scratch, 10 * mib + trial.heap.available_bytes())
+  check(trial.offset(scratch) > 4 * gib, "the block has moved past 4 GiB")
+  trial.resize(scratch, mib)
+  check(trial.offset(scratch) == 310 * mib, "the block is back in that buffer")
+}
+
 // The full heap is cleared, and then one block takes all of its room.
 fn clear_and_refill(edit trial: Trial, capacity: Size) {
   _ = trial.add(trial.heap.available_bytes())
@@ -140,5 +150,6 @@ fn main() {
   move_a_huge_block(edit trial)
   move_from_a_high_offset(edit trial)
   resize_past_the_others(edit trial)
+  resize_from_an_earlier_buffer(edit trial)
   clear_and_refill(edit trial, capacity)
 }
