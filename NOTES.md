@@ -1,7 +1,7 @@
 # Notes
 
 ## Open questions about the spec
-- **May a cleared heap remember which handles it has given out?** Rule 5 needs it to, so that's what it does. A handle slot that has held 2^31 blocks is retired, and a clear doesn't bring it back. Each such slot keeps 24 bytes of bookkeeping, and lowers by one the 2^32 blocks at which `:out_of_handles` comes. Only there does a cleared heap refuse what a new one wouldn't.
+- **May a resize take time for the earlier groups' other blocks now and then, if it takes none on average?** For now it does. The first resize that moves a block out of a payload or buffer notes where that one's blocks are listed, which takes about 13 ms for a million. That's done once for each block, until it's next rebuilt or its list is tidied. Noting it as blocks are added and rebuilt would slow down heaps that never resize.
 
 ## Rules that must always hold
 1. After every call, the occupied span is at most the live bytes plus the chosen fraction of them.
@@ -29,8 +29,8 @@
 - A block that's freed while in a buffer keeps its room there until a rebuild, and needs no other record. So freeing it never starts one.
 - A rebuild keeps the order of a payload's blocks, and puts buffered ones after them. A payload's block that's already in place isn't copied or counted, and nor is the new block that set the rebuild off.
 - A group's count of rebuilds includes those that passed over it while it was empty.
-- If no earlier buffer can take the smaller size, a resize's rebuild starts where it would if a block of that size had found no room. If that size is 0, it always goes by the other. That goes by the buffers as they were before the call, even if one had room for the hole.
-- That rebuild puts the resized block last in its new payload, after the buffered ones. A block that shrinks within its group keeps its place in the order instead, and one that's now empty goes in group 0's buffer.
+- Where a resize's rebuild starts, and whether an earlier buffer can take the block, go by the buffers as they were before the call.
+- A resized block that goes last in its new payload comes after the buffered ones too. One that's now empty goes in group 0's buffer.
 - A buffer's next block begins after all the room that it has given to blocks, including freed and cut-off bytes. So a block that has shrunk can't grow back in place. Recorded holes use up a buffer's room, but don't move that point.
 - Bytes that are freed, cleared or cut off aren't wiped, but no call can read them.
 - A clear doesn't give back the table of handles, which later blocks reuse.

@@ -99,14 +99,19 @@ A resize does the first of these that applies. It never needs room for two copie
 2. A block that shrinks within its size group stays put, and the bytes cut off are treated as a freed block's. If that takes a rebuild, the block keeps its place in the order.
 3. A block that grows within its size group stays put, if it ends just where a buffer's next block would begin and that buffer has room. If it's in a payload, that gains what the buffer loses.
 4. If buffers have room, first for its hole and then for a new block of the new size, it moves to where that block would go.
-5. Otherwise there's one rebuild, and the block goes last in its new group's payload, unless it's now empty.
+5. If an earlier buffer can take the smaller of the two sizes, the resize does just what freeing the block and adding one of the new size would do, which is one rebuild, and copies the kept bytes once. An earlier buffer is one from the smaller size's group up, and before the group where a rebuild for the larger size would start. It has to have room for a shrinking block, or else hold a growing one or have room for its hole. Neither size can be 0.
+6. Otherwise there's one rebuild, as if a block of the smaller size had found no room, or of the other size if the smaller is 0. The block goes last in its new group's payload, unless it's now empty.
 
-A copy of a resized block counts for its new group, by the bytes that it keeps. If it leaves a payload in a rebuild and has to pass other payload blocks, it first swaps places with them, by reversing their bytes twice. Each reversal counts as a copy, so **it and the blocks that it passes are copied at most 3 times.** The other blocks are copied as usual.
+A copy of a resized block counts for its new group, by the bytes that it keeps. In case 5 it's no part of the rebuild, so an earlier group may count it. If the block leaves a payload in case 6 and has to pass other payload blocks, it first swaps places with them, by reversing their bytes twice. Each reversal counts as a copy, so **it and the blocks that it passes are copied at most 3 times.** The other blocks are copied as usual.
 
 ## What it costs
 **Bookkeeping** is kept outside the region. It's at most 44 bytes for each block, at the most blocks that have been live at once, plus 256 for each size group and 512 for the heap. Its lists may reserve as much again, and a rebuild briefly uses up to 24 more for each block that it moves. That holds however often blocks are resized or the heap is cleared, apart from 24 bytes for each retired slot. A clear keeps the table of handles for later blocks. Ten million blocks took 32 bytes each. A handle that you hold takes 16 bytes.
 
 **Copying** comes in batches, and one call may move every block. Ordinary churn copies up to about `4 / slack + 3` bytes for each byte allocated, which is 43 at 10%. That's no limit: a block that's just too large for several groups' buffers moves them all each time that it comes or goes, and such a load copied 210 at 10%, and 3,216 at 1%.
+
+**Cropping, or growing a scratch block,** usually leaves the smaller blocks alone, by case 5. Allocating 1 MB for each of 2,000 images and cropping it copied 11 GB, to load 500 MB. Beside 2,000 slices of 512 KB, resizing a block from 1,000 bytes to 1 MB and back copied just its 1,000 bytes each way. If no earlier buffer has room, one resize can still copy every block three times.
+
+To move a block, a resize has to find it in its payload's or buffer's list. So the first to do that after blocks were added or rebuilt notes where they all are, which took 13 ms for a million, and later ones take no time for them. Like `free`, it also tidies that list once a third of it has gone.
 
 **Clearing** takes time for each live block and each size group, and not for the blocks' sizes or for those that have gone. A study of 1,004 blocks and 1.4 GB took 0.03 ms, and a million blocks took 6 ms. Like `free`, it now and then has to double the list of vacant slots, which took 0.3 ms at 8 million.
 
@@ -128,8 +133,8 @@ These hold for every region size, slack, id and series of calls. The claims are 
 - **Other heaps.** A heap keeps the id that you gave it. A handle never reads, writes, locates, resizes or frees a block in a heap with a different id, and trying changes nothing, whether its own block is live or freed. Heaps with different ids never give out equal handles.
 - **Places.** No two blocks share a byte. Each lies inside `span()`, and inside its own group's payload or the buffer that `location` names, as `groups()` reports them. That buffer is its own size group's or a larger one's.
 - **The span** is inside the region, and never more than `live_bytes()` plus the chosen slack. `live_bytes()` is the total size of the live blocks.
-- **When groups are rebuilt.** Adding or freeing a block rebuilds only if no buffer, from its group up, has room for the block or its hole. A resize rebuilds only in cases 2 and 5 of the list under "How it works". A clear resets every group, and doesn't count as a rebuild.
-- **Earlier groups.** A rebuild covers the groups from some point up. Those before that keep their places, their counts, and their blocks' places and bytes, except that an empty block leaves group 0 when it grows.
+- **When groups are rebuilt.** Adding or freeing a block rebuilds only if no buffer, from its group up, has room for the block or its hole. A resize rebuilds only in cases 2, 5 and 6 of the list under "How it works". A clear resets every group, and doesn't count as a rebuild.
+- **Earlier groups.** A rebuild covers the groups from some point up. Those before that keep their places, their counts, and their blocks' places and bytes. The one exception is the resized block, which enters or leaves them in case 5, and leaves group 0 when it grows from empty. If it enters, its group counts one move of the bytes that it keeps. In case 5, the rebuild starts where it would for the larger size.
 - **Without a rebuild,** no block moves, except the one that's resized in case 4.
 - **Refusals.** A new block is refused exactly when it's larger than `available_bytes()`, or all 2^32 handle slots are in use or retired. A resize is refused exactly when its growth is more than `available_bytes()`. The failure gives the true reason and sizes. Shrinking or freeing a live block is never refused. A refusal changes nothing, and nor does freeing or resizing a handle that finds no block.
 - **Clearing** is never refused, and returns `block_count()`. Afterwards no handle finds a block, and the totals and `groups()` are those of a new heap with the same region size, slack and id. No byte of the region changes.
@@ -146,8 +151,9 @@ Where the proofs stop:
 Every call of generated and long runs is compared with a plain version, at whole percents and at any fraction, with blocks of up to a megabyte. test/past_4_gib.stet compares offsets and counts too, with a block and offsets past 4 GiB, and needs 6 GB. That's what shows:
 - The counts of moves and bytes copied are exact, and no block is copied more often than described above.
 - A resized block that has to move goes to the place that the list above gives.
+- In case 5, all places and reports are those of a free and an add, plus one move. Drawn runs are also compared with a real heap that makes those two calls.
 - A block takes the earliest buffer with room, rebuilds are no larger or more frequent than described above, and they keep the blocks' order.
 - A heap's id has no effect on where its blocks go or on its counts.
 - After a clear, blocks go to the same places, with the same counts, as in a new heap. Those runs are also compared with a real new heap after every call.
 
-The bookkeeping's size, the average copying and a clear's time are tested on sample loads. Failing with `:out_of_handles` is proved, but no test runs it, since it takes 2^32 blocks.
+The bookkeeping's size, the average copying, and the time of a clear and of case 5 are tested on sample loads. Failing with `:out_of_handles` is proved, but no test runs it, since it takes 2^32 blocks.
