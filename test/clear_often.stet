@@ -2,12 +2,7 @@
 // size.
 
 import tightheap { Slack, TightHeap }
-
-data Broken { rule: Text }
-
-fn check(holds: Bool, rule: Str) {
-  if not holds { fail Broken { rule } }
-}
+import ../tests/checks { check }
 
 // With `resizes`, it also shows that a clear leaves no such work for the next resize.
 fn clear_often(resizes: Bool) {

@@ -3,9 +3,9 @@
 
 import random
 import tightheap { Handle, Slack, TightHeap }
+import ../tests/checks { check }
 
 data Kept { handle: Handle, size: Size, seed: Int }
-data Broken { rule: Text }
 
 fn contents(size: Size, seed: Int) -> List<u8> {
   var rng = random.new(seed)
@@ -13,7 +13,7 @@ fn contents(size: Size, seed: Int) -> List<u8> {
 }
 
 fn check_span(heap: TightHeap) {
-  if heap.span() * 4 > heap.live_bytes() * 5 { fail Broken { rule: "the span is too wide" } }
+  check(heap.span() * 4 <= heap.live_bytes() * 5, "the span is within the slack")
 }
 
 fn add(edit heap: TightHeap, edit rng: random.Rng) -> Kept {
@@ -25,10 +25,8 @@ fn add(edit heap: TightHeap, edit rng: random.Rng) -> Kept {
 }
 
 fn free(edit heap: TightHeap, kept: Kept) {
-  if heap.bytes(kept.handle) != contents(kept.size, kept.seed)[..] or not heap.free(kept.handle) {
-    fail Broken { rule: "a block was damaged or lost" }
-  }
-
+  check(heap.bytes(kept.handle) == contents(kept.size, kept.seed)[..], "a block keeps its contents")
+  check(heap.free(kept.handle), "a live block can be freed")
   check_span(heap)
 }
 
@@ -37,9 +35,8 @@ fn resize(edit heap: TightHeap, edit kept: Kept, size: Size) {
   var expected = contents(kept.size, kept.seed)
   expected.truncate(size)
   expected.grow_to(size, 0)
-  if not heap.resize(kept.handle, size) or heap.bytes(kept.handle) != expected[..] {
-    fail Broken { rule: "a resized block was damaged or lost" }
-  }
+  check(heap.resize(kept.handle, size), "a live block can be resized")
+  check(heap.bytes(kept.handle) == expected[..], "a resized block keeps its contents")
 
   kept.size = size
   kept.seed += 1

@@ -2,6 +2,7 @@
 // don't fit in 32 bits. It needs 6 GB.
 
 import tightheap { Handle, Slack, TightHeap }
+import ../tests/checks { Broken, check }
 import ../tests/model { Fraction, Model }
 
 const mib = 1 << 20
@@ -11,14 +12,8 @@ const gib = 1 << 30
 // another.
 const mark_spacing = 65_521
 
-data Broken { rule: Text }
-
 // A block's id in the model is its position in `handles`.
 type Trial { heap: TightHeap, model: Model, handles: List<Handle> = [] }
-
-fn check(holds: Bool, rule: Str) {
-  if not holds { fail Broken { rule } }
-}
 
 fn marked_places(size: Size) -> List<Int> {
   List.filled_by(size.ceil_div(mark_spacing), n => n * mark_spacing) + [size - 1]

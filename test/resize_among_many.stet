@@ -1,17 +1,10 @@
 // Checks, at full size, that resizing one block leaves the many smaller ones alone.
 
 import tightheap { Handle, Slack, TightHeap }
+import ../tests/checks { Broken, bytes_copied, check }
 
 const kib = 1 << 10
 const mib = 1 << 20
-
-data Broken { rule: Text }
-
-fn check(holds: Bool, rule: Str) {
-  if not holds { fail Broken { rule } }
-}
-
-fn bytes_copied(heap: TightHeap) -> Int { heap.groups().sum(group => group.counts.bytes_copied) }
 
 fn load_and_crop_images() {
   var heap = TightHeap(2048 * mib, Slack.percent(10), id: 1)

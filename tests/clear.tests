@@ -1,10 +1,7 @@
 // What a heap is like after it has been cleared, case by case.
 
-import tightheap { Counts, Handle, Location, Slack, TightHeap }
-
-fn new_heap(region_size: Size = 1100, percent: u32 = 10) -> TightHeap {
-  TightHeap(region_size, Slack.percent(percent), id: 1)
-}
+import tightheap { Counts, Handle, Location, TightHeap }
+import ./helpers { expect_nothing, new_heap }
 
 fn offsets(heap: TightHeap, handles: [Handle]) -> List<Int> {
   handles.map(handle => heap.location(handle)?.offset else panic("a live block is missing"))
@@ -80,12 +77,8 @@ test "a closed study's handles never reach a later study's blocks" {
     // These are a payload's block, a buffered one, an empty one and one that's freed by hand.
     contents = [420, 20, 0, 1].map(size => List.filled(size, u8(study + 1)))
     handles = contents.map(bytes => heap.store(bytes))
-    for handle in closed {
-      expect not handles.has(handle)
-      expect heap.bytes(handle) is none and heap.location(handle) is none
-      expect not heap.resize(handle, 5) and not heap.free(handle)
-    }
-
+    expect not closed.any(handle => handles.has(handle))
+    expect_nothing(edit heap, closed)
     for at, handle in handles { expect heap.bytes(handle) == contents[at][..] }
     expect heap.free(handles[3]) and heap.clear() == 3
     closed.extend(handles)

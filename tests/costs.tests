@@ -2,17 +2,23 @@
 
 import bytes
 import random
-import tightheap { Handle, Slack, TightHeap }
+import tightheap { Handle, TightHeap }
+import ./checks { bytes_copied }
+import ./helpers { new_heap }
 
-fn bookkeeping(heap: TightHeap, region_size: Size) -> Int {
-  (bytes.memory_size(heap) else panic("a heap can be measured")) - region_size
+// README.md allows this much bookkeeping for the heap itself, which only a heap with few blocks
+// needs. The tests that keep thousands live leave it out, so that it can't hide a cost for each.
+const heap_allowance = 512
+
+// Returns the bookkeeping beyond what README.md allows for the blocks and the size groups.
+fn extra_bookkeeping(heap: TightHeap, region_size: Size, most_blocks: Size) -> Int {
+  total = bytes.memory_size(heap) else panic("a heap can be measured")
+  total - region_size - 44 * most_blocks - 256 * heap.groups().size
 }
-
-fn bytes_copied(heap: TightHeap) -> Int { heap.groups().sum(group => group.counts.bytes_copied) }
 
 test "bookkeeping stays as stated, however many blocks have come and gone" {
   region_size = 3_000_000
-  var heap = TightHeap(region_size, Slack.percent(25), id: 1), rng = random.new(1)
+  var heap = new_heap(region_size, percent: 25), rng = random.new(1)
 
   // The large block's buffer absorbs all of the churn, so no rebuild tidies up after it.
   _ = heap.allocate(2_000_000)
@@ -22,7 +28,7 @@ test "bookkeeping stays as stated, however many blocks have come and gone" {
     _ = heap.free(handles[at])
     handles[at] = heap.allocate(1)
     if round % 100 == 0 {
-      expect bookkeeping(heap, region_size) <= 44 * heap.block_count() + 256 * heap.groups().size
+      expect extra_bookkeeping(heap, region_size, heap.block_count()) <= 0
     }
   }
 
@@ -32,7 +38,7 @@ test "bookkeeping stays as stated, however many blocks have come and gone" {
 test "bookkeeping stays as stated, however often blocks are resized" {
   region_size = 3_000_000
   (small, large) = each((0, 1), (1, 2))
-  var heap = TightHeap(region_size, Slack.percent(25), id: 1), rng = random.new(1)
+  var heap = new_heap(region_size, percent: 25), rng = random.new(1)
   _ = heap.allocate(2_000_000)
   handles = List.filled_by(2000, _ => heap.allocate(small))
   for round in 0..50_000 {
@@ -41,7 +47,7 @@ test "bookkeeping stays as stated, however often blocks are resized" {
       if rng.chance(0.5) { small } else { large },
     )
     if round % 100 == 0 {
-      expect bookkeeping(heap, region_size) <= 44 * heap.block_count() + 256 * heap.groups().size
+      expect extra_bookkeeping(heap, region_size, heap.block_count()) <= 0
     }
   }
 
@@ -52,8 +58,7 @@ test "bookkeeping stays as stated, however often the heap is cleared" {
   // The region is whole pages, or else what it's rounded up by would be taken for bookkeeping.
   region_size = 1 << 18
   (most_blocks, resizes) = (each(3, 500), each(false, true))
-  var heap = TightHeap(region_size, Slack.percent(25), id: 1), rng = random.new(1)
-  limit = 44 * most_blocks + 256 * heap.groups().size + 512
+  var heap = new_heap(region_size, percent: 25), rng = random.new(1)
 
   // Each study's blocks are in another size group.
   for study in 0..30_000 / most_blocks {
@@ -63,24 +68,23 @@ test "bookkeeping stays as stated, however often the heap is cleared" {
       for handle in handles { expect heap.resize(handle, rng.below(256)) }
     }
 
-    expect bookkeeping(heap, region_size) <= limit
+    expect extra_bookkeeping(heap, region_size, most_blocks) <= heap_allowance
     expect heap.clear() == most_blocks
-    expect bookkeeping(heap, region_size) <= limit
+    expect extra_bookkeeping(heap, region_size, most_blocks) <= heap_allowance
   }
 }
 
 test "the smallest heaps' bookkeeping is as stated too" {
   region_size = each(0, 1, 2, 3, 8, 100)
-  var heap = TightHeap(region_size, Slack.percent(0), id: 1)
+  var heap = new_heap(region_size, percent: 0)
   for _ in 0..10 {
-    expect bookkeeping(heap, region_size)
-      <= 44 * heap.block_count() + 256 * heap.groups().size + 512
+    expect extra_bookkeeping(heap, region_size, heap.block_count()) <= heap_allowance
     _ = heap.allocate(min(1, heap.available_bytes()))
   }
 }
 
 test "small blocks that come and go seldom move a large one" {
-  var heap = TightHeap(2_000_000, Slack.percent(10), id: 1)
+  var heap = new_heap(2_000_000, percent: 10)
   _ = heap.allocate(1_000_000)
   for _ in 0..10_000 { _ = heap.free(heap.allocate(100)) }
 
@@ -92,7 +96,7 @@ test "small blocks that come and go seldom move a large one" {
 
 test "steady churn copies about 4 / slack bytes for each one allocated" {
   percent = u32(each(5, 10, 25))
-  var heap = TightHeap(4_000_000, Slack.percent(percent), id: 1), rng = random.new(2), allocated = 0
+  var heap = new_heap(4_000_000, percent), rng = random.new(2), allocated = 0
   var handles = List<Handle>()
   for _ in 0..20_000 {
     if handles.size == 2000 { _ = heap.free(handles.swap_remove(rng.below(handles.size))) }
@@ -106,7 +110,7 @@ test "steady churn copies about 4 / slack bytes for each one allocated" {
 
 test "replacing the oldest block copies about 4 / slack + 3, however large the slack" {
   percent = each(5, 10, 25, 50, 100, 400)
-  var heap = TightHeap(4_000_000, Slack.percent(u32(percent)), id: 1)
+  var heap = new_heap(4_000_000, percent: u32(percent))
   var handles = List.filled_by(1000, _ => heap.allocate(100))
   before = bytes_copied(heap)
   rounds = 10_000
@@ -120,7 +124,7 @@ test "replacing the oldest block copies about 4 / slack + 3, however large the s
 
 test "a block that just misses every buffer costs several times as much" {
   (percent, copies) = each((1, 3216), (5, 492), (10, 210), (25, 72))
-  var heap = TightHeap(4_000_000, Slack.percent(u32(percent)), id: 1)
+  var heap = new_heap(4_000_000, percent: u32(percent))
 
   // Each larger group is given the most that leaves its buffer too small for the block.
   size = 1023
@@ -138,7 +142,7 @@ test "a block that just misses every buffer costs several times as much" {
 
 // The loads from here on are README.md's, with a byte for each KB.
 fn heap_with_larger_blocks(count: Int) -> TightHeap {
-  var heap = TightHeap(2_097_152, Slack.percent(10), id: 1)
+  var heap = new_heap(2_097_152, percent: 10)
   for _ in 0..count { _ = heap.allocate(204_800) }
   heap
 }

@@ -1,7 +1,9 @@
 // Where a resized block goes, and what that costs, case by case.
 
 import random
-import tightheap { Handle, Location, Slack, TightHeap }
+import tightheap { Handle, Location, TightHeap }
+import ./checks { bytes_copied }
+import ./helpers { expect_nothing, new_heap }
 
 // A heap at 10% slack. Its blocks are named by the order in which they were added, and all of their
 // contents are checked after every call.
@@ -15,7 +17,7 @@ type Case {
 }
 
 fn Case.new(sizes: [Int], region_size: Size = 1100) -> Case {
-  var case = Case { heap: TightHeap(region_size, Slack.percent(10), id: 1) }
+  var case = Case { heap: new_heap(region_size) }
   var rng = random.new(1)
   for size in sizes {
     bytes = rng.bytes(size).map(byte => max(byte, 1))
@@ -105,7 +107,7 @@ test "a block moves to a buffer only if that has room for it as well as its hole
 }
 
 test "a block can be emptied and grown again, and shows nothing of what it lost" {
-  var heap = TightHeap(1100, Slack.percent(10), id: 1)
+  var heap = new_heap()
   handle = heap.store("secret")
   expect heap.resize(handle, 0)
   expect heap.location(handle) == Location { offset: 0, size: 0, group: 0, buffered_in: 0 }
@@ -113,19 +115,13 @@ test "a block can be emptied and grown again, and shows nothing of what it lost"
   expect heap.resize(handle, 6) and heap.bytes(handle) == [0, 0, 0, 0, 0, 0]
   expect heap.groups().all(group => group.counts.moves == 0)
 
-  var other = TightHeap(1100, Slack.percent(10), id: 2)
+  var other = new_heap(id: 2)
   own = other.store("its own")
-  expect_no_resize(edit other, handle)
+  expect_nothing(edit other, [handle])
   expect other.bytes(own) == "its own".bytes
 
   expect heap.free(handle)
-  expect_no_resize(edit heap, handle)
-}
-
-fn expect_no_resize(edit heap: TightHeap, handle: Handle) {
-  before = (heap.groups(), heap.span(), heap.live_bytes(), heap.block_count())
-  for size in [3, 5000, 1 << 56] { expect not heap.resize(handle, size) }
-  expect (heap.groups(), heap.span(), heap.live_bytes(), heap.block_count()) == before
+  expect_nothing(edit heap, [handle])
 }
 
 test "an empty block moves in and out of a buffer without being copied" {
@@ -204,14 +200,14 @@ test "a recorded hole takes up a buffer's room, but doesn't stop a block from to
 test "a volume that grows by slices is never copied, though the larger blocks are" {
   (larger, rebuilds, copied) = each((4, 13, 10_649_600), (0, 13, 0))
   var case = Case(List.filled(larger, 204_800) + [51_200], region_size: 2_097_152)
-  before = case.heap.groups().sum(group => group.counts.bytes_copied)
+  before = bytes_copied(case.heap)
   var rebuilt = 0
   for slices in 1..=100 {
     if not case.resize(larger, 51_200 + 512 * slices).is_empty() { rebuilt += 1 }
   }
 
   expect rebuilt == rebuilds and case.copies(16) == (0, 0) and case.copies(17) == (0, 0)
-  expect case.heap.groups().sum(group => group.counts.bytes_copied) - before == copied
+  expect bytes_copied(case.heap) - before == copied
 }
 
 fn groups_from(first: Int) -> List<Int> { List.filled_by(15 - first, n => first + n) }

@@ -3,6 +3,7 @@
 
 import random
 import tightheap { GroupReport, Handle, Location, Slack, TightHeap }
+import ./helpers { expect_nothing }
 import ./model { Fraction, Model, size_group }
 
 type Bits = Int where 0 <= it <= 20
@@ -227,14 +228,8 @@ test "any calls keep the rules, at any fraction" (
 // Each of these handles, from another heap or from before a clear, finds nothing here and changes
 // nothing.
 fn Trial.try_strangers(edit self, strangers: [Handle]) {
-  (groups, span) = (@heap.groups(), @heap.span())
-  for handle in strangers {
-    expect not @handles.has(handle)
-    expect @heap.bytes(handle) is none and @heap.location(handle) is none
-    expect not @heap.free(handle) and not @heap.resize(handle, 1)
-  }
-
-  expect @heap.groups() == groups and @heap.span() == span
+  expect not strangers.any(handle => @handles.has(handle))
+  expect_nothing(edit @heap, strangers)
   @check_against_model()
 }
 
