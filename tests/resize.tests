@@ -1,101 +1,41 @@
 // Where a resized block goes, and what that costs, case by case.
 
-import random
-import tightheap { Handle, Location, TightHeap }
+import tightheap { Location }
+import ./case { Case, groups }
 import ./checks { bytes_copied }
 import ./helpers { expect_nothing, new_heap }
 
-// A heap at 10% slack. Its blocks are named by the order in which they were added, and all of their
-// contents are checked after every call.
-type Case {
-  heap: TightHeap,
-  handles: List<Handle> = [],
-  contents: List<List<u8>> = [],
-
-  // Each group that counted anything for the last resize, with its moves and bytes copied.
-  moved: List<(Int, Int, Int)> = [],
-}
-
-fn Case.new(sizes: [Int], region_size: Size = 1100) -> Case {
-  var case = Case { heap: new_heap(region_size) }
-  var rng = random.new(1)
-  for size in sizes {
-    bytes = rng.bytes(size).map(byte => max(byte, 1))
-    case.handles.push(case.heap.store(bytes))
-    case.contents.push(bytes)
-    case.check_contents()
-  }
-
-  case
-}
-
-fn Case.check_contents(self) {
-  for block, handle in @handles { expect @heap.bytes(handle) == @contents[block][..] }
-}
-
-// Returns the groups that were rebuilt, each of them once.
-fn Case.resize(edit self, block: Int, size: Size) -> List<Int> {
-  before = @heap.groups()
-  expect @heap.resize(@handles[block], size)
-  @contents[block].truncate(size)
-  @contents[block].grow_to(size, 0)
-  @check_contents()
-
-  var rebuilt = List<Int>()
-  @moved = []
-  for number, group in @heap.groups() {
-    (was, now) = (before[number].counts, group.counts)
-    (moves, copied) = (now.moves - was.moves, now.bytes_copied - was.bytes_copied)
-    if (moves, copied) != (0, 0) { @moved.push((number, moves, copied)) }
-    if now.rebuilds == was.rebuilds { continue }
-    expect now.rebuilds == was.rebuilds + 1
-    rebuilt.push(number)
-  }
-
-  rebuilt
-}
-
-fn Case.offsets(self) -> List<Int> {
-  @handles.filter_map(handle => @heap.location(handle)?.offset)
-}
-
-// Returns a group's moves and bytes copied.
-fn Case.copies(self, group: Int) -> (Int, Int) {
-  counts = @heap.groups()[group].counts
-  (counts.moves, counts.bytes_copied)
-}
-
 test "a block passes another on its way up, in a full heap, and again on its way down" {
   var case = Case([200, 300])
+  expect case.moved == []
   expect case.resize(0, 700) == [8, 9, 10]
   expect case.offsets() == [314, 0] and case.heap.span() == 1047
   expect case.heap.available_bytes() == 0
 
   // The two swap places, which copies each twice, and then both slide into place.
-  expect case.copies(8) == (0, 0) and case.copies(9) == (3, 900) and case.copies(10) == (3, 600)
+  expect case.moved == [(9, 3, 900), (10, 3, 600)]
 
   expect case.resize(0, 100) == [7, 8, 9, 10]
   expect case.offsets() == [0, 104] and case.heap.span() == 418
-  expect case.copies(7) == (2, 200) and case.copies(9) == (6, 1800) and case.copies(10) == (3, 600)
+  expect case.moved == [(7, 2, 200), (9, 3, 900)]
 }
 
 test "a block that's in place isn't copied, and earlier groups are left alone" {
   var case = Case([21, 420, 4200], region_size: 11_000)
-  expect case.offsets() == [0, 22, 462]
+  expect case.offsets() == [0, 22, 462] and case.moved == []
   before = case.heap.groups()
-  expect case.resize(1, 500) == [9, 10, 11, 12, 13, 14]
+  expect case.resize(1, 500) == groups(9, 14)
   expect case.heap.groups()[..9] == before[..9]
   expect case.offsets() == [0, 22, 545] and case.heap.span() == 4945
-  expect case.copies(9) == (0, 0) and case.copies(13) == (1, 4200)
+  expect case.moved == [(13, 1, 4200)]
 }
 
 test "a buffered block is copied twice by its rebuild, and only the bytes that it keeps" {
   var case = Case([840, 32])
-  expect case.resize(1, 20) == [5, 6, 7, 8, 9, 10]
-  expect case.offsets() == [20, 0] and case.copies(5) == (2, 40) and case.copies(10) == (1, 840)
+  expect case.moved == []
+  expect case.resize(1, 20) == groups(5, 10)
+  expect case.offsets() == [20, 0] and case.moved == [(5, 2, 40), (10, 1, 840)]
 }
-
-fn Case.buffer_used(self, group: Int) -> Int { @heap.groups()[group].buffer_used }
 
 test "a block moves to a buffer only if that has room for it as well as its hole" {
   var roomy = Case([100, 4200], region_size: 11_000)
@@ -103,7 +43,7 @@ test "a block moves to a buffer only if that has room for it as well as its hole
 
   // The buffer's 200 bytes would take either. The hole that wasn't recorded plays no further part.
   var tight = Case([100, 4200], region_size: 11_000)
-  expect tight.resize(0, 128) == [7, 8, 9, 10, 11, 12, 13, 14] and tight.buffer_used(13) == 0
+  expect tight.resize(0, 128) == groups(7, 14) and tight.buffer_used(13) == 0
 }
 
 test "a block can be emptied and grown again, and shows nothing of what it lost" {
@@ -128,7 +68,7 @@ test "an empty block moves in and out of a buffer without being copied" {
   var case = Case([840, 0])
   expect case.resize(1, 8) == [] and case.offsets() == [0, 840]
   expect case.resize(1, 0) == [] and case.offsets() == [0, 0] and case.buffer_used(10) == 8
-  expect case.copies(0) == (0, 0) and case.copies(4) == (0, 0)
+  expect case.heap.groups().all(group => group.counts.moves == 0) and bytes_copied(case.heap) == 0
 }
 
 test "bytes that are cut off are recorded as a hole, until the buffer is full" {
@@ -141,18 +81,19 @@ test "bytes that are cut off are recorded as a hole, until the buffer is full" {
 
 test "a larger group's buffer records a cut, and then takes the block and its hole" {
   var case = Case([100, 4200], region_size: 11_000)
+  expect case.moved == []
   expect case.resize(0, 90) == [] and case.offsets()[0] == 0 and case.buffer_used(13) == 10
-  expect case.heap.span() == 4504
-  expect case.resize(0, 50) == [] and case.buffer_used(13) == 150 and case.copies(6) == (1, 50)
-  expect case.heap.location(case.handles[0])
-    == Location { offset: 4304, size: 50, group: 6, buffered_in: 13 }
+  expect case.heap.span() == 4504 and case.moved == []
+  expect case.resize(0, 50) == [] and case.buffer_used(13) == 150 and case.moved == [(6, 1, 50)]
+  expect case.location(0) == Location { offset: 4304, size: 50, group: 6, buffered_in: 13 }
   expect case.heap.span() == 4504
 }
 
 test "a block that shrinks within its group keeps its place in the order" {
   var case = Case([500, 300])
+  expect case.moved == []
   expect case.resize(0, 256) == [9, 10] and case.offsets() == [0, 256]
-  expect case.copies(9) == (1, 300)
+  expect case.moved == [(9, 1, 300)]
 }
 
 test "a block grows into its buffer, and then by rebuilds until the heap is full" {
@@ -170,23 +111,24 @@ test "a block grows into its buffer, and then by rebuilds until the heap is full
   expect case.heap.resize(case.handles[0], 1 << 56) fails :no_room(_, 0)
   case.check_contents()
   expect case.heap.groups() == full and full.all(group => group.counts.moves == 0)
-  expect case.heap.location(case.handles[0])
-    == Location { offset: 0, size: 1000, group: 10, buffered_in: none }
+  expect case.location(0) == Location { offset: 0, size: 1000, group: 10, buffered_in: none }
 }
 
 test "a buffered block grows in place only while it ends where the next would begin" {
   var case = Case([840, 8])
-  expect case.heap.location(case.handles[1])
-    == Location { offset: 840, size: 8, group: 4, buffered_in: 10 }
-  for (size, offset, used, group_4, group_5) in [
-    (12, 840, 12, (0, 0), (0, 0)),
-    (9, 840, 12, (0, 0), (0, 0)),
-    (10, 852, 22, (1, 9), (0, 0)),
-    (16, 862, 38, (1, 9), (1, 10)),
-    (17, 862, 39, (1, 9), (1, 10)),
-  ] {
+  expect case.location(1) == Location { offset: 840, size: 8, group: 4, buffered_in: 10 }
+  expect case.moved == []
+  resizes: List<(Int, Int, Int, List<(Int, Int, Int)>)> = [
+    (12, 840, 12, []),
+    (9, 840, 12, []),
+    (10, 852, 22, [(4, 1, 9)]),
+    (16, 862, 38, [(5, 1, 10)]),
+    (17, 862, 39, []),
+  ]
+
+  for (size, offset, used, moved) in resizes {
     expect case.resize(1, size) == [] and case.offsets() == [0, offset]
-    expect case.buffer_used(10) == used and case.copies(4) == group_4 and case.copies(5) == group_5
+    expect case.buffer_used(10) == used and case.moved == moved
   }
 }
 
@@ -206,37 +148,37 @@ test "a volume that grows by slices is never copied, though the larger blocks ar
     if not case.resize(larger, 51_200 + 512 * slices).is_empty() { rebuilt += 1 }
   }
 
-  expect rebuilt == rebuilds and case.copies(16) == (0, 0) and case.copies(17) == (0, 0)
-  expect bytes_copied(case.heap) - before == copied
+  expect rebuilt == rebuilds and bytes_copied(case.heap) - before == copied
+  for group in case.heap.groups()[16..18] {
+    expect group.counts.moves == 0 and group.counts.bytes_copied == 0
+  }
 }
-
-fn groups_from(first: Int) -> List<Int> { List.filled_by(15 - first, n => first + n) }
 
 test "a cropped block goes in an earlier buffer, and only its old group and those above are rebuilt" {
   var case = Case([420, 2000, 4200], region_size: 11_000)
   expect case.offsets() == [0, 440, 2535]
-  expect case.resize(1, 20) == groups_from(11)
+  expect case.resize(1, 20) == groups(11, 14)
   expect case.offsets() == [0, 420, 440] and case.heap.span() == 4840
-  expect case.heap.location(case.handles[1])?.buffered_in == 9 and case.buffer_used(9) == 20
+  expect case.location(1).buffered_in == 9 and case.buffer_used(9) == 20
   expect case.moved == [(5, 1, 20), (13, 1, 4200)]
 }
 
 test "a crop that's a byte too large for that buffer rebuilds from its new group" {
   var case = Case([420, 2000, 4200], region_size: 11_000)
-  expect case.resize(1, 21) == groups_from(5) and case.offsets() == [22, 0, 462]
+  expect case.resize(1, 21) == groups(5, 14) and case.offsets() == [22, 0, 462]
 }
 
 test "so does one whose buffer is rebuilt anyway" {
   var case = Case([420, 2000, 4200, 100], region_size: 11_000)
-  expect case.heap.location(case.handles[3])?.buffered_in == 13
-  expect case.resize(1, 20) == groups_from(5)
+  expect case.location(3).buffered_in == 13
+  expect case.resize(1, 20) == groups(5, 14)
   expect case.offsets() == [124, 0, 564, 20] and case.heap.span() == 4964
 }
 
 test "a block grows out of an earlier buffer, and only its new group and those above are rebuilt" {
   var case = Case([420, 2000, 4200], region_size: 11_000)
   _ = case.resize(1, 20)
-  expect case.resize(1, 2000) == groups_from(11)
+  expect case.resize(1, 2000) == groups(11, 14)
   expect case.offsets() == [0, 440, 2535] and case.heap.span() == 6935 and case.buffer_used(9) == 20
   expect case.moved == [(11, 1, 20), (13, 1, 4200)]
 }
@@ -253,11 +195,11 @@ test "an earlier buffer takes a growing block's hole, and then the block, in a f
 
   expect case.resize(0, 10) == [13, 14]
   expect case.offsets() == [430, 10, 450] and case.heap.span() == 4850
-  expect case.heap.location(case.handles[0])?.buffered_in == 9
+  expect case.location(0).buffered_in == 9
   expect case.buffer_used(9) == 20 and case.moved == [(4, 1, 10)]
 }
 
 test "a hole that's a byte too large for that buffer rebuilds from its own group" {
   var case = Case([21, 420, 4200], region_size: 11_000)
-  expect case.resize(0, 2000) == groups_from(5) and case.offsets() == [440, 0, 2535]
+  expect case.resize(0, 2000) == groups(5, 14) and case.offsets() == [440, 0, 2535]
 }

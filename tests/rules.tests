@@ -164,24 +164,34 @@ fn Trial.check_earlier_groups(self, groups: [GroupReport], locations: [Location?
     if was.size == at.size {
       if at.group < first { expect was == at }
     } else if at.size > 0 and at.group < first <= was.group {
-      edit own = expected[at.group]
-      own.live_bytes += at.size
-      own.counts.moves += 1
-      own.counts.bytes_copied += at.size
-      expected[at.buffered_in else at.group].buffer_used += at.size
+      note_cropped_into(edit expected, at)
     } else if was.size > 0 and was.group < first <= at.group {
-      expected[was.group].live_bytes -= was.size
-      if was.buffered_in is none {
-        edit holder = expected[was.group..].first_where(group => {
-          group.buffer_used + was.size <= group.buffer_size
-        }) else panic("no earlier buffer had room for the hole")
-
-        holder.buffer_used += was.size
-      }
+      note_grown_out_of(edit expected, was)
     }
   }
 
   if first < now.size { expect now[..first] == expected }
+}
+
+// A block that's cropped out of the rebuilt groups enters an earlier buffer, with one move.
+fn note_cropped_into(edit earlier: [GroupReport], at: Location) {
+  edit own = earlier[at.group]
+  own.live_bytes += at.size
+  own.counts.moves += 1
+  own.counts.bytes_copied += at.size
+  earlier[at.buffered_in else at.group].buffer_used += at.size
+}
+
+// A block that grows into the rebuilt groups leaves an earlier one. If it was in a payload, the
+// earliest buffer with room records its hole.
+fn note_grown_out_of(edit earlier: [GroupReport], was: Location) {
+  earlier[was.group].live_bytes -= was.size
+  if was.buffered_in is not none { return }
+  edit holder = earlier[was.group..].first_where(group => {
+    group.buffer_used + was.size <= group.buffer_size
+  }) else panic("no earlier buffer had room for the hole")
+
+  holder.buffer_used += was.size
 }
 
 fn Trial.check_against_model(self) {
