@@ -203,3 +203,46 @@ test "a hole that's a byte too large for that buffer rebuilds from its own group
   var case = Case([21, 420, 4200], region_size: 11_000)
   expect case.resize(0, 2000) == groups(5, 14) and case.offsets() == [440, 0, 2535]
 }
+
+test "with no slack, a block passes the others to fill the heap, and passes back" {
+  var case = Case([10, 20, 30], region_size: 100, percent: 0)
+  expect case.resize(0, 50) == groups(4, 7) and case.moved == [(5, 4, 100), (6, 2, 20)]
+  expect case.offsets() == [50, 0, 20] and case.heap.available_bytes() == 0
+
+  expect case.resize(0, 5) == groups(3, 7) and case.moved == [(3, 2, 10), (5, 4, 100)]
+  expect case.offsets() == [0, 5, 25] and case.heap.span() == 55
+}
+
+test "emptying a block, and growing it back, rebuilds only its group and those above" {
+  var case = Case([420, 2000, 4200], region_size: 11_000)
+  expect case.resize(1, 0) == groups(11, 14) and case.moved == [(13, 1, 4200)]
+  expect case.location(1) == Location { offset: 0, size: 0, group: 0, buffered_in: 0 }
+  expect case.offsets() == [0, 0, 440] and case.heap.span() == 4840
+
+  expect case.resize(1, 2000) == groups(11, 14) and case.moved == [(13, 1, 4200)]
+  expect case.heap.bytes(case.handles[1]) == List.filled(2000, u8(0))[..]
+  expect case.offsets() == [0, 440, 2535] and case.heap.span() == 6935
+}
+
+test "crops use up the earlier buffer, and the next one then rebuilds from its new group" {
+  var case = Case([420, 2000, 4200], region_size: 11_000)
+  for offset in [420, 430] {
+    expect case.resize(1, 10) == groups(11, 14) and case.location(1).offset == offset
+    expect case.resize(1, 2000) == groups(11, 14)
+  }
+
+  expect case.buffer_used(9) == 20 and case.heap.groups()[9].buffer_size == 20
+  expect case.resize(1, 10) == groups(4, 14)
+  expect case.offsets() == [10, 0, 450] and case.heap.span() == 4850
+  expect case.moved == [(4, 2, 20), (9, 2, 840), (13, 1, 4200)]
+}
+
+test "a block that has shrunk in a full buffer can't grow back in place" {
+  var case = Case([4200, 200], region_size: 11_000)
+  expect case.resize(1, 128) == [] and case.moved == []
+  expect case.location(1) == Location { offset: 4200, size: 128, group: 8, buffered_in: 13 }
+  expect case.buffer_used(13) == 200 and case.heap.groups()[13].buffer_size == 200
+
+  expect case.resize(1, 129) == groups(8, 14) and case.moved == [(8, 2, 256), (13, 1, 4200)]
+  expect case.offsets() == [135, 0] and case.heap.span() == 4535
+}
