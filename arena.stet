@@ -5,11 +5,11 @@ must only panic explicitly
 part cargo, proofs/arena, proofs/cargo
 
 import ./blocks {
-  Block, Blocks, Handle, only_changes, only_frees, only_moves, totals_gain, totals_trade,
+  Block, Blocks, LocalHandle, only_changes, only_frees, only_moves, totals_gain, totals_trade,
 }
 import ./counts { Counts }
 import ./layout {
-  Group, GroupNumber, filled_between, filled_grows, group_of, is_rebuilt, lie_apart,
+  Group, GroupNumber, filled_between, filled_grows, group_of, is_rebuilt, groups_lie_apart,
 }
 import ./roster {
   Positions, Roster, Stretch, ascend, is_planned, lie_within, live_ones_ascend, total_fits,
@@ -30,7 +30,7 @@ pub type Arena {
   pub readonly counts: List<Counts>,
 }
   claim @payloads.size == @counts.size and @buffers.size == @counts.size and @counts.size <= 64
-  claim every handle: Handle {
+  claim every handle: LocalHandle {
     if @blocks.has(handle) { @blocks.at(handle).is_inside(@region.size, @counts.size) }
   }
 
@@ -51,14 +51,14 @@ pub fn Arena.new(region_size: Size, group_count: Size) -> Arena {
   }
 }
 
-pub fn Arena.bytes(self, handle: Handle) -> edit [u8]? {
+pub fn Arena.bytes(self, handle: LocalHandle) -> edit [u8]? {
   block = try @find(handle)
   @region[block.offset..block.offset + block.size]
 }
 
 // `bytes` is expanded in each caller, where a guard can't use the Arena's claims. The test here is
 // proved never to fail, and lets a caller's own index be proved from this function's claim.
-fn Arena.find(self, handle: Handle) -> Block? {
+fn Arena.find(self, handle: LocalHandle) -> Block? {
   claim result == @blocks.get(handle)
   claim if result is some(block) { block.offset + block.size <= @region.size }
 
@@ -68,12 +68,12 @@ fn Arena.find(self, handle: Handle) -> Block? {
 }
 
 // Adds a block after the others in its payload or buffer, without setting its bytes.
-pub fn Arena.add(edit self, offset: Size, size: Size, buffered_in: u8?) -> Handle {
+pub fn Arena.add(edit self, offset: Size, size: Size, buffered_in: u8?) -> LocalHandle {
   spec shelf = shelf_of(size, buffered_in)
 
   proved require not @blocks.is_full() and offset + size <= @region.size
   proved require group_of(size) < @counts.size and (buffered_in else 0) < @counts.size
-  proved require every other: Handle {
+  proved require every other: LocalHandle {
     if is_on(other, @blocks, shelf) { @blocks.at(other).end() <= offset }
   }
 
@@ -97,7 +97,7 @@ pub fn Arena.add(edit self, offset: Size, size: Size, buffered_in: u8?) -> Handl
 }
 
 // Returns the block as it was, or none if the handle finds nothing.
-pub fn Arena.remove(edit self, handle: Handle) -> Block? {
+pub fn Arena.remove(edit self, handle: LocalHandle) -> Block? {
   claim result == (old @blocks).get(handle)
   claim if result is some(block) {
     @blocks.has_freed(handle)
@@ -143,7 +143,7 @@ pub fn Arena.clear(edit self) {
 
   for number in 0..@counts.size {
     invariant only_frees(old @blocks, @blocks)
-    invariant every handle: Handle {
+    invariant every handle: LocalHandle {
       if @blocks.has(handle) { @blocks.at(handle).holder() >= number }
     }
 
@@ -165,7 +165,7 @@ pub fn Arena.clear(edit self) {
 }
 
 // Moves a live block's end, without setting any bytes that it gains. It stays in its size group.
-pub fn Arena.resize(edit self, handle: Handle, size: Size) {
+pub fn Arena.resize(edit self, handle: LocalHandle, size: Size) {
   spec was = (old @blocks).at(handle)
 
   proved require @blocks.has(handle),
@@ -180,7 +180,7 @@ pub fn Arena.resize(edit self, handle: Handle, size: Size) {
 
 // Gives a live block a new size, and a place after the others in a payload or buffer, without
 // setting its bytes.
-pub fn Arena.relocate(edit self, handle: Handle, offset: Size, size: Size, buffered_in: u8?) {
+pub fn Arena.relocate(edit self, handle: LocalHandle, offset: Size, size: Size, buffered_in: u8?) {
   proved require @blocks.has(handle), offset + size <= @region.size
   proved require group_of(size) < @counts.size and (buffered_in else 0) < @counts.size
   proved require is_last(handle, @blocks, shelf_of(size, buffered_in), offset)
@@ -245,14 +245,14 @@ pub fn Arena.rebuild(
   proved require plan.suits(self), @follows(old_groups)
   proved require if cargo is some(kept) { is_vacant(@blocks, kept.from, kept.size) }
   claim if cargo is some(kept) { kept.lies_at(kept.to, old @region, @region) }
-  claim spares(old self, self, first)
+  claim only_repacks_from(old self, self, first)
     and @region[..groups[first].start] == (old @region)[..groups[first].start]
   claim every number in first..@counts.size {
     @counts[number].rebuilds == (old @counts)[number].rebuilds + 1
       and @blocks.settled_bytes(number) == @blocks.group_bytes(number)
   }
 
-  claim every handle: Handle {
+  claim every handle: LocalHandle {
     if @blocks.has(handle) and @blocks.at(handle).group() >= first {
       block = @blocks.at(handle)
       start = groups[block.group()].start
@@ -314,7 +314,7 @@ fn Arena.lift_buffers(edit self, first: GroupNumber, top: Size, plan: ProofOnly<
     invariant only_moves(was, @blocks) and spares_counts(old @counts, @counts, first)
     invariant every group: GroupNumber { @blocks.settled_bytes(group) == was.settled_bytes(group) }
     invariant all_listed(@payloads, @buffers, @blocks)
-    invariant every handle: Handle {
+    invariant every handle: LocalHandle {
       if was.has(handle) {
         if was.at(handle).buffered_in is some(holder) and first <= holder < number {
           is_planned(handle, was, @blocks, runs, top, end)
@@ -379,7 +379,7 @@ fn Arena.close_holes(
     invariant only_moves(was, @blocks) and spares_counts(old @counts, @counts, first)
     invariant every group: GroupNumber { @blocks.settled_bytes(group) == was.settled_bytes(group) }
     invariant all_listed(@payloads, @buffers, @blocks)
-    invariant every handle: Handle {
+    invariant every handle: LocalHandle {
       if was.has(handle) {
         own = was.at(handle).group()
         if was.at(handle).buffered_in is none and first <= own < number {
@@ -436,7 +436,7 @@ fn Arena.set_down(edit self, holder: GroupNumber, edit ends: [Size; 64], plan: P
     invariant plan.keeps_cargo(old @region, @region)
     invariant spares_counts(old @counts, @counts, plan.first)
     invariant @payloads.size == @counts.size and @buffers.size == @counts.size
-    invariant every other: Handle {
+    invariant every other: LocalHandle {
       if @blocks.has(other) { @blocks.at(other).is_inside(@region.size, @counts.size) }
     }
 
@@ -469,7 +469,7 @@ fn Arena.set_down(edit self, holder: GroupNumber, edit ends: [Size; 64], plan: P
 
 // Whether each block is in the payload or buffer that it's noted to be in.
 pub spec fn Arena.follows(self, groups: [Group]) -> Bool {
-  every handle: Handle {
+  every handle: LocalHandle {
     not @blocks.has(handle) or is_placed(@blocks.at(handle), groups)
   }
 }
@@ -492,7 +492,7 @@ pub spec fn is_placed(block: Block, groups: [Group]) -> Bool {
 pub spec fn Arena.has_changed(
   self,
   before: Arena,
-  handle: Handle,
+  handle: LocalHandle,
   offset: Size,
   size: Size,
   buffered_in: u8?,
@@ -510,7 +510,7 @@ pub spec fn Arena.has_changed(
 
 // Whether the same blocks are live and hold the same bytes, and the groups below `first` have their
 // blocks where they were and the same counts.
-pub spec fn spares(before: Arena, after: Arena, first: Int) -> Bool {
+pub spec fn only_repacks_from(before: Arena, after: Arena, first: Int) -> Bool {
   only_moves(before.blocks, after.blocks)
     and keeps_bytes(before.blocks, before.region, after.blocks, after.region)
     and leaves_below(before.blocks, after.blocks, first)
@@ -523,7 +523,7 @@ pub spec fn spares(before: Arena, after: Arena, first: Int) -> Bool {
 
 // Whether each block that's live both before and after has the same bytes.
 pub spec fn keeps_bytes(before: Blocks, old_region: [u8], after: Blocks, region: [u8]) -> Bool {
-  every handle: Handle {
+  every handle: LocalHandle {
     if before.has(handle) and after.has(handle) {
       was = before.at(handle)
       now = after.at(handle)
@@ -539,7 +539,7 @@ pub spec fn leaves_below(before: Blocks, after: Blocks, first: Int) -> Bool {
   (every number: GroupNumber {
     number >= first or after.settled_bytes(number) == before.settled_bytes(number)
   })
-    and every handle: Handle {
+    and every handle: LocalHandle {
       if before.has(handle) and before.at(handle).group() < first {
         after.get(handle) == before.get(handle)
       }
@@ -554,13 +554,13 @@ pub spec fn shelf_of(size: Size, buffered_in: u8?) -> Shelf {
 }
 
 // Whether a handle's block is live, and in this payload or buffer.
-pub spec fn is_on(handle: Handle, blocks: Blocks, shelf: Shelf) -> Bool {
+pub spec fn is_on(handle: LocalHandle, blocks: Blocks, shelf: Shelf) -> Bool {
   blocks.has(handle) and shelf_of(blocks.at(handle).size, blocks.at(handle).buffered_in) == shelf
 }
 
 // Whether all of a shelf's blocks but this one end by `offset`.
-pub spec fn is_last(handle: Handle, blocks: Blocks, shelf: Shelf, offset: Int) -> Bool {
-  every other: Handle {
+pub spec fn is_last(handle: LocalHandle, blocks: Blocks, shelf: Shelf, offset: Int) -> Bool {
+  every other: LocalHandle {
     if other != handle and is_on(other, blocks, shelf) { blocks.at(other).end() <= offset }
   }
 }
@@ -571,8 +571,8 @@ spec fn all_listed(payloads: [Roster], buffers: [Roster], blocks: Blocks) -> Boo
 }
 
 // Whether these are all of a shelf's blocks, in order, along with none but freed ones.
-spec fn lists(handles: [Handle], blocks: Blocks, shelf: Shelf) -> Bool {
+spec fn lists(handles: [LocalHandle], blocks: Blocks, shelf: Shelf) -> Bool {
   ascend(handles, blocks)
     and (every handle in handles { is_on(handle, blocks, shelf) or blocks.has_freed(handle) })
-    and every handle: Handle { not is_on(handle, blocks, shelf) or handles.has(handle) }
+    and every handle: LocalHandle { not is_on(handle, blocks, shelf) or handles.has(handle) }
 }

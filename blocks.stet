@@ -7,14 +7,15 @@ part proofs/blocks
 import ./layout { GroupNumber, group_of }
 
 // Names a block for as long as it's live. Nothing ties it to one table, so it never leaves its heap
-// except inside the Handle of handles.stet.
-pub type Handle { pub readonly index: u32, generation: u32 }
+// except inside a caller's Handle. It's all that the heap stores, so a heap's id costs no
+// bookkeeping for each block.
+pub type LocalHandle { pub readonly index: u32, generation: u32 }
   claim @generation % 2 == 0 or @generation == last_generation
 
-Handle is Equal
+LocalHandle is Equal
 
 // Returns a handle that never finds a block, as if it had always been freed.
-pub fn Handle.blank() -> Handle { Handle { index: 0, generation: last_generation } }
+pub fn LocalHandle.blank() -> LocalHandle { LocalHandle { index: 0, generation: last_generation } }
 
 pub type Block {
   pub readonly offset: Size,
@@ -57,15 +58,15 @@ pub fn Blocks.new() -> Blocks {
   Blocks {}
 }
 
-pub fn Blocks.get(self, handle: Handle) -> Block? {
+pub fn Blocks.get(self, handle: LocalHandle) -> Block? {
   block = try @slots.get(handle.index)
   if block.generation == handle.generation and block.is_live() { block } else { none }
 }
 
-pub fn Blocks.has(self, handle: Handle) -> Bool { @get(handle) is not none }
+pub fn Blocks.has(self, handle: LocalHandle) -> Bool { @get(handle) is not none }
 
 // Starts loading a block's entry, for a loop that will soon reach it.
-pub fn Blocks.prefetch(self, handle: Handle) { @slots.prefetch(handle.index) }
+pub fn Blocks.prefetch(self, handle: LocalHandle) { @slots.prefetch(handle.index) }
 
 // Whether all 2^32 slots are taken.
 pub fn Blocks.is_full(self) -> Bool {
@@ -75,7 +76,7 @@ pub fn Blocks.is_full(self) -> Bool {
 }
 
 // Adds a block, under a handle that has never been given out before.
-pub fn Blocks.add(edit self, offset: Size, size: Size, buffered_in: u8?) -> Handle {
+pub fn Blocks.add(edit self, offset: Size, size: Size, buffered_in: u8?) -> LocalHandle {
   require not @is_full()
   claim never panics
   claim not (old self).has(result) and not (old self).has_freed(result)
@@ -90,15 +91,15 @@ pub fn Blocks.add(edit self, offset: Size, size: Size, buffered_in: u8?) -> Hand
   if @vacant.pop() is some(index) {
     generation = @slots[index].generation + 1
     @slots[index] = Block { offset, size, buffered_in, generation }
-    return Handle { index, generation }
+    return LocalHandle { index, generation }
   }
 
   @slots.push(Block { offset, size, buffered_in, generation: 0 })
-  Handle { index: u32(@slots.size - 1), generation: 0 }
+  LocalHandle { index: u32(@slots.size - 1), generation: 0 }
 }
 
 // Notes that a live block is now somewhere else.
-pub fn Blocks.move(edit self, handle: Handle, offset: Size, buffered_in: u8?) {
+pub fn Blocks.move(edit self, handle: LocalHandle, offset: Size, buffered_in: u8?) {
   proved require @has(handle)
   claim never panics
   claim @has(handle) and @at(handle).offset == offset and @at(handle).buffered_in == buffered_in
@@ -116,7 +117,7 @@ pub fn Blocks.move(edit self, handle: Handle, offset: Size, buffered_in: u8?) {
 }
 
 // Notes that a live block now has another size.
-pub fn Blocks.resize(edit self, handle: Handle, size: Size) {
+pub fn Blocks.resize(edit self, handle: LocalHandle, size: Size) {
   spec was = (old self).at(handle)
 
   proved require @has(handle)
@@ -130,7 +131,7 @@ pub fn Blocks.resize(edit self, handle: Handle, size: Size) {
 }
 
 // Returns the block as it was, or none if the handle finds nothing.
-pub fn Blocks.remove(edit self, handle: Handle) -> Block? {
+pub fn Blocks.remove(edit self, handle: LocalHandle) -> Block? {
   claim never panics
   claim result == (old self).get(handle)
   claim if result is none {
@@ -167,14 +168,14 @@ spec fn retired_among(slots: [Block]) -> Int {
 
 // Whether a handle is blank, or its slot has moved on to a later generation, so that it finds
 // nothing.
-pub spec fn Blocks.has_freed(self, handle: Handle) -> Bool {
+pub spec fn Blocks.has_freed(self, handle: LocalHandle) -> Bool {
   handle.generation == last_generation
     or (handle.index < @slots.size and handle.generation < @slots[handle.index].generation)
 }
 
 // Whether every other handle finds what it did, and all that had been freed still are.
-pub spec fn only_changes(before: Blocks, after: Blocks, changed: Handle) -> Bool {
-  every handle: Handle {
+pub spec fn only_changes(before: Blocks, after: Blocks, changed: LocalHandle) -> Bool {
+  every handle: LocalHandle {
     (handle == changed or after.get(handle) == before.get(handle))
       and (not before.has_freed(handle) or after.has_freed(handle))
   }
@@ -182,7 +183,7 @@ pub spec fn only_changes(before: Blocks, after: Blocks, changed: Handle) -> Bool
 
 // Whether each handle finds what it did or else has been freed, and all that had been still are.
 pub spec fn only_frees(before: Blocks, after: Blocks) -> Bool {
-  every handle: Handle {
+  every handle: LocalHandle {
     (after.get(handle) == before.get(handle) or after.has_freed(handle))
       and (not before.has_freed(handle) or after.has_freed(handle))
   }
@@ -193,19 +194,19 @@ pub spec fn Blocks.is_empty(self) -> Bool {
   @count == 0
     and @live_bytes() == 0
     and (every group: GroupNumber { @group_bytes(group) == 0 and @settled_bytes(group) == 0 })
-    and every handle: Handle { not @has(handle) }
+    and every handle: LocalHandle { not @has(handle) }
 }
 
 pub spec fn Blocks.is_new(self) -> Bool { @slots.is_empty() }
 
 // Returns a live block.
-pub spec fn Blocks.at(self, handle: Handle) -> Block {
+pub spec fn Blocks.at(self, handle: LocalHandle) -> Block {
   require @has(handle)
 
   @slots[handle.index]
 }
 
-pub spec fn Blocks.size_of(self, handle: Handle) -> Int {
+pub spec fn Blocks.size_of(self, handle: LocalHandle) -> Int {
   if @has(handle) { @at(handle).size } else { 0 }
 }
 
@@ -215,7 +216,7 @@ pub spec fn only_moves(before: Blocks, after: Blocks) -> Bool {
     and after.is_full() == before.is_full()
     and after.live_bytes() == before.live_bytes()
     and (every group: GroupNumber { after.group_bytes(group) == before.group_bytes(group) })
-    and every handle: Handle {
+    and every handle: LocalHandle {
       after.has(handle) == before.has(handle)
         and after.has_freed(handle) == before.has_freed(handle)
         and (not before.has(handle) or after.at(handle).size == before.at(handle).size)
@@ -260,7 +261,7 @@ pub spec fn totals_gain(
 }
 
 // Whether the totals count one live block as it is now, in place of what it was.
-pub spec fn totals_trade(before: Blocks, after: Blocks, handle: Handle) -> Bool {
+pub spec fn totals_trade(before: Blocks, after: Blocks, handle: LocalHandle) -> Bool {
   if not (before.has(handle) and after.has(handle)) { return false }
   was = before.at(handle)
   now = after.at(handle)

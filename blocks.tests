@@ -31,5 +31,5 @@ test "a blank handle finds nothing, even in a retired slot" {
   var blocks = Blocks()
   _ = blocks.add(0, 1, none)
   blocks.slots[0].generation = each(u32(0), 1, last_generation - 1, last_generation)
-  expect not blocks.has(Handle.blank())
+  expect not blocks.has(LocalHandle.blank())
 }

@@ -99,14 +99,14 @@ fn Arena.shift_passed(edit self, cargo: Cargo) -> Bool {
 
   proved require cargo.has_clear_way(@blocks), cargo.high() <= @region.size
   proved require cargo.holder < @counts.size, cargo.new_group < @counts.size
-  claim result == any handle: Handle { was.has(handle) and cargo.passes(was.at(handle)) }
+  claim result == any handle: LocalHandle { was.has(handle) and cargo.passes(was.at(handle)) }
   claim cargo.has_shifted(was, @blocks, @counts.size) and @region == old @region
   claim spares_counts(old @counts, @counts, min(cargo.holder, cargo.new_group))
 
   lowest = min(cargo.holder, cargo.new_group)
   var has_passed = false
   for number in lowest..max(cargo.holder, cargo.new_group) + 1 {
-    invariant has_passed == any handle: Handle {
+    invariant has_passed == any handle: LocalHandle {
       was.has(handle) and cargo.passes(was.at(handle)) and was.at(handle).group() < number
     }
 
@@ -139,7 +139,7 @@ pub spec fn Cargo.lies_at(self, offset: Int, before: [u8], now: [u8]) -> Bool {
 
 // Whether no block has any of the `size` bytes from `offset`.
 pub spec fn is_vacant(blocks: Blocks, offset: Int, size: Int) -> Bool {
-  every handle: Handle {
+  every handle: LocalHandle {
     if blocks.has(handle) {
       blocks.at(handle).end() <= offset or offset + size <= blocks.at(handle).offset
     }

@@ -3,11 +3,7 @@
 
 must only panic explicitly
 
-import ./blocks
-
-// A block's name inside its own heap. It's all that the heap stores, so the id costs no bookkeeping
-// for each block.
-internal type LocalHandle = blocks.Handle
+import ./blocks { LocalHandle }
 
 // Names a block for as long as it's live, and only in a heap with the id of the one that it came
 // from.

@@ -109,7 +109,7 @@ pub fn Layout.add(edit self, size: Size) -> Placement {
 
   // There's a rebuild exactly when all of those buffers are too full, and it spares earlier groups.
   claim (result is :rebuilt(_, _)) == overflows(old @groups, size.bit_width(), size)
-  claim if result is :rebuilt(first, _) { spares(old @groups, @groups, first) }
+  claim if result is :rebuilt(first, _) { keeps_groups_below(old @groups, @groups, first) }
   claim @live == old @live + size
 
   // What the blocks need in order to follow.
@@ -117,7 +117,7 @@ pub fn Layout.add(edit self, size: Size) -> Placement {
   claim match result {
     :buffered(holder, offset) => (old self).first_rebuilt(size) == @groups.size
       and is_earliest(old @groups, holder, group_of(size), size)
-      and spares_above(old @groups, @groups, holder)
+      and keeps_groups_above(old @groups, @groups, holder)
       and offset == (old @groups)[holder].buffer_start() + (old @groups)[holder].filled
       and keeps_places(old @groups, @groups)
       and @groups[holder].lowest <= group_of(size)
@@ -165,7 +165,7 @@ pub fn Layout.remove_buffered(edit self, size: Size, cut: Size) {
     group.settled == was.settled and group.filled == was.filled and group.room() == was.room()
   }
 
-  claim spares_above(old @groups, @groups, group_of(size))
+  claim keeps_groups_above(old @groups, @groups, group_of(size))
 
   @live -= cut
   @groups[group_of(size)].buffered -= cut
@@ -177,7 +177,7 @@ pub fn Layout.remove_settled(edit self, size: Size, cut: Size) -> GroupNumber? {
   proved require group_of(size) < @groups.size and cut <= @groups[group_of(size)].settled
   proved require cut <= size
   claim (result is not none) == overflows(old @groups, size.bit_width(), cut)
-  claim if result is some(first) { spares(old @groups, @groups, first) }
+  claim if result is some(first) { keeps_groups_below(old @groups, @groups, first) }
   claim @live == old @live - cut
 
   // What the blocks need in order to follow.
@@ -376,7 +376,7 @@ fn lay_out(edit groups: [Group], first: GroupNumber, slack: Slack) {
   proved require first < groups.size <= 64
   proved require slack.fits(live_below(groups, groups.size), Size.largest())
   proved require slack.allows(span: groups[first].start, live: live_below(groups, first))
-  claim spares(old groups, groups, first)
+  claim keeps_groups_below(old groups, groups, first)
   claim every number in first..groups.size {
     is_fresh(groups[number], (old groups)[number], number, slack)
   }
@@ -528,7 +528,7 @@ pub spec fn keeps_places(before: [Group], after: [Group]) -> Bool {
 pub spec fn is_rebuilt(before: [Group], after: [Group], first: Int) -> Bool {
   0 <= first < after.size
     and is_boundary(before, first)
-    and spares(before, after, first)
+    and keeps_groups_below(before, after, first)
     and after[first].start == before[first].start
     and every number in first..after.size {
       group = after[number]
@@ -544,13 +544,13 @@ spec fn live_below(groups: [Group], count: Int) -> Int {
 }
 
 // Whether the groups below `first` are as they were.
-pub spec fn spares(before: [Group], after: [Group], first: Int) -> Bool {
+pub spec fn keeps_groups_below(before: [Group], after: [Group], first: Int) -> Bool {
   after.size == before.size
     and every number in 0..before.size { number >= first or after[number] == before[number] }
 }
 
 // Whether the groups above `last` are as they were.
-pub spec fn spares_above(before: [Group], after: [Group], last: Int) -> Bool {
+pub spec fn keeps_groups_above(before: [Group], after: [Group], last: Int) -> Bool {
   after.size == before.size
     and every number in 0..before.size { number <= last or after[number] == before[number] }
 }

@@ -166,7 +166,7 @@ fn apply(edit heap: TightHeap, change: Change) {
     :store(contents) => _ = heap.store(contents) catch _ { return }
     :write(handle, at, byte) => {
       prove every other: Handle {
-        if other != handle { lie_apart(heap, handle, other) }
+        if other != handle { share_no_byte(heap, handle, other) }
       } by {
         heap.blocks_lie_apart(handle, other)
       }
@@ -179,7 +179,7 @@ fn apply(edit heap: TightHeap, change: Change) {
   }
 }
 
-spec fn lie_apart(heap: TightHeap, one: Handle, other: Handle) -> Bool {
+spec fn share_no_byte(heap: TightHeap, one: Handle, other: Handle) -> Bool {
   a = heap.location(one) else return true
   b = heap.location(other) else return true
   a.offset + a.size <= b.offset or b.offset + b.size <= a.offset

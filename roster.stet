@@ -4,7 +4,7 @@ must only panic explicitly
 
 part proofs/roster
 
-import ./blocks { Blocks, Handle, only_frees, only_moves }
+import ./blocks { Blocks, LocalHandle, only_frees, only_moves }
 import ./counts { Counts }
 import ./layout { GroupNumber, group_of }
 import ./slide { Run, add_run, are_in_order, carries, end_by, land_from }
@@ -17,7 +17,7 @@ pub type Positions = List<u32>
 
 // A freed block's handle stays for a while, so that freeing needs no search.
 pub type Roster {
-  pub readonly handles: List<Handle> = [],
+  pub readonly handles: List<LocalHandle> = [],
   freed: Size = 0,
 
   // How many of the first handles have had their positions noted since they last shifted.
@@ -31,7 +31,7 @@ pub fn Roster.new() -> Roster {
   Roster {}
 }
 
-pub fn Roster.push(edit self, handle: Handle) {
+pub fn Roster.push(edit self, handle: LocalHandle) {
   claim @handles == old @handles + [handle]
 
   @handles.push(handle)
@@ -73,28 +73,28 @@ pub fn Roster.clear(edit self, edit blocks: Blocks) {
 }
 
 // Takes a live block off the roster, by leaving a blank handle that's treated as a freed one.
-pub fn Roster.strike(edit self, handle: Handle, blocks: Blocks, edit positions: Positions) {
+pub fn Roster.strike(edit self, handle: LocalHandle, blocks: Blocks, edit positions: Positions) {
   proved require @handles.has(handle), blocks.has(handle), ascend(@handles, blocks)
   claim ascend(@handles, blocks)
-  claim every other: Handle {
+  claim every other: LocalHandle {
     if blocks.has(other) {
       @handles.has(other) == (other != handle and (old @handles).has(other))
     } else if @handles.has(other) {
-      (old @handles).has(other) or other == Handle.blank()
+      (old @handles).has(other) or other == LocalHandle.blank()
     } else {
       true
     }
   }
 
   at = @position_of(handle, blocks, edit positions)
-  @handles[at] = Handle.blank()
+  @handles[at] = LocalHandle.blank()
   @note_freed(blocks, positions)
 }
 
 // Positions are only noted once one is wanted, so a heap that never resizes pays nothing for them.
 fn Roster.position_of(
   edit self,
-  handle: Handle,
+  handle: LocalHandle,
   blocks: Blocks,
   edit positions: Positions,
 ) -> Size {
@@ -140,7 +140,7 @@ pub fn Roster.pack(
   claim @handles == listed.filter(handle => was.has(handle)) and ascend(@handles, blocks)
   claim only_moves(was, blocks)
   claim every group: GroupNumber { blocks.settled_bytes(group) == was.settled_bytes(group) }
-  claim every handle: Handle {
+  claim every handle: LocalHandle {
     if was.has(handle) {
       if listed.has(handle) {
         is_planned(handle, was, blocks, runs, start, result)
@@ -172,7 +172,7 @@ pub fn Roster.pack(
     invariant @handles[..kept] == listed[..at].filter(handle => was.has(handle))
     invariant end == start + total_size(listed[..at], was)
     invariant only_moves(was, blocks)
-    invariant every handle: Handle {
+    invariant every handle: LocalHandle {
       if was.has(handle) and not listed[..at].has(handle) { blocks.at(handle) == was.at(handle) }
     }
 
@@ -251,13 +251,13 @@ pub fn Roster.shift(
   has_shifted
 }
 
-pub spec fn starts_in(handle: Handle, blocks: Blocks, low: Int, high: Int) -> Bool {
+pub spec fn starts_in(handle: LocalHandle, blocks: Blocks, low: Int, high: Int) -> Bool {
   blocks.has(handle) and low <= blocks.at(handle).offset < high
 }
 
 // Whether all that has changed is that those of `handles` from `low` up to `high` have moved.
 pub spec fn is_shifted(
-  handles: [Handle],
+  handles: [LocalHandle],
   before: Blocks,
   after: Blocks,
   low: Int,
@@ -266,7 +266,7 @@ pub spec fn is_shifted(
 ) -> Bool {
   only_moves(before, after)
     and (every group: GroupNumber { after.settled_bytes(group) == before.settled_bytes(group) })
-    and every handle: Handle {
+    and every handle: LocalHandle {
       if handles.has(handle) and starts_in(handle, before, low, high) {
         after.at(handle).offset == before.at(handle).offset + distance
           and after.at(handle).buffered_in == before.at(handle).buffered_in
@@ -280,7 +280,7 @@ pub spec fn is_shifted(
 pub spec data Stretch { start: Size, end: Size } where start <= end
 
 // Whether the live blocks among these are all different, and each ends before the next ones start.
-pub spec fn ascend(handles: [Handle], blocks: Blocks) -> Bool {
+pub spec fn ascend(handles: [LocalHandle], blocks: Blocks) -> Bool {
   every later in 0..handles.size {
     every earlier in 0..later {
       if blocks.has(handles[earlier]) and blocks.has(handles[later]) {
@@ -291,7 +291,7 @@ pub spec fn ascend(handles: [Handle], blocks: Blocks) -> Bool {
   }
 }
 
-pub spec fn lie_within(handles: [Handle], blocks: Blocks, stretch: Stretch) -> Bool {
+pub spec fn lie_within(handles: [LocalHandle], blocks: Blocks, stretch: Stretch) -> Bool {
   every handle in handles {
     if blocks.has(handle) {
       stretch.start <= blocks.at(handle).offset and blocks.at(handle).end() <= stretch.end
@@ -299,13 +299,13 @@ pub spec fn lie_within(handles: [Handle], blocks: Blocks, stretch: Stretch) -> B
   }
 }
 
-pub spec fn total_size(handles: [Handle], blocks: Blocks) -> Int {
+pub spec fn total_size(handles: [LocalHandle], blocks: Blocks) -> Int {
   handles.sum(handle => blocks.size_of(handle))
 }
 
 // Whether a block has been given a place from `start` to `end`, and the runs will bring its bytes.
 pub spec fn is_planned(
-  handle: Handle,
+  handle: LocalHandle,
   before: Blocks,
   after: Blocks,
   runs: [Run],

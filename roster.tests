@@ -1,4 +1,4 @@
-import ./blocks { Blocks, Handle }
+import ./blocks { Blocks, LocalHandle }
 import ./counts { Counts }
 import ./slide { Run }
 
@@ -27,7 +27,7 @@ test "packing plans to move the live blocks, in order" {
 }
 
 test "freed handles never outnumber live ones" (picks: List<u8?>) {
-  var blocks = Blocks(), roster = Roster(), live = List<Handle>()
+  var blocks = Blocks(), roster = Roster(), live = List<LocalHandle>()
   for pick in picks {
     if pick is some(number) and not live.is_empty() {
       _ = blocks.remove(live.remove(Int(number) % live.size))
@@ -47,7 +47,7 @@ type Change = add | free(pick: u8) | send_to_back(pick: u8) | swap_rosters(pick:
 
 test "a block that's struck off leaves the others in order" (changes: List<(Bool, Change)>) {
   var blocks = Blocks(), positions: Positions = []
-  var rosters = [Roster(), Roster()], live = [List<Handle>(), List<Handle>()]
+  var rosters = [Roster(), Roster()], live = [List<LocalHandle>(), List<LocalHandle>()]
   for (side, change) in changes {
     ours = Int(side)
     match change {

@@ -12,9 +12,9 @@ must only panic explicitly
 part resizing, proofs/tightheap
 
 import ./arena { Arena, Cargo }
-import ./blocks { Block, only_moves }
+import ./blocks { Block, LocalHandle, only_moves }
 import ./counts { count_is_full }
-import ./handles { LocalHandle }
+import ./handles
 import ./layout {
   Group, Layout, boundary_stays, filled_is_same, group_of, groups_ascend, lie_in_region,
   lifted_blocks_fit,

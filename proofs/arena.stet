@@ -5,11 +5,11 @@ part of arena
 // A roster still lists its shelf when a block is removed, whether or not it drops the freed
 // handles.
 proof fn live_ones_are_listed(
-  handles: [Handle],
+  handles: [LocalHandle],
   before: Blocks,
   after: Blocks,
   shelf: Shelf,
-  removed: Handle,
+  removed: LocalHandle,
 ) {
   require lists(handles, before, shelf),
     only_changes(before, after, removed),
@@ -22,16 +22,16 @@ proof fn live_ones_are_listed(
 
 // Moving one block to the end of a shelf leaves all the rosters right.
 proof fn relocated_is_listed(
-  old_handles: [Handle],
-  handles: [Handle],
+  old_handles: [LocalHandle],
+  handles: [LocalHandle],
   before: Blocks,
   after: Blocks,
   shelf: Shelf,
-  moved: Handle,
+  moved: LocalHandle,
 ) {
   require lists(old_handles, before, shelf), only_changes(before, after, moved)
   require before.has(moved), after.has(moved), ascend(handles, before), not handles.has(moved)
-  require every other in handles { old_handles.has(other) or other == Handle.blank() }
+  require every other in handles { old_handles.has(other) or other == LocalHandle.blank() }
   require every other in old_handles {
     other == moved or not before.has(other) or handles.has(other)
   }
@@ -52,8 +52,8 @@ spec data Plan {
 
 spec fn Plan.suits(self, arena: Arena) -> Bool {
   is_rebuilt(@before, @after, @first)
-    and lie_apart(@before, @top)
-    and lie_apart(@after, @top)
+    and groups_lie_apart(@before, @top)
+    and groups_lie_apart(@after, @top)
     and @after.size == arena.counts.size
     and @top + filled_between(@before, @first, @before.size) <= arena.region.size
     and @has_room(arena.blocks)
@@ -76,7 +76,7 @@ spec fn Plan.written_to(self, number: Int) -> Int {
 
 // What no stage may change.
 spec fn Plan.is_kept(self, before: Arena, after: Arena) -> Bool {
-  spares(before, after, @first)
+  only_repacks_from(before, after, @first)
     and spares_counts(before.counts, after.counts, @first)
     and @base() <= after.region.size
     and after.region[..@base()] == before.region[..@base()]
@@ -91,7 +91,7 @@ spec fn spares_counts(before: [Counts], after: [Counts], first: Int) -> Bool {
 
 // After the first stage, the rebuilt groups' buffered blocks are above both layouts.
 spec fn Plan.is_lifted(self, blocks: Blocks) -> Bool {
-  every handle: Handle {
+  every handle: LocalHandle {
     if blocks.has(handle) {
       block = blocks.at(handle)
       if block.group() < @first {
@@ -112,7 +112,7 @@ spec fn Plan.is_settling(self, blocks: Blocks, ends: [Size; 64], waiting: Int) -
     and (every number in @first..@after.size {
       @after[number].start <= ends[number] <= @after[number].start + blocks.settled_bytes(number)
     })
-    and every handle: Handle {
+    and every handle: LocalHandle {
       if blocks.has(handle) {
         block = blocks.at(handle)
         own = block.group()
@@ -127,7 +127,7 @@ spec fn Plan.is_settling(self, blocks: Blocks, ends: [Size; 64], waiting: Int) -
     }
 }
 
-spec fn listed_on(shelf: Shelf, payloads: [Roster], buffers: [Roster]) -> [Handle] {
+spec fn listed_on(shelf: Shelf, payloads: [Roster], buffers: [Roster]) -> [LocalHandle] {
   match shelf {
     :payload(number) => if 0 <= number < payloads.size { payloads[number].handles } else { [] }
     :buffer(number) => if 0 <= number < buffers.size { buffers[number].handles } else { [] }
@@ -157,7 +157,7 @@ proof fn still_listed(
   require listed_on(packed, payloads, buffers)
     == listed_on(packed, old_payloads, old_buffers).filter(handle => before.has(handle))
   require ascend(listed_on(packed, payloads, buffers), after)
-  require every handle: Handle {
+  require every handle: LocalHandle {
     if before.has(handle) {
       if is_on(handle, before, packed) {
         is_on(handle, after, packed)
@@ -176,7 +176,7 @@ spec fn all_listed_with(
   buffers: [Roster],
   blocks: Blocks,
   holder: Int,
-  rest: [Handle],
+  rest: [LocalHandle],
 ) -> Bool {
   (every number in 0..payloads.size { lists(payloads[number].handles, blocks, :payload(number)) })
     and lists(rest, blocks, :buffer(holder))
@@ -193,7 +193,7 @@ proof fn moved_is_listed(
   buffers: [Roster],
   after: Blocks,
   holder: Int,
-  rest: [Handle],
+  rest: [LocalHandle],
 ) {
   require all_listed_with(old_payloads, buffers, before, holder, rest), rest.size > 0
 
@@ -204,7 +204,7 @@ proof fn moved_is_listed(
   own = before.at(moved).group()
 
   require is_on(moved, after, :payload(own)), payloads.size == old_payloads.size
-  require every other: Handle {
+  require every other: LocalHandle {
     if is_on(other, before, :payload(own)) { before.at(other).end() <= after.at(moved).offset }
   }
 
@@ -221,9 +221,15 @@ proof fn moved_is_listed(
 }
 
 // The end of a lifted block's payload has room for it, and no block is there.
-proof fn has_free_place(plan: Plan, blocks: Blocks, ends: [Size; 64], holder: Int, lifted: Handle) {
+proof fn has_free_place(
+  plan: Plan,
+  blocks: Blocks,
+  ends: [Size; 64],
+  holder: Int,
+  lifted: LocalHandle,
+) {
   require plan.is_settling(blocks, ends, holder), is_on(lifted, blocks, :buffer(holder))
-  require plan.first <= holder, lie_apart(plan.after, plan.top), plan.has_room(blocks)
+  require plan.first <= holder, groups_lie_apart(plan.after, plan.top), plan.has_room(blocks)
 
   block = blocks.at(lifted)
   own = block.group()
@@ -236,7 +242,7 @@ proof fn has_free_place(plan: Plan, blocks: Blocks, ends: [Size; 64], holder: In
   }
 
   claim own >= plan.first and plan.base() <= ends[own] and ends[own] + block.size <= plan.top
-  claim every other: Handle {
+  claim every other: LocalHandle {
     if blocks.has(other) {
       blocks.at(other).end() <= ends[own] or blocks.at(other).offset >= ends[own] + block.size
     }
@@ -257,7 +263,7 @@ proof fn still_settling(
   after: Blocks,
   ends: [Size; 64],
   holder: Int,
-  moved: Handle,
+  moved: LocalHandle,
 ) {
   require plan.is_settling(before, old_ends, holder), is_on(moved, before, :buffer(holder))
   require only_moves(before, after), only_changes(before, after, moved)
@@ -284,7 +290,7 @@ proof fn copy_keeps_bytes(
   old_region: [u8],
   after: Blocks,
   region: [u8],
-  moved: Handle,
+  moved: LocalHandle,
 ) {
   require keeps_bytes(original, original_region, before, old_region)
   require before.has(moved), only_moves(before, after), only_changes(before, after, moved)
@@ -292,7 +298,7 @@ proof fn copy_keeps_bytes(
   was = before.at(moved)
   now = after.at(moved)
 
-  require every other: Handle {
+  require every other: LocalHandle {
     if before.has(other) {
       before.at(other).end() <= now.offset or before.at(other).offset >= now.end()
     }
@@ -312,7 +318,7 @@ spec fn Plan.has_room(self, blocks: Blocks) -> Bool {
   every number in @first..@after.size { blocks.group_bytes(number) <= @after[number].payload_size }
 }
 
-pub proof fn Arena.shelf_mates_lie_apart(self, one: Handle, other: Handle) {
+pub proof fn Arena.shelf_mates_lie_apart(self, one: LocalHandle, other: LocalHandle) {
   require one != other, @blocks.has(one), @blocks.has(other)
 
   block = @blocks.at(one)

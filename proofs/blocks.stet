@@ -7,7 +7,7 @@ pub proof fn Blocks.settled_are_in_group(self, group: Int) {
 }
 
 // A live block counts toward its group's settled bytes, or else toward the rest.
-pub proof fn Blocks.is_counted(self, handle: Handle) {
+pub proof fn Blocks.is_counted(self, handle: LocalHandle) {
   require @has(handle)
 
   block = @at(handle)
@@ -17,7 +17,7 @@ pub proof fn Blocks.is_counted(self, handle: Handle) {
 }
 
 pub proof fn Blocks.all_are_settled(self, group: Int) {
-  require every handle: Handle {
+  require every handle: LocalHandle {
     if @has(handle) and @at(handle).group() == group { @at(handle).buffered_in is none }
   }
 
@@ -26,21 +26,21 @@ pub proof fn Blocks.all_are_settled(self, group: Int) {
   prove every index, slot in @slots {
     if slot.is_live() { slot.settled_in(group) == slot.size_in(group) }
   } by {
-    prove @has(Handle { index: u32(index), generation: slot.generation })
+    prove @has(LocalHandle { index: u32(index), generation: slot.generation })
   }
 }
 
 pub proof fn Blocks.none_are_live(self) {
-  require every handle: Handle { not @has(handle) }
+  require every handle: LocalHandle { not @has(handle) }
   claim @is_empty()
 
   prove every index, slot in @slots { not slot.is_live() } by {
-    prove not @has(Handle { index: u32(index), generation: slot.generation })
+    prove not @has(LocalHandle { index: u32(index), generation: slot.generation })
   }
 }
 
 // Different blocks of one payload add up to no more than its settled bytes.
-pub proof fn Blocks.settled_are_counted(self, handles: [Handle], group: Int) {
+pub proof fn Blocks.settled_are_counted(self, handles: [LocalHandle], group: Int) {
   require every handle in handles {
     if @has(handle) {
       @at(handle).group() == group and @at(handle).buffered_in is none
@@ -60,7 +60,7 @@ pub proof fn Blocks.settled_are_counted(self, handles: [Handle], group: Int) {
 }
 
 // Each step takes one handle's share out of the list, so that it can't be counted again.
-proof fn picked_are_counted(blocks: Blocks, handles: [Handle], shares: [Int]) {
+proof fn picked_are_counted(blocks: Blocks, handles: [LocalHandle], shares: [Int]) {
   require shares.size == blocks.slots.size, every share in shares { share >= 0 }
   require every handle in handles {
     not blocks.has(handle) or shares[handle.index] == blocks.size_of(handle)

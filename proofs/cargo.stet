@@ -57,7 +57,7 @@ spec fn Plan.source_end(self, number: Int, cargo: Cargo?) -> Int {
 
 // Those bounds ascend, and have the cargo just after its new group's.
 proof fn sources_ascend(plan: Plan, blocks: Blocks, number: Int, cargo: Cargo?) {
-  require lie_apart(plan.before, plan.top), 0 <= number < plan.before.size
+  require groups_lie_apart(plan.before, plan.top), 0 <= number < plan.before.size
   require plan.slides(cargo, blocks)
   claim 0 <= plan.source_start(number, cargo) <= plan.source_end(number, cargo)
   claim plan.source_end(number, cargo) <= plan.source_start(number + 1, cargo) <= plan.top
@@ -76,7 +76,7 @@ spec fn Plan.slides(self, cargo: Cargo?, blocks: Blocks) -> Bool {
 // Whether the buffered blocks are lifted, and the payloads' blocks and any cargo lie in the order
 // that they'll end up in.
 spec fn Plan.is_in_order(self, blocks: Blocks, cargo: Cargo?) -> Bool {
-  every handle: Handle {
+  every handle: LocalHandle {
     if blocks.has(handle) {
       block = blocks.at(handle)
       own = block.group()
@@ -99,7 +99,7 @@ spec fn Cargo.passes(self, block: Block) -> Bool {
 
 // Whether the blocks that cargo passes are wholly between it and its seam, and no others are there.
 spec fn Cargo.has_clear_way(self, blocks: Blocks) -> Bool {
-  (@seam <= @from or @from + @size <= @seam) and every handle: Handle {
+  (@seam <= @from or @from + @size <= @seam) and every handle: LocalHandle {
     if blocks.has(handle) {
       block = blocks.at(handle)
       if not @passes(block) {
@@ -114,7 +114,7 @@ spec fn Cargo.has_clear_way(self, blocks: Blocks) -> Bool {
 }
 
 proof fn way_is_clear(plan: Plan, blocks: Blocks, cargo: Cargo) {
-  require is_rebuilt(plan.before, plan.after, plan.first), lie_apart(plan.before, plan.top)
+  require is_rebuilt(plan.before, plan.after, plan.first), groups_lie_apart(plan.before, plan.top)
   require plan.is_lifted(blocks), plan.can_carry(cargo, blocks)
   require not cargo.was_buffered, is_vacant(blocks, cargo.from, cargo.size)
   claim cargo.has_clear_way(blocks)
@@ -126,7 +126,7 @@ proof fn way_is_clear(plan: Plan, blocks: Blocks, cargo: Cargo) {
 spec fn Cargo.has_shifted(self, before: Blocks, after: Blocks, count: Int) -> Bool {
   only_moves(before, after)
     and (every group: GroupNumber { after.settled_bytes(group) == before.settled_bytes(group) })
-    and every handle: Handle {
+    and every handle: LocalHandle {
       if before.has(handle) and @passes(before.at(handle)) and before.at(handle).group() < count {
         after.at(handle).offset == before.at(handle).offset + @displacement()
           and after.at(handle).buffered_in is none
@@ -163,7 +163,7 @@ proof fn swap_keeps_bytes(
 
   require cargo.has_clear_way(before), cargo.has_shifted(before, after, 64)
   require region.size == old_region.size, high <= region.size
-  require every handle: Handle {
+  require every handle: LocalHandle {
     if before.has(handle) { before.at(handle).end() <= region.size }
   }
 
@@ -179,7 +179,7 @@ proof fn swap_keeps_bytes(
 }
 
 proof fn destination_is_vacant(plan: Plan, blocks: Blocks, ends: [Size; 64], cargo: Cargo) {
-  require plan.is_settling(blocks, ends, plan.first), lie_apart(plan.after, plan.top)
+  require plan.is_settling(blocks, ends, plan.first), groups_lie_apart(plan.after, plan.top)
   require plan.has_room(blocks), plan.can_carry(cargo, blocks)
   claim is_vacant(blocks, cargo.to, cargo.size)
   claim plan.base() <= cargo.to and cargo.to + cargo.size <= plan.top

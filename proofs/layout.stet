@@ -32,7 +32,9 @@ proof fn span_is_tight(groups: [Group], slack: Slack, count: Int) {
 // above it.
 proof fn boundary_is_tight(before: [Group], after: [Group], slack: Slack, first: Int) {
   require are_in_line(before), buffers_are_sound(before, slack), holes_are_recorded(before)
-  require 0 <= first < before.size, is_boundary(before, first), spares(before, after, first)
+  require 0 <= first < before.size,
+    is_boundary(before, first),
+    keeps_groups_below(before, after, first)
   require after[first].start == before[first].start
   claim slack.allows(span: after[first].start, live: live_below(after, first))
 
@@ -43,7 +45,7 @@ proof fn boundary_is_tight(before: [Group], after: [Group], slack: Slack, first:
 }
 
 // Whether each group ends before every later one starts, and at or below `top`.
-pub spec fn lie_apart(groups: [Group], top: Int) -> Bool {
+pub spec fn groups_lie_apart(groups: [Group], top: Int) -> Bool {
   every later in 0..groups.size {
     groups[later].end() <= top
       and groups[later].filled <= groups[later].buffer_size
@@ -54,7 +56,7 @@ pub spec fn lie_apart(groups: [Group], top: Int) -> Bool {
 pub proof fn lie_in_region(layout: Layout) {
   groups = layout.groups
   span = groups[groups.size - 1].end()
-  claim lie_apart(groups, span) and span <= layout.region_size
+  claim groups_lie_apart(groups, span) and span <= layout.region_size
 
   span_is_tight(groups, layout.slack, groups.size)
   layout.slack.span_fits(span, layout.live, layout.capacity, layout.region_size)
@@ -81,8 +83,8 @@ pub proof fn lifted_blocks_fit(before: Layout, after: Layout, first: Int) {
     <= after.region_size
   claim after.groups[count - 1].end() + filled_between(before.groups, first, count)
     <= after.region_size
-  claim lie_apart(before.groups, before.groups[count - 1].end())
-    and lie_apart(after.groups, after.groups[count - 1].end())
+  claim groups_lie_apart(before.groups, before.groups[count - 1].end())
+    and groups_lie_apart(after.groups, after.groups[count - 1].end())
 
   lie_in_region(before)
   lifted = filled_between(before.groups, first, count)
@@ -170,7 +172,7 @@ pub proof fn filled_grows(groups: [Group], first: Int, count: Int, more: Int) {
 
 // What the buffers from `first` up have handed out doesn't depend on the earlier groups.
 pub proof fn filled_is_same(one: [Group], other: [Group], first: Int, count: Int) {
-  require spares_above(one, other, first - 1)
+  require keeps_groups_above(one, other, first - 1)
   claim filled_between(one, first, count) == filled_between(other, first, count)
 
   if count > 0 { filled_is_same(one, other, first, count - 1) }

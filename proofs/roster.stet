@@ -2,7 +2,7 @@
 
 part of roster
 
-proof fn total_grows(handles: [Handle], blocks: Blocks, at: Int) {
+proof fn total_grows(handles: [LocalHandle], blocks: Blocks, at: Int) {
   require 0 <= at < handles.size
   claim total_size(handles[..at + 1], blocks)
     == total_size(handles[..at], blocks) + blocks.size_of(handles[at])
@@ -10,13 +10,13 @@ proof fn total_grows(handles: [Handle], blocks: Blocks, at: Int) {
     and total_size(handles[..at + 1], blocks) <= total_size(handles, blocks)
 }
 
-pub proof fn live_ones_ascend(handles: [Handle], blocks: Blocks) {
+pub proof fn live_ones_ascend(handles: [LocalHandle], blocks: Blocks) {
   require ascend(handles, blocks)
   claim ascend(handles.filter(handle => blocks.has(handle)), blocks)
 }
 
 // Blocks that lie apart in a stretch add up to no more than its size.
-pub proof fn total_fits(handles: [Handle], blocks: Blocks, stretch: Stretch) {
+pub proof fn total_fits(handles: [LocalHandle], blocks: Blocks, stretch: Stretch) {
   require ascend(handles, blocks), lie_within(handles, blocks, stretch)
   claim total_size(handles, blocks) <= stretch.end - stretch.start
   decreases handles.size
@@ -28,7 +28,12 @@ pub proof fn total_fits(handles: [Handle], blocks: Blocks, stretch: Stretch) {
 }
 
 // They leave room for any gap in the stretch that none of them touches.
-pub proof fn total_fits_around(handles: [Handle], blocks: Blocks, stretch: Stretch, gap: Stretch) {
+pub proof fn total_fits_around(
+  handles: [LocalHandle],
+  blocks: Blocks,
+  stretch: Stretch,
+  gap: Stretch,
+) {
   require ascend(handles, blocks), lie_within(handles, blocks, stretch)
   require stretch.start <= gap.start, gap.end <= stretch.end
   require every handle in handles {
