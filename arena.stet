@@ -9,7 +9,8 @@ import ./blocks {
 }
 import ./counts { Counts }
 import ./layout {
-  Group, GroupNumber, filled_between, filled_grows, group_of, is_rebuilt, groups_lie_apart,
+  Group, GroupNumber, filled_between, filled_grows, group_of, groups_lie_apart, is_rebuilt,
+  max_groups,
 }
 import ./roster {
   Positions, Roster, Stretch, ascend, is_planned, lie_within, live_ones_ascend, total_fits,
@@ -18,6 +19,9 @@ import ./roster {
 import ./slide {
   Run, add_run, are_in_order, carries, end_by, land_from, parts_arrive, slide, swap_parts,
 }
+
+// Where each payload's blocks end so far in a rebuild, by group number.
+type Ends = [Size; max_groups]
 
 pub type Arena {
   pub readonly region: List<u8>,
@@ -29,7 +33,9 @@ pub type Arena {
   buffers: List<Roster>,
   pub readonly counts: List<Counts>,
 }
-  claim @payloads.size == @counts.size and @buffers.size == @counts.size and @counts.size <= 64
+  claim @payloads.size == @counts.size
+    and @buffers.size == @counts.size
+    and @counts.size <= max_groups
   claim every handle: LocalHandle {
     if @blocks.has(handle) { @blocks.at(handle).is_inside(@region.size, @counts.size) }
   }
@@ -38,7 +44,7 @@ pub type Arena {
   claim all_listed(@payloads, @buffers, @blocks)
 
 pub fn Arena.new(region_size: Size, group_count: Size) -> Arena {
-  proved require group_count <= 64
+  proved require group_count <= max_groups
   claim result.region.size == region_size and result.counts.size == group_count
   claim result.blocks.is_new()
 
@@ -119,7 +125,7 @@ pub fn Arena.remove(edit self, handle: LocalHandle) -> Block? {
       :buffer(holder),
       handle,
     )
-    @buffers[holder].note_freed(@blocks, @positions)
+    @buffers[holder].note_stale(@blocks, @positions)
   } else {
     proof live_ones_are_listed(
       @payloads[block.group()].handles,
@@ -128,7 +134,7 @@ pub fn Arena.remove(edit self, handle: LocalHandle) -> Block? {
       :payload(block.group()),
       handle,
     )
-    @payloads[group_of(block.size)].note_freed(@blocks, @positions)
+    @payloads[group_of(block.size)].note_stale(@blocks, @positions)
   }
 
   block
@@ -325,7 +331,7 @@ fn Arena.lift_buffers(edit self, first: GroupNumber, top: Size, plan: ProofOnly<
     }
 
     spec group = plan.before[number]
-    spec source = Stretch { start: group.buffer_start(), end: group.buffer_start() + group.filled }
+    spec source = Stretch { start: group.buffer_start(), end: group.next_offset() }
     spec (payloads, buffers, blocks) = (@payloads, @buffers, @blocks)
     proof total_fits(@buffers[number].handles, @blocks, source)
     proof if plan.cargo is some(cargo) and cargo.was_buffered and cargo.holder == number {
@@ -351,7 +357,7 @@ fn Arena.close_holes(
   first: GroupNumber,
   cargo: Cargo?,
   plan: ProofOnly<Plan>,
-) -> [Size; 64] {
+) -> Ends {
   spec was = old @blocks
 
   proved require plan.suits(self),
@@ -363,7 +369,7 @@ fn Arena.close_holes(
   claim @region[plan.top..] == (old @region)[plan.top..]
   claim if cargo is some(kept) { kept.lies_at(kept.to, old @region, @region) }
 
-  var ends: [Size; 64] = [0; 64], runs = List<Run>()
+  var ends: Ends = [0; max_groups], runs = List<Run>()
   for number in first..@payloads.size {
     invariant every done in first..number {
       groups[done].start <= ends[done] <= groups[done].start + was.settled_bytes(done)
@@ -419,7 +425,7 @@ fn Arena.close_holes(
 }
 
 // Empties a buffer, by moving each of its blocks to the end of its own group's payload.
-fn Arena.set_down(edit self, holder: GroupNumber, edit ends: [Size; 64], plan: ProofOnly<Plan>) {
+fn Arena.set_down(edit self, holder: GroupNumber, edit ends: Ends, plan: ProofOnly<Plan>) {
   proved require plan.suits(self),
     plan.first <= holder < @counts.size,
     plan.is_settling(@blocks, ends, holder)
@@ -480,7 +486,7 @@ pub spec fn is_placed(block: Block, groups: [Group]) -> Bool {
     holder < groups.size
       and groups[holder].lowest <= own <= holder
       and groups[holder].buffer_start() <= block.offset
-      and block.end() <= groups[holder].buffer_start() + groups[holder].filled
+      and block.end() <= groups[holder].next_offset()
   } else {
     own < groups.size
       and groups[own].start <= block.offset

@@ -54,7 +54,7 @@ fn Arena.lift_over(
   groups: [Group],
   first: GroupNumber,
   plan: ProofOnly<Plan>,
-) -> [Size; 64] {
+) -> Ends {
   proved require plan.suits(self),
     plan.is_lifted(@blocks),
     first == plan.first,

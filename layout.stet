@@ -10,8 +10,11 @@ part proofs/layout
 
 import ./slack { Slack }
 
+// A size has fewer bits than this, so no heap has more size groups.
+pub const max_groups = 64
+
 // Group n is for sizes from 2^(n-1) up to, but not including, 2^n. Group 0 is for empty blocks.
-pub type GroupNumber = Int where 0 <= it < 64
+pub type GroupNumber = Int where 0 <= it < max_groups
 
 pub fn group_of(size: Size) -> GroupNumber { size.bit_width() }
 
@@ -99,26 +102,16 @@ pub fn Layout.available(self) -> Size { @capacity - @live }
 pub fn Layout.add(edit self, size: Size) -> Placement {
   require size <= @available()
 
-  // A block is buffered only in its own size group or a larger one, inside that group's buffer and
-  // past whatever it had handed out.
-  claim if result is :buffered(holder, offset) {
-    size.bit_width() <= holder < old @groups.size
-      and offset >= (old @groups)[holder].buffer_start() + (old @groups)[holder].filled
-      and offset + size <= (old @groups)[holder].end()
-  }
-
-  // There's a rebuild exactly when all of those buffers are too full, and it spares earlier groups.
+  // There's a rebuild exactly when every buffer from the block's own group up is too full.
   claim (result is :rebuilt(_, _)) == overflows(old @groups, size.bit_width(), size)
-  claim if result is :rebuilt(first, _) { keeps_groups_below(old @groups, @groups, first) }
-  claim @live == old @live + size
+  claim @live == old @live + size and gains(old @groups, @groups, group_of(size), size)
 
-  // What the blocks need in order to follow.
-  claim gains(old @groups, @groups, size, size)
+  // Otherwise it goes in the earliest of them with room, past whatever that had handed out.
   claim match result {
     :buffered(holder, offset) => (old self).first_rebuilt(size) == @groups.size
-      and is_earliest(old @groups, holder, group_of(size), size)
+      and is_earliest(old @groups, holder, size.bit_width(), size)
       and keeps_groups_above(old @groups, @groups, holder)
-      and offset == (old @groups)[holder].buffer_start() + (old @groups)[holder].filled
+      and offset == (old @groups)[holder].next_offset()
       and keeps_places(old @groups, @groups)
       and @groups[holder].lowest <= group_of(size)
       and every number, group in @groups {
@@ -140,7 +133,7 @@ pub fn Layout.add(edit self, size: Size) -> Placement {
   @groups[own].buffered += size
   if buffer_with_room(@groups, own, size) is some(holder) {
     edit group = @groups[holder]
-    offset = group.buffer_start() + group.filled
+    offset = group.next_offset()
     group.filled += size
     group.lowest = min(group.lowest, own)
     return :buffered(holder, offset)
@@ -159,7 +152,7 @@ pub fn Layout.add(edit self, size: Size) -> Placement {
 pub fn Layout.remove_buffered(edit self, size: Size, cut: Size) {
   proved require group_of(size) < @groups.size and cut <= @groups[group_of(size)].buffered
   claim @live == old @live - cut
-  claim gains(old @groups, @groups, size, -cut) and keeps_places(old @groups, @groups)
+  claim gains(old @groups, @groups, group_of(size), -cut) and keeps_places(old @groups, @groups)
   claim every number, group in @groups {
     was = (old @groups)[number]
     group.settled == was.settled and group.filled == was.filled and group.room() == was.room()
@@ -177,11 +170,10 @@ pub fn Layout.remove_settled(edit self, size: Size, cut: Size) -> GroupNumber? {
   proved require group_of(size) < @groups.size and cut <= @groups[group_of(size)].settled
   proved require cut <= size
   claim (result is not none) == overflows(old @groups, size.bit_width(), cut)
-  claim if result is some(first) { keeps_groups_below(old @groups, @groups, first) }
   claim @live == old @live - cut
 
   // What the blocks need in order to follow.
-  claim gains(old @groups, @groups, size, -cut)
+  claim gains(old @groups, @groups, group_of(size), -cut)
   claim (result else @groups.size) == (old self).first_rebuilt_for(group_of(size), cut)
   claim if result is some(first) {
     first <= group_of(size) and is_rebuilt(old @groups, @groups, first)
@@ -213,12 +205,18 @@ pub fn Layout.remove_settled(edit self, size: Size, cut: Size) -> GroupNumber? {
   first
 }
 
-// Lengthens a block of this size into the room of `holder`'s buffer, which it has to touch. If the
-// block is in the payload, that gains what the buffer loses.
-pub fn Layout.extend(edit self, size: Size, is_buffered: Bool, holder: GroupNumber, growth: Size) {
-  proved require group_of(size) <= holder < @groups.size, is_buffered or holder == group_of(size)
+// Lengthens a block of group `own` into the room of `holder`'s buffer, which it has to touch. If
+// the block is in the payload, that gains what the buffer loses.
+pub fn Layout.extend(
+  edit self,
+  own: GroupNumber,
+  is_buffered: Bool,
+  holder: GroupNumber,
+  growth: Size,
+) {
+  proved require own <= holder < @groups.size, is_buffered or holder == own
   proved require growth <= @available(), growth <= @groups[holder].room()
-  claim @live == old @live + growth and gains(old @groups, @groups, size, growth)
+  claim @live == old @live + growth and gains(old @groups, @groups, own, growth)
   claim every number, group in @groups {
     was = (old @groups)[number]
     gain = if number == holder { growth } else { 0 }
@@ -231,7 +229,6 @@ pub fn Layout.extend(edit self, size: Size, is_buffered: Bool, holder: GroupNumb
       and group.settled == was.settled + settled_gain
   }
 
-  own = group_of(size)
   proof live_grows(@groups, own, @groups.size)
   proof lie_in_region(self)
   @live += growth
@@ -340,7 +337,7 @@ fn group_to_rebuild(size: Size, new_size: Size) -> GroupNumber {
 
 // Returns the earliest group, from `own` up, whose buffer has room for `size` bytes.
 fn buffer_with_room(groups: [Group], own: GroupNumber, size: Size) -> GroupNumber? {
-  proved require groups.size <= 64
+  proved require groups.size <= max_groups
   claim (result is none) == overflows(groups, own, size)
   claim if result is some(holder) {
     own <= holder < groups.size and is_earliest(groups, holder, own, size)
@@ -373,7 +370,7 @@ fn first_affected(groups: [Group], own: GroupNumber) -> GroupNumber {
 
 // Gives each group from `first` up a payload that just holds its live bytes, and an empty buffer.
 fn lay_out(edit groups: [Group], first: GroupNumber, slack: Slack) {
-  proved require first < groups.size <= 64
+  proved require first < groups.size <= max_groups
   proved require slack.fits(live_below(groups, groups.size), Size.largest())
   proved require slack.allows(span: groups[first].start, live: live_below(groups, first))
   claim keeps_groups_below(old groups, groups, first)
@@ -502,13 +499,11 @@ pub spec fn trades(before: [Group], after: [Group], size: Size, new_size: Size) 
   }
 }
 
-// Whether the live bytes of the group for `size` have changed by `gain`, and no other group's have.
-pub spec fn gains(before: [Group], after: [Group], size: Size, gain: Int) -> Bool {
+// Whether the live bytes of group `own` have changed by `gain`, and no other group's have.
+pub spec fn gains(before: [Group], after: [Group], own: Int, gain: Int) -> Bool {
   after.size == before.size and every number, group in after {
     group.settled + group.buffered
-      == before[number].settled
-        + before[number].buffered
-        + (if number == group_of(size) { gain } else { 0 })
+      == before[number].settled + before[number].buffered + (if number == own { gain } else { 0 })
   }
 }
 

@@ -77,7 +77,7 @@ fn TightHeap.grow_in_place(edit self, local: LocalHandle, block: Block, size: Si
 
   proof lie_in_region(@layout)
   proof lie_apart_from(self, handle)
-  @layout.extend(size, block.buffered_in is not none, block.holder(), size - block.size)
+  @layout.extend(group_of(size), block.buffered_in is not none, block.holder(), size - block.size)
   @arena.resize(local, size)
 }
 

@@ -15,15 +15,16 @@ const prefetch_distance = 16
 // Where each block was last seen in its roster, by its handle's index. All rosters share one.
 pub type Positions = List<u32>
 
-// A freed block's handle stays for a while, so that freeing needs no search.
+// A freed block's handle stays for a while, so that freeing needs no search. Until it's dropped
+// it's stale, as is the blank one that's left by a block that has moved away.
 pub type Roster {
   pub readonly handles: List<LocalHandle> = [],
-  freed: Size = 0,
+  stale: Size = 0,
 
   // How many of the first handles have had their positions noted since they last shifted.
   indexed: Size = 0,
 }
-  claim @freed <= @handles.size / 2
+  claim @stale <= @handles.size / 2
 
 pub fn Roster.new() -> Roster {
   claim result.handles.is_empty()
@@ -42,18 +43,18 @@ pub inline fn Roster.look_ahead(self, at: Size, blocks: Blocks) {
   if @handles.get(at + prefetch_distance) is some(coming) { blocks.prefetch(coming) }
 }
 
-// Notes that one of the blocks has left `blocks`. A large buffer can see millions of small blocks
-// come and go between rebuilds, so freed handles are never allowed to outnumber live ones. Once
+// Notes that one more of the handles is stale. A large buffer can see millions of small blocks
+// come and go between rebuilds, so stale handles are never allowed to outnumber live ones. Once
 // there are `positions`, only half as many are allowed, which makes up for their memory.
-pub fn Roster.note_freed(edit self, blocks: Blocks, positions: Positions) {
+pub fn Roster.note_stale(edit self, blocks: Blocks, positions: Positions) {
   claim @handles == old @handles or @handles == (old @handles).filter(handle => blocks.has(handle))
 
-  @freed += 1
-  most_freed = if positions.is_empty() { @handles.size / 2 } else { @handles.size / 3 }
-  if @freed > most_freed {
+  @stale += 1
+  most_stale = if positions.is_empty() { @handles.size / 2 } else { @handles.size / 3 }
+  if @stale > most_stale {
     @handles.retain(handle => blocks.has(handle))
     @handles.shrink_to_fit()
-    @freed = 0
+    @stale = 0
     @indexed = 0
   }
 }
@@ -72,7 +73,7 @@ pub fn Roster.clear(edit self, edit blocks: Blocks) {
   self = Roster()
 }
 
-// Takes a live block off the roster, by leaving a blank handle that's treated as a freed one.
+// Takes a live block off the roster, by leaving a blank handle in its place.
 pub fn Roster.strike(edit self, handle: LocalHandle, blocks: Blocks, edit positions: Positions) {
   proved require @handles.has(handle), blocks.has(handle), ascend(@handles, blocks)
   claim ascend(@handles, blocks)
@@ -88,7 +89,7 @@ pub fn Roster.strike(edit self, handle: LocalHandle, blocks: Blocks, edit positi
 
   at = @position_of(handle, blocks, edit positions)
   @handles[at] = LocalHandle.blank()
-  @note_freed(blocks, positions)
+  @note_stale(blocks, positions)
 }
 
 // Positions are only noted once one is wanted, so a heap that never resizes pays nothing for them.
@@ -117,7 +118,7 @@ fn Roster.position_of(
 }
 
 // Lays the live blocks end to end from `start`, in order, and returns where they end. It only plans
-// the copying, which is done when `runs` slide. It also drops the handles of the freed blocks.
+// the copying, which is done when `runs` slide. It also drops the stale handles.
 pub fn Roster.pack(
   edit self,
   edit blocks: Blocks,
@@ -206,7 +207,7 @@ pub fn Roster.pack(
     @handles.shrink_to_fit()
   }
 
-  @freed = 0
+  @stale = 0
   @indexed = 0
   end
 }

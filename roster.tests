@@ -9,7 +9,7 @@ test "packing plans to move the live blocks, in order" {
     roster.push(handle)
     if offset % 4 != 0 {
       _ = blocks.remove(handle)
-      roster.note_freed(blocks, positions: [])
+      roster.note_stale(blocks, positions: [])
     }
   }
 
@@ -31,7 +31,7 @@ test "freed handles never outnumber live ones" (picks: List<u8?>) {
   for pick in picks {
     if pick is some(number) and not live.is_empty() {
       _ = blocks.remove(live.remove(Int(number) % live.size))
-      roster.note_freed(blocks, positions: [])
+      roster.note_stale(blocks, positions: [])
     } else {
       handle = blocks.add(0, 1, none)
       live.push(handle)
@@ -53,7 +53,7 @@ test "a block that's struck off leaves the others in order" (changes: List<(Bool
     match change {
       :free(pick) if not live[ours].is_empty() => {
         _ = blocks.remove(live[ours].remove(pick % live[ours].size))
-        rosters[ours].note_freed(blocks, positions)
+        rosters[ours].note_stale(blocks, positions)
       }
       :send_to_back(pick) | :swap_rosters(pick) if not live[ours].is_empty() => {
         handle = live[ours].remove(pick % live[ours].size)

@@ -145,7 +145,7 @@ proof fn shifted_are_listed(
   after: Blocks,
 ) {
   require all_listed(payloads, buffers, before), cargo.has_clear_way(before)
-  require cargo.has_shifted(before, after, 64)
+  require cargo.has_shifted(before, after, max_groups)
   claim all_listed(payloads, buffers, after)
 }
 
@@ -161,7 +161,7 @@ proof fn swap_keeps_bytes(
   high = max(cargo.from + cargo.size, cargo.seam)
   middle = if cargo.from < cargo.seam { cargo.from + cargo.size } else { cargo.from }
 
-  require cargo.has_clear_way(before), cargo.has_shifted(before, after, 64)
+  require cargo.has_clear_way(before), cargo.has_shifted(before, after, max_groups)
   require region.size == old_region.size, high <= region.size
   require every handle: LocalHandle {
     if before.has(handle) { before.at(handle).end() <= region.size }
@@ -178,7 +178,7 @@ proof fn swap_keeps_bytes(
   )
 }
 
-proof fn destination_is_vacant(plan: Plan, blocks: Blocks, ends: [Size; 64], cargo: Cargo) {
+proof fn destination_is_vacant(plan: Plan, blocks: Blocks, ends: Ends, cargo: Cargo) {
   require plan.is_settling(blocks, ends, plan.first), groups_lie_apart(plan.after, plan.top)
   require plan.has_room(blocks), plan.can_carry(cargo, blocks)
   claim is_vacant(blocks, cargo.to, cargo.size)
