@@ -9,11 +9,11 @@ import ./blocks {
 }
 import ./counts { Counts }
 import ./layout {
-  Group, GroupNumber, filled_between, filled_grows, group_of, groups_lie_apart, is_rebuilt,
+  Group, GroupNumber, Shelf, filled_between, filled_grows, group_of, groups_lie_apart, is_rebuilt,
   max_groups,
 }
 import ./roster {
-  Positions, Roster, Stretch, ascend, is_planned, lie_within, live_ones_ascend, total_fits,
+  Positions, Roster, Rosters, Stretch, ascend, is_planned, lie_within, live_ones_ascend, total_fits,
   total_fits_around, total_size,
 }
 import ./slide {
@@ -27,21 +27,20 @@ pub type Arena {
   pub readonly region: List<u8>,
   pub readonly blocks: Blocks,
   positions: Positions = [],
+  rosters: Rosters,
 
-  // These have an item for each size group.
-  payloads: List<Roster>,
-  buffers: List<Roster>,
+  // This has an item for each size group.
   pub readonly counts: List<Counts>,
 }
-  claim @payloads.size == @counts.size
-    and @buffers.size == @counts.size
+  claim @rosters.payloads.size == @counts.size
+    and @rosters.buffers.size == @counts.size
     and @counts.size <= max_groups
   claim every handle: LocalHandle {
     if @blocks.has(handle) { @blocks.at(handle).is_inside(@region.size, @counts.size) }
   }
 
   // Each payload's and buffer's roster lists just its own blocks, in order.
-  claim all_listed(@payloads, @buffers, @blocks)
+  claim all_listed(@rosters, @blocks)
 
 pub fn Arena.new(region_size: Size, group_count: Size) -> Arena {
   proved require group_count <= max_groups
@@ -51,8 +50,10 @@ pub fn Arena.new(region_size: Size, group_count: Size) -> Arena {
   Arena {
     region: List.filled(region_size, u8(0)),
     blocks: Blocks(),
-    payloads: List.filled(group_count, Roster()),
-    buffers: List.filled(group_count, Roster()),
+    rosters: Rosters {
+      payloads: List.filled(group_count, Roster()),
+      buffers: List.filled(group_count, Roster()),
+    },
     counts: List.filled(group_count, Counts {}),
   }
 }
@@ -74,11 +75,9 @@ fn Arena.find(self, handle: LocalHandle) -> Block? {
 }
 
 // Adds a block after the others in its payload or buffer, without setting its bytes.
-pub fn Arena.add(edit self, offset: Size, size: Size, buffered_in: u8?) -> LocalHandle {
-  spec shelf = shelf_of(size, buffered_in)
-
+pub fn Arena.add(edit self, offset: Size, size: Size, shelf: Shelf) -> LocalHandle {
   proved require not @blocks.is_full() and offset + size <= @region.size
-  proved require group_of(size) < @counts.size and (buffered_in else 0) < @counts.size
+  proved require shelf.can_hold(size, @counts.size)
   proved require every other: LocalHandle {
     if is_on(other, @blocks, shelf) { @blocks.at(other).end() <= offset }
   }
@@ -87,18 +86,14 @@ pub fn Arena.add(edit self, offset: Size, size: Size, buffered_in: u8?) -> Local
   claim @blocks.get(result) is some(block)
     and block.offset == offset
     and block.size == size
-    and block.buffered_in == buffered_in
+    and block.shelf() == shelf
   claim only_changes(old @blocks, @blocks, result) and @blocks.count == old @blocks.count + 1
-  claim totals_gain(old @blocks, @blocks, size, buffered_in, size)
+  claim totals_gain(old @blocks, @blocks, size, shelf, size)
   claim @region == old @region and @counts == old @counts
 
-  handle = @blocks.add(offset, size, buffered_in)
-  if buffered_in is some(holder) {
-    @buffers[holder].push(handle)
-  } else {
-    @payloads[group_of(size)].push(handle)
-  }
-
+  handle = @blocks.add(offset, size, shelf)
+  edit roster = @rosters.of(shelf) else never
+  roster.push(handle)
   handle
 }
 
@@ -108,7 +103,7 @@ pub fn Arena.remove(edit self, handle: LocalHandle) -> Block? {
   claim if result is some(block) {
     @blocks.has_freed(handle)
       and @blocks.count == old @blocks.count - 1
-      and totals_gain(old @blocks, @blocks, block.size, block.buffered_in, -block.size)
+      and totals_gain(old @blocks, @blocks, block.size, block.shelf(), -block.size)
   } else {
     identical(self, old self)
   }
@@ -117,26 +112,10 @@ pub fn Arena.remove(edit self, handle: LocalHandle) -> Block? {
   claim @region == old @region and @counts == old @counts
 
   block = try @blocks.remove(handle)
-  if block.buffered_in is some(holder) {
-    proof live_ones_are_listed(
-      @buffers[holder].handles,
-      old @blocks,
-      @blocks,
-      :buffer(holder),
-      handle,
-    )
-    @buffers[holder].note_stale(@blocks, @positions)
-  } else {
-    proof live_ones_are_listed(
-      @payloads[block.group()].handles,
-      old @blocks,
-      @blocks,
-      :payload(block.group()),
-      handle,
-    )
-    @payloads[group_of(block.size)].note_stale(@blocks, @positions)
-  }
-
+  shelf = block.shelf()
+  proof live_ones_are_listed(listed_on(shelf, @rosters), old @blocks, @blocks, shelf, handle)
+  edit roster = @rosters.of(shelf) else never
+  roster.note_stale(@blocks, @positions)
   block
 }
 
@@ -150,20 +129,20 @@ pub fn Arena.clear(edit self) {
   for number in 0..@counts.size {
     invariant only_frees(old @blocks, @blocks)
     invariant every handle: LocalHandle {
-      if @blocks.has(handle) { @blocks.at(handle).holder() >= number }
+      if @blocks.has(handle) { @blocks.at(handle).shelf().group() >= number }
     }
 
     invariant every done in 0..number {
-      @payloads[done].handles.is_empty() and @buffers[done].handles.is_empty()
+      @rosters.payloads[done].handles.is_empty() and @rosters.buffers[done].handles.is_empty()
     }
 
     invariant every later in number..@counts.size {
-      @payloads[later].handles == (old @payloads)[later].handles
-        and @buffers[later].handles == (old @buffers)[later].handles
+      @rosters.payloads[later].handles == (old @rosters).payloads[later].handles
+        and @rosters.buffers[later].handles == (old @rosters).buffers[later].handles
     }
 
-    @payloads[number].clear(edit @blocks)
-    @buffers[number].clear(edit @blocks)
+    @rosters.payloads[number].clear(edit @blocks)
+    @rosters.buffers[number].clear(edit @blocks)
   }
 
   proof @blocks.none_are_live()
@@ -177,43 +156,34 @@ pub fn Arena.resize(edit self, handle: LocalHandle, size: Size) {
   proved require @blocks.has(handle),
     group_of(size) == was.group(),
     was.offset + size <= @region.size
-  proved require size <= was.size
-    or is_last(handle, @blocks, shelf_of(size, was.buffered_in), was.offset)
-  claim @has_changed(old self, handle, was.offset, size, was.buffered_in)
+  proved require size <= was.size or is_last(handle, @blocks, was.shelf(), was.offset)
+  claim @has_changed(old self, handle, was.offset, size, was.shelf())
 
   @blocks.resize(handle, size)
 }
 
 // Gives a live block a new size, and a place after the others in a payload or buffer, without
 // setting its bytes.
-pub fn Arena.relocate(edit self, handle: LocalHandle, offset: Size, size: Size, buffered_in: u8?) {
+pub fn Arena.relocate(edit self, handle: LocalHandle, offset: Size, size: Size, shelf: Shelf) {
   proved require @blocks.has(handle), offset + size <= @region.size
-  proved require group_of(size) < @counts.size and (buffered_in else 0) < @counts.size
-  proved require is_last(handle, @blocks, shelf_of(size, buffered_in), offset)
-  claim @has_changed(old self, handle, offset, size, buffered_in)
+  proved require shelf.can_hold(size, @counts.size)
+  proved require is_last(handle, @blocks, shelf, offset)
+  claim @has_changed(old self, handle, offset, size, shelf)
 
   block = @blocks.get(handle) else never
-  if block.buffered_in is some(holder) {
-    @buffers[holder].strike(handle, @blocks, edit @positions)
-  } else {
-    @payloads[group_of(block.size)].strike(handle, @blocks, edit @positions)
-  }
-
-  spec (payloads, buffers) = (@payloads, @buffers)
+  edit old_roster = @rosters.of(block.shelf()) else never
+  old_roster.strike(handle, @blocks, edit @positions)
+  spec struck = @rosters
   @blocks.resize(handle, size)
-  @blocks.move(handle, offset, buffered_in)
-  if buffered_in is some(holder) {
-    @buffers[holder].push(handle)
-  } else {
-    @payloads[group_of(size)].push(handle)
-  }
-
+  @blocks.move(handle, offset, shelf)
+  edit roster = @rosters.of(shelf) else never
+  roster.push(handle)
   prove every number in 0..@counts.size {
-    lists(@payloads[number].handles, @blocks, :payload(number))
+    lists(@rosters.payloads[number].handles, @blocks, :payload(number))
   } by {
     relocated_is_listed(
-      (old @payloads)[number].handles,
-      payloads[number].handles,
+      (old @rosters).payloads[number].handles,
+      struck.payloads[number].handles,
       old @blocks,
       @blocks,
       :payload(number),
@@ -222,11 +192,11 @@ pub fn Arena.relocate(edit self, handle: LocalHandle, offset: Size, size: Size, 
   }
 
   prove every number in 0..@counts.size {
-    lists(@buffers[number].handles, @blocks, :buffer(number))
+    lists(@rosters.buffers[number].handles, @blocks, :buffer(number))
   } by {
     relocated_is_listed(
-      (old @buffers)[number].handles,
-      buffers[number].handles,
+      (old @rosters).buffers[number].handles,
+      struck.buffers[number].handles,
       old @blocks,
       @blocks,
       :buffer(number),
@@ -262,7 +232,7 @@ pub fn Arena.rebuild(
     if @blocks.has(handle) and @blocks.at(handle).group() >= first {
       block = @blocks.at(handle)
       start = groups[block.group()].start
-      block.buffered_in is none
+      block.shelf() is :payload(_)
         and start <= block.offset
         and block.end() <= start + @blocks.group_bytes(block.group())
     }
@@ -271,14 +241,15 @@ pub fn Arena.rebuild(
   free_from = @lift_buffers(first, top, proof_only(plan))
   var ends = match cargo {
     none => @close_holes(groups, first, none, proof_only(plan))
-    some(kept) if kept.was_buffered => @lift_over(kept, free_from, groups, first, proof_only(plan))
+    some(kept) if kept.shelf is :buffer(_) =>
+      @lift_over(kept, free_from, groups, first, proof_only(plan))
     some(kept) => {
       from = @pass_blocks(kept, proof_only(plan))
       @close_holes(groups, first, Cargo { ..kept, from }, proof_only(plan))
     }
   }
 
-  for number in first..@buffers.size {
+  for number in first..@counts.size {
     invariant plan.is_kept(old self, self) and plan.is_settling(@blocks, ends, number)
     invariant if cargo is some(kept) { kept.lies_at(kept.to, old @region, @region) }
 
@@ -310,7 +281,7 @@ fn Arena.lift_buffers(edit self, first: GroupNumber, top: Size, plan: ProofOnly<
   }
 
   var runs = List<Run>(), end = top
-  for number in first..@buffers.size {
+  for number in first..@counts.size {
     invariant top
       <= end
       <= top + filled_between(plan.before, first, number) - plan.buffered_cargo(number)
@@ -319,10 +290,10 @@ fn Arena.lift_buffers(edit self, first: GroupNumber, top: Size, plan: ProofOnly<
       and land_from(runs, top)
     invariant only_moves(was, @blocks) and spares_counts(old @counts, @counts, first)
     invariant every group: GroupNumber { @blocks.settled_bytes(group) == was.settled_bytes(group) }
-    invariant all_listed(@payloads, @buffers, @blocks)
+    invariant all_listed(@rosters, @blocks)
     invariant every handle: LocalHandle {
       if was.has(handle) {
-        if was.at(handle).buffered_in is some(holder) and first <= holder < number {
+        if was.at(handle).shelf() is :buffer(holder) and first <= holder < number {
           is_planned(handle, was, @blocks, runs, top, end)
         } else {
           @blocks.at(handle) == was.at(handle)
@@ -332,16 +303,22 @@ fn Arena.lift_buffers(edit self, first: GroupNumber, top: Size, plan: ProofOnly<
 
     spec group = plan.before[number]
     spec source = Stretch { start: group.buffer_start(), end: group.next_offset() }
-    spec (payloads, buffers, blocks) = (@payloads, @buffers, @blocks)
-    proof total_fits(@buffers[number].handles, @blocks, source)
-    proof if plan.cargo is some(cargo) and cargo.was_buffered and cargo.holder == number {
+    spec (rosters, blocks) = (@rosters, @blocks)
+    proof total_fits(@rosters.buffers[number].handles, @blocks, source)
+    proof if plan.cargo is some(cargo) and cargo.shelf == :buffer(number) {
       gap = Stretch { start: cargo.from, end: cargo.from + cargo.size }
-      total_fits_around(@buffers[number].handles, @blocks, source, gap)
+      total_fits_around(@rosters.buffers[number].handles, @blocks, source, gap)
     }
 
-    proof filled_grows(plan.before, first, number + 1, @buffers.size)
-    end = @buffers[number].pack(edit @blocks, end, edit runs, edit @counts, proof_only(source))
-    proof still_listed(payloads, buffers, blocks, @payloads, @buffers, @blocks, :buffer(number))
+    proof filled_grows(plan.before, first, number + 1, @counts.size)
+    end = @rosters.buffers[number].pack(
+      edit @blocks,
+      end,
+      edit runs,
+      edit @counts,
+      proof_only(source),
+    )
+    proof still_listed(rosters, blocks, @rosters, @blocks, :buffer(number))
   }
 
   slide(edit @region, runs)
@@ -370,7 +347,7 @@ fn Arena.close_holes(
   claim if cargo is some(kept) { kept.lies_at(kept.to, old @region, @region) }
 
   var ends: Ends = [0; max_groups], runs = List<Run>()
-  for number in first..@payloads.size {
+  for number in first..@counts.size {
     invariant every done in first..number {
       groups[done].start <= ends[done] <= groups[done].start + was.settled_bytes(done)
     }
@@ -384,11 +361,11 @@ fn Arena.close_holes(
 
     invariant only_moves(was, @blocks) and spares_counts(old @counts, @counts, first)
     invariant every group: GroupNumber { @blocks.settled_bytes(group) == was.settled_bytes(group) }
-    invariant all_listed(@payloads, @buffers, @blocks)
+    invariant all_listed(@rosters, @blocks)
     invariant every handle: LocalHandle {
       if was.has(handle) {
         own = was.at(handle).group()
-        if was.at(handle).buffered_in is none and first <= own < number {
+        if was.at(handle).shelf() is :payload(_) and first <= own < number {
           is_planned(handle, was, @blocks, runs, groups[own].start, ends[own])
         } else {
           @blocks.at(handle) == was.at(handle)
@@ -402,17 +379,17 @@ fn Arena.close_holes(
       end: plan.source_end(number, cargo),
     }
 
-    spec (payloads, buffers, blocks) = (@payloads, @buffers, @blocks)
-    proof @blocks.settled_are_counted(@payloads[number].handles, number)
+    spec (rosters, blocks) = (@rosters, @blocks)
+    proof @blocks.settled_are_counted(@rosters.payloads[number].handles, number)
     proof @blocks.settled_are_in_group(number)
-    ends[number] = @payloads[number].pack(
+    ends[number] = @rosters.payloads[number].pack(
       edit @blocks,
       groups[number].start,
       edit runs,
       edit @counts,
       proof_only(source),
     )
-    proof still_listed(payloads, buffers, blocks, @payloads, @buffers, @blocks, :payload(number))
+    proof still_listed(rosters, blocks, @rosters, @blocks, :payload(number))
     if cargo is some(kept) and kept.new_group == number {
       add_run(edit runs, Run { from: kept.from, to: kept.to, size: kept.size })
       if kept.from != kept.to { @counts[number].add_move(kept.size) }
@@ -432,7 +409,7 @@ fn Arena.set_down(edit self, holder: GroupNumber, edit ends: Ends, plan: ProofOn
   claim plan.is_kept(old self, self) and plan.is_settling(@blocks, ends, holder + 1)
   claim plan.keeps_cargo(old @region, @region)
 
-  buffer = replace(edit @buffers[holder], Roster())
+  buffer = replace(edit @rosters.buffers[holder], Roster())
   for at, handle in buffer.handles {
     invariant plan.is_settling(@blocks, ends, holder)
     invariant only_moves(old @blocks, @blocks) and leaves_below(old @blocks, @blocks, plan.first)
@@ -441,30 +418,22 @@ fn Arena.set_down(edit self, holder: GroupNumber, edit ends: Ends, plan: ProofOn
       and @region[..plan.base()] == (old @region)[..plan.base()]
     invariant plan.keeps_cargo(old @region, @region)
     invariant spares_counts(old @counts, @counts, plan.first)
-    invariant @payloads.size == @counts.size and @buffers.size == @counts.size
+    invariant @rosters.payloads.size == @counts.size and @rosters.buffers.size == @counts.size
     invariant every other: LocalHandle {
       if @blocks.has(other) { @blocks.at(other).is_inside(@region.size, @counts.size) }
     }
 
-    invariant all_listed_with(@payloads, @buffers, @blocks, holder, buffer.handles[at..])
+    invariant all_listed_with(@rosters, @blocks, holder, buffer.handles[at..])
 
     buffer.look_ahead(at, @blocks)
     block = @blocks.get(handle) else continue
     own = group_of(block.size)
-    spec (payloads, blocks, region, old_ends) = (@payloads, @blocks, @region, ends)
+    spec (rosters, blocks, region, old_ends) = (@rosters, @blocks, @region, ends)
     prove is_on(handle, @blocks, :buffer(holder))
     proof has_free_place(plan, @blocks, ends, holder, handle)
-    @blocks.move(handle, ends[own], none)
-    @payloads[own].push(handle)
-    proof moved_is_listed(
-      payloads,
-      blocks,
-      @payloads,
-      @buffers,
-      @blocks,
-      holder,
-      buffer.handles[at..],
-    )
+    @blocks.move(handle, ends[own], :payload(own))
+    @rosters.payloads[own].push(handle)
+    proof moved_is_listed(rosters, blocks, @rosters, @blocks, holder, buffer.handles[at..])
     @region.copy_items(block.offset, ends[own], block.size)
     proof copy_keeps_bytes(old @blocks, old @region, blocks, region, @blocks, @region, handle)
     @counts[own].add_move(block.size)
@@ -482,7 +451,7 @@ pub spec fn Arena.follows(self, groups: [Group]) -> Bool {
 
 pub spec fn is_placed(block: Block, groups: [Group]) -> Bool {
   own = block.group()
-  if block.buffered_in is some(holder) {
+  if block.shelf() is :buffer(holder) {
     holder < groups.size
       and groups[holder].lowest <= own <= holder
       and groups[holder].buffer_start() <= block.offset
@@ -501,12 +470,12 @@ pub spec fn Arena.has_changed(
   handle: LocalHandle,
   offset: Size,
   size: Size,
-  buffered_in: u8?,
+  shelf: Shelf,
 ) -> Bool {
   block = @blocks.get(handle) else return false
   block.offset == offset
     and block.size == size
-    and block.buffered_in == buffered_in
+    and block.shelf() == shelf
     and only_changes(before.blocks, @blocks, handle)
     and totals_trade(before.blocks, @blocks, handle)
     and @blocks.count == before.blocks.count
@@ -552,16 +521,9 @@ pub spec fn leaves_below(before: Blocks, after: Blocks, first: Int) -> Bool {
     }
 }
 
-// A payload or a buffer, by its group's number.
-pub spec type Shelf = payload(Int) | buffer(Int)
-
-pub spec fn shelf_of(size: Size, buffered_in: u8?) -> Shelf {
-  if buffered_in is some(holder) { :buffer(holder) } else { :payload(group_of(size)) }
-}
-
 // Whether a handle's block is live, and in this payload or buffer.
 pub spec fn is_on(handle: LocalHandle, blocks: Blocks, shelf: Shelf) -> Bool {
-  blocks.has(handle) and shelf_of(blocks.at(handle).size, blocks.at(handle).buffered_in) == shelf
+  blocks.has(handle) and blocks.at(handle).shelf() == shelf
 }
 
 // Whether all of a shelf's blocks but this one end by `offset`.
@@ -571,9 +533,9 @@ pub spec fn is_last(handle: LocalHandle, blocks: Blocks, shelf: Shelf, offset: I
   }
 }
 
-spec fn all_listed(payloads: [Roster], buffers: [Roster], blocks: Blocks) -> Bool {
-  (every number in 0..payloads.size { lists(payloads[number].handles, blocks, :payload(number)) })
-    and every number in 0..buffers.size { lists(buffers[number].handles, blocks, :buffer(number)) }
+spec fn all_listed(rosters: Rosters, blocks: Blocks) -> Bool {
+  (every number, roster in rosters.payloads { lists(roster.handles, blocks, :payload(number)) })
+    and every number, roster in rosters.buffers { lists(roster.handles, blocks, :buffer(number)) }
 }
 
 // Whether these are all of a shelf's blocks, in order, along with none but freed ones.

@@ -4,7 +4,7 @@ must only panic explicitly
 
 part proofs/blocks
 
-import ./layout { GroupNumber, group_of }
+import ./layout { GroupNumber, Shelf, group_of, max_groups }
 
 // Names a block for as long as it's live. Nothing ties it to one table, so it never leaves its heap
 // except inside a caller's Handle. It's all that the heap stores, so a heap's id costs no
@@ -21,16 +21,21 @@ pub type Block {
   pub readonly offset: Size,
   pub readonly size: Size,
 
-  // The group whose buffer holds the block, or none if it's in its own group's payload.
-  pub readonly buffered_in: u8?,
+  // Its shelf is kept in two bytes, as a buffer's number, or none for its own group's payload.
+  packed_shelf: u8?,
 
   // This is even while the block is live, and odd while its slot is vacant.
   generation: u32,
 }
 
-// Returns the group whose buffer or payload the block is in.
-pub fn Block.holder(self) -> Int {
-  if @buffered_in is some(holder) { holder } else { group_of(@size) }
+pub fn Block.shelf(self) -> Shelf {
+  if @packed_shelf is some(holder) { :buffer(holder) } else { :payload(group_of(@size)) }
+}
+
+fn pack(shelf: Shelf) -> u8? {
+  proved require 0 <= shelf.group() < max_groups
+
+  if shelf is :buffer(holder) { u8(holder) } else { none }
 }
 
 fn Block.is_live(self) -> Bool { @generation % 2 == 0 }
@@ -76,33 +81,46 @@ pub fn Blocks.is_full(self) -> Bool {
 }
 
 // Adds a block, under a handle that has never been given out before.
-pub fn Blocks.add(edit self, offset: Size, size: Size, buffered_in: u8?) -> LocalHandle {
+pub fn Blocks.add(edit self, offset: Size, size: Size, shelf: Shelf) -> LocalHandle {
   require not @is_full()
+  proved require shelf.can_hold(size, max_groups)
   claim never panics
   claim not (old self).has(result) and not (old self).has_freed(result)
   claim @get(result) is some(block)
     and block.offset == offset
     and block.size == size
-    and block.buffered_in == buffered_in
+    and block.shelf() == shelf
   claim only_changes(old self, self, result) and @count == old @count + 1
-  claim totals_gain(old self, self, size, buffered_in, size)
+  claim totals_gain(old self, self, size, shelf, size)
 
   @count += 1
   if @vacant.pop() is some(index) {
     generation = @slots[index].generation + 1
-    @slots[index] = Block { offset, size, buffered_in, generation }
+    @slots[index] = Block { offset, size, packed_shelf: pack(shelf), generation }
     return LocalHandle { index, generation }
   }
 
-  @slots.push(Block { offset, size, buffered_in, generation: 0 })
+  @slots.push(Block { offset, size, packed_shelf: pack(shelf), generation: 0 })
   LocalHandle { index: u32(@slots.size - 1), generation: 0 }
 }
 
-// Notes that a live block is now somewhere else.
-pub fn Blocks.move(edit self, handle: LocalHandle, offset: Size, buffered_in: u8?) {
+// Notes that a live block is now further up or down its shelf.
+pub fn Blocks.slide(edit self, handle: LocalHandle, offset: Size) {
   proved require @has(handle)
   claim never panics
-  claim @has(handle) and @at(handle).offset == offset and @at(handle).buffered_in == buffered_in
+  claim @has(handle) and @at(handle).offset == offset
+  claim @at(handle).shelf() == (old self).at(handle).shelf()
+  claim only_changes(old self, self, handle) and only_moves(old self, self)
+  claim every group: GroupNumber { @settled_bytes(group) == (old self).settled_bytes(group) }
+
+  @slots[handle.index].offset = offset
+}
+
+// Notes that a live block is now somewhere else, on any shelf.
+pub fn Blocks.move(edit self, handle: LocalHandle, offset: Size, shelf: Shelf) {
+  proved require @has(handle), shelf.can_hold(@at(handle).size, max_groups)
+  claim never panics
+  claim @has(handle) and @at(handle).offset == offset and @at(handle).shelf() == shelf
   claim only_changes(old self, self, handle) and only_moves(old self, self)
   claim every group: GroupNumber {
     @settled_bytes(group)
@@ -113,7 +131,7 @@ pub fn Blocks.move(edit self, handle: LocalHandle, offset: Size, buffered_in: u8
 
   edit block = @slots[handle.index]
   block.offset = offset
-  block.buffered_in = buffered_in
+  block.packed_shelf = pack(shelf)
 }
 
 // Notes that a live block now has another size.
@@ -123,7 +141,7 @@ pub fn Blocks.resize(edit self, handle: LocalHandle, size: Size) {
   proved require @has(handle)
   claim never panics
   claim @has(handle) and @at(handle).size == size
-  claim @at(handle).offset == was.offset and @at(handle).buffered_in == was.buffered_in
+  claim @at(handle).offset == was.offset and @at(handle).packed_shelf == was.packed_shelf
   claim only_changes(old self, self, handle) and @count == old @count
   claim totals_trade(old self, self, handle)
 
@@ -142,7 +160,7 @@ pub fn Blocks.remove(edit self, handle: LocalHandle) -> Block? {
 
   claim only_changes(old self, self, handle)
   claim if result is some(block) {
-    totals_gain(old self, self, block.size, block.buffered_in, -block.size)
+    totals_gain(old self, self, block.size, block.shelf(), -block.size)
   }
 
   removed = try @get(handle)
@@ -156,7 +174,7 @@ pub spec fn Block.end(self) -> Int { @offset + @size }
 pub spec fn Block.group(self) -> Int { group_of(@size) }
 
 pub spec fn Block.is_inside(self, region_size: Int, group_count: Int) -> Bool {
-  @end() <= region_size and @group() < group_count and (@buffered_in else 0) < group_count
+  @end() <= region_size and @shelf().can_hold(@size, group_count)
 }
 
 // Returns how many slots are past use, since each has held 2^31 blocks.
@@ -240,7 +258,7 @@ pub spec fn Block.size_in(self, group: Int) -> Int {
 }
 
 pub spec fn Block.settled_in(self, group: Int) -> Int {
-  if @buffered_in is none { @size_in(group) } else { 0 }
+  if @shelf() is :payload(_) { @size_in(group) } else { 0 }
 }
 
 // Whether `gain` has been added to just those totals that count a block like this one.
@@ -248,7 +266,7 @@ pub spec fn totals_gain(
   before: Blocks,
   after: Blocks,
   size: Size,
-  buffered_in: u8?,
+  shelf: Shelf,
   gain: Int,
 ) -> Bool {
   after.live_bytes() == before.live_bytes() + gain and every group: GroupNumber {
@@ -256,7 +274,7 @@ pub spec fn totals_gain(
         == before.group_bytes(group) + (if group == group_of(size) { gain } else { 0 })
       and after.settled_bytes(group)
         == before.settled_bytes(group)
-          + (if group == group_of(size) and buffered_in is none { gain } else { 0 })
+          + (if group == group_of(size) and shelf is :payload(_) { gain } else { 0 })
   }
 }
 

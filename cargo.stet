@@ -8,9 +8,8 @@ pub data Cargo {
   to: Size,
   size: Size,
 
-  // The group whose buffer or payload the block was in.
-  holder: GroupNumber,
-  was_buffered: Bool,
+  // Where the block was.
+  shelf: Shelf,
   new_group: GroupNumber,
 
   // Where the new group's payload ended before the rebuild.
@@ -78,7 +77,7 @@ fn Arena.lift_over(
 // it.
 fn Arena.pass_blocks(edit self, cargo: Cargo, plan: ProofOnly<Plan>) -> Size {
   proved require plan.suits(self), plan.is_lifted(@blocks), plan.cargo == cargo
-  proved require not cargo.was_buffered, is_vacant(@blocks, cargo.from, cargo.size)
+  proved require cargo.shelf is :payload(_), is_vacant(@blocks, cargo.from, cargo.size)
   claim plan.is_kept(old self, self) and plan.is_in_order(@blocks, Cargo { ..cargo, from: result })
   claim result + cargo.size <= plan.top and cargo.lies_at(result, old @region, @region)
 
@@ -98,14 +97,14 @@ fn Arena.shift_passed(edit self, cargo: Cargo) -> Bool {
   spec was = old @blocks
 
   proved require cargo.has_clear_way(@blocks), cargo.high() <= @region.size
-  proved require cargo.holder < @counts.size, cargo.new_group < @counts.size
+  proved require 0 <= cargo.shelf.group() < @counts.size, cargo.new_group < @counts.size
   claim result == any handle: LocalHandle { was.has(handle) and cargo.passes(was.at(handle)) }
   claim cargo.has_shifted(was, @blocks, @counts.size) and @region == old @region
-  claim spares_counts(old @counts, @counts, min(cargo.holder, cargo.new_group))
+  claim spares_counts(old @counts, @counts, min(cargo.shelf.group(), cargo.new_group))
 
-  lowest = min(cargo.holder, cargo.new_group)
+  lowest = min(cargo.shelf.group(), cargo.new_group)
   var has_passed = false
-  for number in lowest..max(cargo.holder, cargo.new_group) + 1 {
+  for number in lowest..max(cargo.shelf.group(), cargo.new_group) + 1 {
     invariant has_passed == any handle: LocalHandle {
       was.has(handle) and cargo.passes(was.at(handle)) and was.at(handle).group() < number
     }
@@ -113,8 +112,8 @@ fn Arena.shift_passed(edit self, cargo: Cargo) -> Bool {
     invariant cargo.has_shifted(was, @blocks, number)
       and spares_counts(old @counts, @counts, lowest)
 
-    prove lists(@payloads[number].handles, was, :payload(number))
-    if @payloads[number].shift(
+    prove lists(@rosters.payloads[number].handles, was, :payload(number))
+    if @rosters.payloads[number].shift(
       edit @blocks,
       cargo.low(),
       cargo.high(),
@@ -125,7 +124,7 @@ fn Arena.shift_passed(edit self, cargo: Cargo) -> Bool {
     }
   }
 
-  proof shifted_are_listed(cargo, @payloads, @buffers, was, @blocks)
+  proof shifted_are_listed(cargo, @rosters, was, @blocks)
   has_passed
 }
 

@@ -18,6 +18,23 @@ pub type GroupNumber = Int where 0 <= it < max_groups
 
 pub fn group_of(size: Size) -> GroupNumber { size.bit_width() }
 
+// A group's payload or buffer, by the group's number. Every block is on one.
+pub type Shelf = payload(Int) | buffer(Int)
+
+pub fn Shelf.group(self) -> Int {
+  match self {
+    :payload(number) | :buffer(number) => number
+  }
+}
+
+// Whether a block of this size could be on this shelf, in a heap with this many groups.
+pub spec fn Shelf.can_hold(self, size: Size, group_count: Int) -> Bool {
+  group_of(size) < group_count and match self {
+    :payload(number) => number == group_of(size)
+    :buffer(number) => 0 <= number < group_count
+  }
+}
+
 pub data Group {
   start: Size,
   payload_size: Size = 0,
@@ -147,9 +164,18 @@ pub fn Layout.add(edit self, size: Size) -> Placement {
   :rebuilt(first, @groups[own].buffer_start() - size)
 }
 
-// Forgets `cut` bytes of a block of this size that's in a buffer. Their room there stays taken, and
-// so is its own record.
-pub fn Layout.remove_buffered(edit self, size: Size, cut: Size) {
+// Forgets `cut` bytes of a block of this size. If that takes a rebuild, it returns the first of the
+// groups that it has laid out afresh.
+pub fn Layout.remove(edit self, size: Size, shelf: Shelf, cut: Size) -> GroupNumber? {
+  proved require @counts_bytes(size, shelf, cut), cut <= size
+
+  if shelf is :payload(_) { return @remove_settled(size, cut) }
+  @remove_buffered(size, cut)
+  none
+}
+
+// A buffered block's room stays taken, and so is its own record.
+fn Layout.remove_buffered(edit self, size: Size, cut: Size) {
   proved require group_of(size) < @groups.size and cut <= @groups[group_of(size)].buffered
   claim @live == old @live - cut
   claim gains(old @groups, @groups, group_of(size), -cut) and keeps_places(old @groups, @groups)
@@ -164,9 +190,8 @@ pub fn Layout.remove_buffered(edit self, size: Size, cut: Size) {
   @groups[group_of(size)].buffered -= cut
 }
 
-// Forgets `cut` bytes of a block of this size that's in a payload, and records their hole in a
-// buffer. If none has room, it returns the first of the groups that it has laid out afresh.
-pub fn Layout.remove_settled(edit self, size: Size, cut: Size) -> GroupNumber? {
+// A payload's block leaves a hole, which is recorded in a buffer if one has room.
+fn Layout.remove_settled(edit self, size: Size, cut: Size) -> GroupNumber? {
   proved require group_of(size) < @groups.size and cut <= @groups[group_of(size)].settled
   proved require cut <= size
   claim (result is not none) == overflows(old @groups, size.bit_width(), cut)
@@ -205,22 +230,16 @@ pub fn Layout.remove_settled(edit self, size: Size, cut: Size) -> GroupNumber? {
   first
 }
 
-// Lengthens a block of group `own` into the room of `holder`'s buffer, which it has to touch. If
-// the block is in the payload, that gains what the buffer loses.
-pub fn Layout.extend(
-  edit self,
-  own: GroupNumber,
-  is_buffered: Bool,
-  holder: GroupNumber,
-  growth: Size,
-) {
-  proved require own <= holder < @groups.size, is_buffered or holder == own
-  proved require growth <= @available(), growth <= @groups[holder].room()
+// Lengthens a block of group `own` into the buffer that it's in, or that follows its payload, which
+// it has to touch. A payload gains what the buffer loses.
+pub fn Layout.extend(edit self, own: GroupNumber, shelf: Shelf, growth: Size) {
+  proved require own <= shelf.group() < @groups.size, shelf is :buffer(_) or shelf.group() == own
+  proved require growth <= @available(), growth <= @groups[shelf.group()].room()
   claim @live == old @live + growth and gains(old @groups, @groups, own, growth)
   claim every number, group in @groups {
     was = (old @groups)[number]
-    gain = if number == holder { growth } else { 0 }
-    settled_gain = if is_buffered { 0 } else { gain }
+    gain = if number == shelf.group() { growth } else { 0 }
+    settled_gain = if shelf is :payload(_) { gain } else { 0 }
     group.start == was.start
       and group.end() == was.end()
       and group.lowest == was.lowest
@@ -232,7 +251,7 @@ pub fn Layout.extend(
   proof live_grows(@groups, own, @groups.size)
   proof lie_in_region(self)
   @live += growth
-  if is_buffered {
+  if shelf is :buffer(holder) {
     @groups[own].buffered += growth
     @groups[holder].filled += growth
   } else {
@@ -244,11 +263,12 @@ pub fn Layout.extend(
 }
 
 // Whether the buffers have room for a block's hole, if it needs one, and then for a new block.
-pub fn Layout.can_rebuffer(self, size: Size, is_buffered: Bool, new_size: Size) -> Bool {
-  claim result == @has_room_to_move(size, is_buffered, new_size)
+pub fn Layout.can_rebuffer(self, size: Size, shelf: Shelf, new_size: Size) -> Bool {
+  claim result == @has_room_to_move(size, shelf, new_size)
 
-  hole_holder = if is_buffered { none } else { buffer_with_room(@groups, group_of(size), size) }
-  if not is_buffered and hole_holder is none { return false }
+  leaves_hole = shelf is :payload(_)
+  hole_holder = if leaves_hole { buffer_with_room(@groups, group_of(size), size) } else { none }
+  if leaves_hole and hole_holder is none { return false }
   for number in group_of(new_size)..@groups.size {
     taken = if hole_holder == number { size } else { 0 }
     if @groups[number].room() - taken >= new_size { return true }
@@ -258,56 +278,46 @@ pub fn Layout.can_rebuffer(self, size: Size, is_buffered: Bool, new_size: Size) 
 }
 
 // Trades a block for one of `new_size` in a buffer, and returns that one's holder and offset.
-pub fn Layout.rebuffer(
-  edit self,
-  size: Size,
-  is_buffered: Bool,
-  new_size: Size,
-) -> (GroupNumber, Size) {
+pub fn Layout.rebuffer(edit self, size: Size, shelf: Shelf, new_size: Size) -> (GroupNumber, Size) {
   spec own = group_of(size)
   spec new_group = group_of(new_size)
 
-  proved require @can_trade(size, is_buffered, new_size)
-  proved require @has_room_to_move(size, is_buffered, new_size)
+  proved require @can_trade(size, shelf, new_size)
+  proved require @has_room_to_move(size, shelf, new_size)
   claim @live == old @live - size + new_size and trades(old @groups, @groups, size, new_size)
   claim new_group <= result.0 < @groups.size and result.1 == (old @groups)[result.0].next_offset()
   claim keeps_places(old @groups, @groups) and @groups[result.0].lowest <= new_group
   claim every number, group in @groups {
     was = (old @groups)[number]
-    group.settled == was.settled - (if number == own and not is_buffered { size } else { 0 })
+    group.settled == was.settled - (if number == own and shelf is :payload(_) { size } else { 0 })
       and group.filled == was.filled + (if number == result.0 { new_size } else { 0 })
   }
 
-  if is_buffered { @remove_buffered(size, cut: size) } else { _ = @remove_settled(size, cut: size) }
+  _ = @remove(size, shelf, cut: size)
   :buffered(holder, offset) = @add(new_size) else never
   (holder, offset)
 }
 
 // Whether a buffer can take the smaller of a block's two sizes, before the group where a rebuild
 // for the larger would start. It takes a shrinking block, or what a growing one leaves behind.
-pub fn Layout.can_buffer_before_rebuild(
-  self,
-  size: Size,
-  buffered_in: Int?,
-  new_size: Size,
-) -> Bool {
-  proved require if buffered_in is some(holder) {
+pub fn Layout.can_buffer_before_rebuild(self, size: Size, shelf: Shelf, new_size: Size) -> Bool {
+  proved require if shelf is :buffer(holder) {
     holder < @groups.size and @groups[holder].lowest <= group_of(size) <= holder
   }
 
-  claim result == @has_earlier_buffer(size, buffered_in, new_size)
+  claim result == @has_earlier_buffer(size, shelf, new_size)
 
   smaller = min(size, new_size)
   if smaller == 0 { return false }
   first = first_affected(@groups, group_of(max(size, new_size)))
-  if size < new_size and buffered_in is some(holder) { return holder < first }
+  if size < new_size and shelf is :buffer(holder) { return holder < first }
   buffer_with_room(@groups, group_of(smaller), smaller) is some(holder) and holder < first
 }
 
 // Trades a block for one of `new_size` in its payload, with one rebuild. It returns the first of
 // the groups that it has laid out afresh.
-pub fn Layout.replace(edit self, size: Size, is_buffered: Bool, new_size: Size) -> GroupNumber {
-  proved require @can_trade(size, is_buffered, new_size)
+pub fn Layout.replace(edit self, size: Size, shelf: Shelf, new_size: Size) -> GroupNumber {
+  proved require @can_trade(size, shelf, new_size)
   claim @live == old @live - size + new_size and trades(old @groups, @groups, size, new_size)
   claim result == (old self).first_rebuilt_to_move(size, new_size)
   claim is_rebuilt(old @groups, @groups, result) and group_of(new_size) < @groups.size
@@ -318,7 +328,7 @@ pub fn Layout.replace(edit self, size: Size, is_buffered: Bool, new_size: Size) 
   proof groups_ascend(new_size, @capacity)
   proof groups_ascend(min(size, new_size), max(size, new_size))
   @live += new_size - size
-  if is_buffered { @groups[own].buffered -= size } else { @groups[own].settled -= size }
+  if shelf is :buffer(_) { @groups[own].buffered -= size } else { @groups[own].settled -= size }
   proof live_grows(@groups, group_of(new_size), @groups.size)
   @groups[group_of(new_size)].buffered += new_size
 
@@ -424,9 +434,9 @@ pub spec fn room_after_hole(groups: [Group], number: Int, own: Int, size: Int) -
 }
 
 // Whether buffers have room, first for a block's hole, if it needs one, and then for a new block.
-pub spec fn Layout.has_room_to_move(self, size: Size, is_buffered: Bool, new_size: Size) -> Bool {
+pub spec fn Layout.has_room_to_move(self, size: Size, shelf: Shelf, new_size: Size) -> Bool {
   own = size.bit_width()
-  if is_buffered {
+  if shelf is :buffer(_) {
     return not overflows(@groups, new_size.bit_width(), new_size)
   }
 
@@ -437,20 +447,24 @@ pub spec fn Layout.has_room_to_move(self, size: Size, is_buffered: Bool, new_siz
 
 // Whether one of the buffers from the smaller size's group up, and before a rebuild for the larger,
 // has room for the smaller size or holds a block that grows.
-pub spec fn Layout.has_earlier_buffer(self, size: Size, buffered_in: Int?, new_size: Size) -> Bool {
+pub spec fn Layout.has_earlier_buffer(self, size: Size, shelf: Shelf, new_size: Size) -> Bool {
   smaller = min(size, new_size)
   smaller > 0 and any number, group in @groups {
     smaller.bit_width() <= number < @first_rebuilt_for_larger(size, new_size)
       and (group.room() >= smaller
-        or (size < new_size and buffered_in is some(holder) and holder == number))
+        or (size < new_size and shelf is :buffer(holder) and holder == number))
   }
 }
 
-// Whether a block of this size is counted here, and the heap could hold it at its new size.
-pub spec fn Layout.can_trade(self, size: Size, is_buffered: Bool, new_size: Size) -> Bool {
+// Whether at least `bytes` are counted here for blocks of this size, on this kind of shelf.
+pub spec fn Layout.counts_bytes(self, size: Size, shelf: Shelf, bytes: Size) -> Bool {
   group = @groups.get(group_of(size)) else return false
-  size <= (if is_buffered { group.buffered } else { group.settled })
-    and @live - size + new_size <= @capacity
+  bytes <= if shelf is :buffer(_) { group.buffered } else { group.settled }
+}
+
+// Whether a block of this size is counted here, and the heap could hold it at its new size.
+pub spec fn Layout.can_trade(self, size: Size, shelf: Shelf, new_size: Size) -> Bool {
+  @counts_bytes(size, shelf, size) and @live - size + new_size <= @capacity
 }
 
 // Whether no buffer from group `first` up has taken anything from a group below that.

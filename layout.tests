@@ -51,17 +51,17 @@ test "a rebuild reaches down through each buffer that it empties" {
 
 test "a hole is recorded while a buffer has room, and then closed" {
   var layout = three_groups()
-  expect layout.remove_settled(100, cut: 100) is none
+  expect layout.remove(100, :payload(7), cut: 100) is none
   expect layout.span() == 1430 and layout.groups[10].room() == 0
-  expect layout.remove_settled(200, cut: 200) == 7
+  expect layout.remove(200, :payload(8), cut: 200) == 7
   expect layout.span() == 1100
-  expect layout.remove_settled(1000, cut: 1000) == 10
+  expect layout.remove(1000, :payload(10), cut: 1000) == 10
   expect layout.span() == 0
 }
 
 test "a buffered block needs no more room when it's removed" {
   var layout = three_groups()
   _ = layout.add(10)
-  layout.remove_buffered(10, cut: 10)
+  expect layout.remove(10, :buffer(7), cut: 10) is none
   expect layout.live == 1300 and layout.groups[7].room() == 0 and layout.groups[8].room() == 20
 }

@@ -11,7 +11,7 @@ fn TightHeap.shrink_in_place(edit self, local: LocalHandle, block: Block, size: 
     group_of(size) == block.group(),
     size < block.size
   claim @has_resized(old self, handle, size)
-  claim if block.buffered_in is none and rebuilt_from < @layout.groups.size {
+  claim if block.shelf() is :payload(_) and rebuilt_from < @layout.groups.size {
     @spares_groups_below(old self, rebuilt_from, handle)
   } else {
     @stays_put(old self, handle)
@@ -21,13 +21,8 @@ fn TightHeap.shrink_in_place(edit self, local: LocalHandle, block: Block, size: 
   cut = block.size - size
   @arena.resize(local, size)
   spec cut_down = @arena
-  if block.buffered_in is not none {
-    @layout.remove_buffered(block.size, cut)
-    return
-  }
-
   old_span = @layout.span()
-  if @layout.remove_settled(block.size, cut) is some(first) {
+  if @layout.remove(block.size, block.shelf(), cut) is some(first) {
     proof lifted_blocks_fit(old @layout, @layout, first)
     prove every number, group in @layout.groups {
       group.settled + group.buffered == @arena.blocks.group_bytes(number)
@@ -62,9 +57,9 @@ fn TightHeap.shrink_in_place(edit self, local: LocalHandle, block: Block, size: 
 // be the buffer that the block is in or that follows its payload, as any other with room comes
 // after a payload that isn't empty.
 fn TightHeap.can_grow_in_place(self, block: Block, growth: Int) -> Bool {
-  proved require block.holder() < @layout.groups.size
+  proved require block.shelf().group() < @layout.groups.size
 
-  holder = @layout.groups[block.holder()]
+  holder = @layout.groups[block.shelf().group()]
   block.offset + block.size == holder.next_offset() and growth <= holder.room()
 }
 
@@ -77,7 +72,7 @@ fn TightHeap.grow_in_place(edit self, local: LocalHandle, block: Block, size: Si
 
   proof lie_in_region(@layout)
   proof lie_apart_from(self, handle)
-  @layout.extend(group_of(size), block.buffered_in is not none, block.holder(), size - block.size)
+  @layout.extend(group_of(size), block.shelf(), size - block.size)
   @arena.resize(local, size)
 }
 
@@ -86,17 +81,17 @@ fn TightHeap.move_to_buffer(edit self, local: LocalHandle, block: Block, size: S
   spec handle = Handle(old @id, local)
 
   proved require @can_resize(local, block, size)
-  proved require @layout.has_room_to_move(block.size, block.buffered_in is not none, size)
+  proved require @layout.has_room_to_move(block.size, block.shelf(), size)
   claim @has_resized(old self, handle, size) and @rebuilds_nothing(old self, handle)
   claim @location(handle)?.buffered_in is not none
 
   proof @arena.blocks.is_counted(local)
   proof lie_in_region(@layout)
-  (holder, offset) = @layout.rebuffer(block.size, block.buffered_in is not none, size)
+  (holder, offset) = @layout.rebuffer(block.size, block.shelf(), size)
   proof lie_in_region(@layout)
   kept = min(block.size, size)
   if kept > 0 { @arena.copy_kept(block.offset, offset, kept, group_of(size)) }
-  @arena.relocate(local, offset, size, u8(holder))
+  @arena.relocate(local, offset, size, :buffer(holder))
 }
 
 // Crops a block as a free and an add would, where only the free rebuilds. The block first leaves
@@ -109,16 +104,16 @@ fn TightHeap.move_then_rebuild(edit self, local: LocalHandle, block: Block, size
   claim @has_resized(old self, handle, size) and @crosses_rebuild(old self, rebuilt_from, handle)
 
   proof @arena.blocks.is_counted(local)
-  prove block.buffered_in is none
+  prove block.shelf() is :payload(_)
   old_span = @layout.span()
-  first = @layout.remove_settled(block.size, cut: block.size) else never
+  first = @layout.remove(block.size, block.shelf(), cut: block.size) else never
   prove first == rebuilt_from
   proof lifted_blocks_fit(old @layout, @layout, first)
   :buffered(holder, offset) = @layout.add(size) else never
   prove holder < first
   proof lie_in_region(@layout)
   @arena.copy_kept(block.offset, offset, size, group_of(size))
-  @arena.relocate(local, offset, size, u8(holder))
+  @arena.relocate(local, offset, size, :buffer(holder))
 
   // The rebuild finds the earlier groups as they'll stay, and the others as they were.
   spec found = @layout.groups[..first] + (old @layout.groups)[first..]
@@ -145,12 +140,7 @@ fn TightHeap.rebuild_then_move(edit self, local: LocalHandle, block: Block, size
   claim @has_resized(old self, handle, size) and @crosses_rebuild(old self, rebuilt_from, handle)
 
   proof @arena.blocks.is_counted(local)
-  if block.buffered_in is not none {
-    @layout.remove_buffered(block.size, cut: block.size)
-  } else {
-    _ = @layout.remove_settled(block.size, cut: block.size)
-  }
-
+  _ = @layout.remove(block.size, block.shelf(), cut: block.size)
   spec freed = @layout
   proof boundary_stays(old @layout, freed, block.size, size)
   old_span = @layout.span()
@@ -169,7 +159,7 @@ fn TightHeap.rebuild_then_move(edit self, local: LocalHandle, block: Block, size
   prove @arena.follows(@layout.groups)
   prove @arena.blocks.get(local) == block
   @arena.copy_kept(block.offset, offset, block.size, group_of(size))
-  @arena.relocate(local, offset, size, none)
+  @arena.relocate(local, offset, size, :payload(group_of(size)))
   prove every number, group in @layout.groups {
     group.settled == @arena.blocks.settled_bytes(number)
       and group.settled + group.buffered == @arena.blocks.group_bytes(number)
@@ -194,14 +184,13 @@ fn TightHeap.move_by_rebuild(edit self, local: LocalHandle, block: Block, size: 
   proof lie_apart_from(self, handle)
 
   // The block sits out the rebuild as an empty one, and the bytes that it keeps go as cargo.
-  @arena.relocate(local, @layout.groups[0].next_offset(), 0, 0)
+  @arena.relocate(local, @layout.groups[0].next_offset(), 0, :buffer(0))
 
   new_group = group_of(size)
   old_span = @layout.span()
   proof groups_ascend(size, @layout.capacity)
   seam = @layout.groups[new_group].buffer_start()
-  was_buffered = block.buffered_in is not none
-  first = @layout.replace(block.size, was_buffered, size)
+  first = @layout.replace(block.size, block.shelf(), size)
   proof lifted_blocks_fit(old @layout, @layout, first)
   proof @arena.blocks.settled_are_in_group(new_group)
   prove every number, group in @layout.groups {
@@ -217,8 +206,7 @@ fn TightHeap.move_by_rebuild(edit self, local: LocalHandle, block: Block, size: 
     from: block.offset,
     to: @layout.groups[new_group].buffer_start() - size,
     size: min(block.size, size),
-    holder: block.holder(),
-    was_buffered,
+    shelf: block.shelf(),
     new_group,
     seam,
   }
@@ -236,7 +224,7 @@ fn TightHeap.move_by_rebuild(edit self, local: LocalHandle, block: Block, size: 
       and group.settled + group.buffered == @arena.blocks.group_bytes(number) + added
   }
 
-  if size > 0 { @arena.relocate(local, cargo.to, size, none) }
+  if size > 0 { @arena.relocate(local, cargo.to, size, :payload(new_group)) }
   prove every other: LocalHandle {
     if other != local { @arena.bytes(other) == (old @arena).bytes(other) }
   }
@@ -250,6 +238,6 @@ spec fn TightHeap.can_resize(self, local: LocalHandle, block: Block, size: Size)
 // Whether a resize needs a rebuild, and a buffer before that can take the smaller size.
 spec fn TightHeap.can_cross(self, local: LocalHandle, block: Block, size: Size) -> Bool {
   @can_resize(local, block, size)
-    and not @layout.has_room_to_move(block.size, block.buffered_in is not none, size)
-    and @layout.has_earlier_buffer(block.size, block.buffered_in, size)
+    and not @layout.has_room_to_move(block.size, block.shelf(), size)
+    and @layout.has_earlier_buffer(block.size, block.shelf(), size)
 }

@@ -6,7 +6,7 @@ part proofs/roster
 
 import ./blocks { Blocks, LocalHandle, only_frees, only_moves }
 import ./counts { Counts }
-import ./layout { GroupNumber, group_of }
+import ./layout { GroupNumber, Shelf, group_of }
 import ./slide { Run, add_run, are_in_order, carries, end_by, land_from }
 
 // How many handles ahead a loop starts loading. A roster's blocks are scattered over their table.
@@ -25,6 +25,16 @@ pub type Roster {
   indexed: Size = 0,
 }
   claim @stale <= @handles.size / 2
+
+// Each of these has a roster for every size group.
+pub data Rosters { payloads: List<Roster>, buffers: List<Roster> }
+
+pub fn Rosters.of(self, shelf: Shelf) -> edit Roster? {
+  match shelf {
+    :payload(number) => @payloads.get(number)
+    :buffer(number) => @buffers.get(number)
+  }
+}
 
 pub fn Roster.new() -> Roster {
   claim result.handles.is_empty()
@@ -194,7 +204,7 @@ pub fn Roster.pack(
     block = blocks.get(handle) else continue
     add_run(edit runs, Run { from: block.offset, to: end, size: block.size })
     if block.offset != end { counts[group_of(block.size)].add_move(block.size) }
-    blocks.move(handle, end, block.buffered_in)
+    blocks.slide(handle, end)
     spec read_to = block.end()
     end += block.size
     @handles[kept] = handle
@@ -243,7 +253,7 @@ pub fn Roster.shift(
     @look_ahead(at, blocks)
     block = blocks.get(handle) else continue
     if low <= block.offset < high {
-      blocks.move(handle, block.offset + distance, block.buffered_in)
+      blocks.slide(handle, block.offset + distance)
       counts.add_swap(block.size)
       has_shifted = true
     }
@@ -270,7 +280,7 @@ pub spec fn is_shifted(
     and every handle: LocalHandle {
       if handles.has(handle) and starts_in(handle, before, low, high) {
         after.at(handle).offset == before.at(handle).offset + distance
-          and after.at(handle).buffered_in == before.at(handle).buffered_in
+          and after.at(handle).shelf() == before.at(handle).shelf()
       } else {
         after.get(handle) == before.get(handle)
       }
@@ -316,7 +326,7 @@ pub spec fn is_planned(
   if not (before.has(handle) and after.has(handle)) { return false }
   was = before.at(handle)
   now = after.at(handle)
-  now.buffered_in == was.buffered_in
+  now.shelf() == was.shelf()
     and start <= now.offset
     and now.end() <= end
     and carries(runs, Run { from: was.offset, to: now.offset, size: was.size })

@@ -5,7 +5,7 @@ import ./slide { Run }
 test "packing plans to move the live blocks, in order" {
   var blocks = Blocks(), roster = Roster(), runs = List<Run>(), counts = [Counts {}; 2]
   for offset in 0..40 {
-    handle = blocks.add(offset, 1, none)
+    handle = blocks.add(offset, 1, :payload(1))
     roster.push(handle)
     if offset % 4 != 0 {
       _ = blocks.remove(handle)
@@ -33,7 +33,7 @@ test "freed handles never outnumber live ones" (picks: List<u8?>) {
       _ = blocks.remove(live.remove(Int(number) % live.size))
       roster.note_stale(blocks, positions: [])
     } else {
-      handle = blocks.add(0, 1, none)
+      handle = blocks.add(0, 1, :payload(1))
       live.push(handle)
       roster.push(handle)
     }
@@ -68,7 +68,7 @@ test "a block that's struck off leaves the others in order" (changes: List<(Bool
         live[next].push(handle)
       }
       else => {
-        handle = blocks.add(0, 1, none)
+        handle = blocks.add(0, 1, :payload(1))
         rosters[ours].push(handle)
         live[ours].push(handle)
       }
@@ -83,7 +83,7 @@ test "a block that's struck off leaves the others in order" (changes: List<(Bool
 
 test "a block whose position wasn't noted is searched for" {
   var blocks = Blocks(), roster = Roster(), positions: Positions = []
-  for _ in 0..3 { roster.push(blocks.add(0, 1, none)) }
+  for _ in 0..3 { roster.push(blocks.add(0, 1, :payload(1))) }
   roster.indexed = 3
   expect roster.position_of(copy roster.handles[2], blocks, edit positions) == 2
 }

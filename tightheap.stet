@@ -16,7 +16,7 @@ import ./blocks { Block, LocalHandle, only_moves }
 import ./counts { count_is_full }
 import ./handles
 import ./layout {
-  Group, Layout, boundary_stays, filled_is_same, group_of, groups_ascend, lie_in_region,
+  Group, Layout, Shelf, boundary_stays, filled_is_same, group_of, groups_ascend, lie_in_region,
   lifted_blocks_fit,
 }
 import ./slack
@@ -135,7 +135,7 @@ pub fn TightHeap.location(self, handle: Handle) -> Location? {
     offset: block.offset,
     size: block.size,
     group: group_of(block.size),
-    buffered_in: block.buffered_in.map(holder => Int(holder)),
+    buffered_in: if block.shelf() is :buffer(holder) { holder } else { none },
   }
 }
 
@@ -224,13 +224,8 @@ pub fn TightHeap.free(edit self, handle: Handle) -> Bool {
   local = handle.within(@id) else return false
   proof if @arena.blocks.has(local) { @arena.blocks.is_counted(local) }
   block = @arena.remove(local) else return false
-  if block.buffered_in is not none {
-    @layout.remove_buffered(block.size, cut: block.size)
-    return true
-  }
-
   old_span = @layout.span()
-  if @layout.remove_settled(block.size, cut: block.size) is some(first) {
+  if @layout.remove(block.size, block.shelf(), cut: block.size) is some(first) {
     proof lifted_blocks_fit(old @layout, @layout, first)
     @arena.rebuild(
       @layout.groups,
@@ -282,9 +277,9 @@ pub fn TightHeap.resize(edit self, handle: Handle, size: Size) -> Bool fails Ref
     @shrink_in_place(local, block, size)
   } else if keeps_group and @can_grow_in_place(block, growth) {
     @grow_in_place(local, block, size)
-  } else if @layout.can_rebuffer(block.size, block.buffered_in is not none, size) {
+  } else if @layout.can_rebuffer(block.size, block.shelf(), size) {
     @move_to_buffer(local, block, size)
-  } else if @layout.can_buffer_before_rebuild(block.size, block.buffered_in, size) {
+  } else if @layout.can_buffer_before_rebuild(block.size, block.shelf(), size) {
     if growth < 0 {
       @move_then_rebuild(local, block, size)
     } else {
@@ -344,7 +339,7 @@ fn TightHeap.place(edit self, size: Size) -> Handle fails Refusal {
     :buffered(holder, offset) => {
       // The buffer is inside the region, so its new block is too.
       proof lie_in_region(@layout)
-      @arena.add(offset, size, u8(holder))
+      @arena.add(offset, size, :buffer(holder))
     }
     :rebuilt(first, offset) => {
       proof lifted_blocks_fit(old @layout, @layout, first)
@@ -354,11 +349,15 @@ fn TightHeap.place(edit self, size: Size) -> Handle fails Refusal {
         max(old_span, @layout.span()),
         proof_only(old @layout.groups),
       )
-      @arena.add(offset, size, none)
+      @arena.add(offset, size, :payload(group_of(size)))
     }
   }
 
   Handle(@id, local)
+}
+
+spec fn Location.shelf(self) -> Shelf {
+  if @buffered_in is some(holder) { :buffer(holder) } else { :payload(@group) }
 }
 
 spec fn Location.lies_in(self, groups: [GroupReport]) -> Bool {
@@ -442,7 +441,7 @@ pub spec fn TightHeap.has_resized(self, before: TightHeap, resized: Handle, size
 // Whether a resize has moved and rebuilt only what it had to. The first case that applies decides.
 pub spec fn TightHeap.moves_no_more(self, before: TightHeap, resized: Handle, size: Size) -> Bool {
   was = before.location(resized) else return false
-  holder = before.layout.groups.get(was.buffered_in else was.group) else return false
+  holder = before.layout.groups.get(was.shelf().group()) else return false
   keeps_group = size.bit_width() == was.group
   if keeps_group and size <= was.size {
     first = before.layout.first_rebuilt_for(was.group, was.size - size)
@@ -455,9 +454,9 @@ pub spec fn TightHeap.moves_no_more(self, before: TightHeap, resized: Handle, si
       and was.offset + was.size == holder.next_offset()
       and size - was.size <= holder.room() {
     @stays_put(before, resized)
-  } else if before.layout.has_room_to_move(was.size, was.buffered_in is not none, size) {
+  } else if before.layout.has_room_to_move(was.size, was.shelf(), size) {
     @rebuilds_nothing(before, resized) and @location(resized)?.buffered_in is not none
-  } else if before.layout.has_earlier_buffer(was.size, was.buffered_in, size) {
+  } else if before.layout.has_earlier_buffer(was.size, was.shelf(), size) {
     @crosses_rebuild(before, before.layout.first_rebuilt_for_larger(was.size, size), resized)
   } else {
     @spares_groups_below(before, before.layout.first_rebuilt_to_move(was.size, size), resized)

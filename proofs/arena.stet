@@ -95,8 +95,8 @@ spec fn Plan.is_lifted(self, blocks: Blocks) -> Bool {
     if blocks.has(handle) {
       block = blocks.at(handle)
       if block.group() < @first {
-        block.end() <= @base() and (block.buffered_in else 0) < @first
-      } else if block.buffered_in is some(holder) {
+        block.end() <= @base() and block.shelf().group() < @first
+      } else if block.shelf() is :buffer(holder) {
         holder >= @first and block.offset >= @top
       } else {
         is_placed(block, @before)
@@ -117,8 +117,8 @@ spec fn Plan.is_settling(self, blocks: Blocks, ends: Ends, waiting: Int) -> Bool
         block = blocks.at(handle)
         own = block.group()
         if own < @first {
-          block.end() <= @base() and (block.buffered_in else 0) < @first
-        } else if block.buffered_in is some(holder) {
+          block.end() <= @base() and block.shelf().group() < @first
+        } else if block.shelf() is :buffer(holder) {
           holder >= waiting and block.offset >= @top
         } else {
           own < @after.size and @after[own].start <= block.offset and block.end() <= ends[own]
@@ -127,36 +127,43 @@ spec fn Plan.is_settling(self, blocks: Blocks, ends: Ends, waiting: Int) -> Bool
     }
 }
 
-spec fn listed_on(shelf: Shelf, payloads: [Roster], buffers: [Roster]) -> [LocalHandle] {
+spec fn listed_on(shelf: Shelf, rosters: Rosters) -> [LocalHandle] {
   match shelf {
-    :payload(number) => if 0 <= number < payloads.size { payloads[number].handles } else { [] }
-    :buffer(number) => if 0 <= number < buffers.size { buffers[number].handles } else { [] }
+    :payload(number) => if 0 <= number < rosters.payloads.size {
+      rosters.payloads[number].handles
+    } else {
+      []
+    }
+    :buffer(number) => if 0 <= number < rosters.buffers.size {
+      rosters.buffers[number].handles
+    } else {
+      []
+    }
   }
 }
 
 // Packing one shelf leaves all the rosters right.
 proof fn still_listed(
-  old_payloads: [Roster],
-  old_buffers: [Roster],
+  old_rosters: Rosters,
   before: Blocks,
-  payloads: [Roster],
-  buffers: [Roster],
+  rosters: Rosters,
   after: Blocks,
   packed: Shelf,
 ) {
-  require all_listed(old_payloads, old_buffers, before), only_moves(before, after)
-  require payloads.size == old_payloads.size, buffers.size == old_buffers.size
-  require every number in 0..payloads.size {
-    packed == :payload(number) or payloads[number] == old_payloads[number]
+  require all_listed(old_rosters, before), only_moves(before, after)
+  require rosters.payloads.size == old_rosters.payloads.size,
+    rosters.buffers.size == old_rosters.buffers.size
+  require every number in 0..rosters.payloads.size {
+    packed == :payload(number) or rosters.payloads[number] == old_rosters.payloads[number]
   }
 
-  require every number in 0..buffers.size {
-    packed == :buffer(number) or buffers[number] == old_buffers[number]
+  require every number in 0..rosters.buffers.size {
+    packed == :buffer(number) or rosters.buffers[number] == old_rosters.buffers[number]
   }
 
-  require listed_on(packed, payloads, buffers)
-    == listed_on(packed, old_payloads, old_buffers).filter(handle => before.has(handle))
-  require ascend(listed_on(packed, payloads, buffers), after)
+  require listed_on(packed, rosters)
+    == listed_on(packed, old_rosters).filter(handle => before.has(handle))
+  require ascend(listed_on(packed, rosters), after)
   require every handle: LocalHandle {
     if before.has(handle) {
       if is_on(handle, before, packed) {
@@ -167,35 +174,37 @@ proof fn still_listed(
     }
   }
 
-  claim all_listed(payloads, buffers, after)
+  claim all_listed(rosters, after)
 }
 
 // Whether the rosters are right, with `rest` in place of that of the buffer that's being emptied.
 spec fn all_listed_with(
-  payloads: [Roster],
-  buffers: [Roster],
+  rosters: Rosters,
   blocks: Blocks,
   holder: Int,
   rest: [LocalHandle],
 ) -> Bool {
-  (every number in 0..payloads.size { lists(payloads[number].handles, blocks, :payload(number)) })
+  (every number in 0..rosters.payloads.size {
+    lists(rosters.payloads[number].handles, blocks, :payload(number))
+  })
     and lists(rest, blocks, :buffer(holder))
-    and every number in 0..buffers.size {
-      number == holder or lists(buffers[number].handles, blocks, :buffer(number))
+    and every number in 0..rosters.buffers.size {
+      number == holder or lists(rosters.buffers[number].handles, blocks, :buffer(number))
     }
 }
 
 // They stay right when the first of the rest moves to the end of its payload.
 proof fn moved_is_listed(
-  old_payloads: [Roster],
+  old_rosters: Rosters,
   before: Blocks,
-  payloads: [Roster],
-  buffers: [Roster],
+  rosters: Rosters,
   after: Blocks,
   holder: Int,
   rest: [LocalHandle],
 ) {
-  require all_listed_with(old_payloads, buffers, before, holder, rest), rest.size > 0
+  require all_listed_with(old_rosters, before, holder, rest),
+    rest.size > 0,
+    rosters.buffers == old_rosters.buffers
 
   moved = rest[0]
 
@@ -203,21 +212,21 @@ proof fn moved_is_listed(
 
   own = before.at(moved).group()
 
-  require is_on(moved, after, :payload(own)), payloads.size == old_payloads.size
+  require is_on(moved, after, :payload(own)), rosters.payloads.size == old_rosters.payloads.size
   require every other: LocalHandle {
     if is_on(other, before, :payload(own)) { before.at(other).end() <= after.at(moved).offset }
   }
 
-  require every number in 0..payloads.size {
-    payloads[number].handles
+  require every number in 0..rosters.payloads.size {
+    rosters.payloads[number].handles
       == if number == own {
-        old_payloads[number].handles + [moved]
+        old_rosters.payloads[number].handles + [moved]
       } else {
-        old_payloads[number].handles
+        old_rosters.payloads[number].handles
       }
   }
 
-  claim all_listed_with(payloads, buffers, after, holder, rest[1..])
+  claim all_listed_with(rosters, after, holder, rest[1..])
 }
 
 // The end of a lifted block's payload has room for it, and no block is there.
@@ -266,7 +275,7 @@ proof fn still_settling(
   own = block.group()
 
   require plan.first <= own < plan.after.size
-  require after.at(moved).offset == old_ends[own], after.at(moved).buffered_in is none
+  require after.at(moved).offset == old_ends[own], after.at(moved).shelf() is :payload(_)
   require every number: GroupNumber {
     gain = if number == own { block.size } else { 0 }
     ends[number] == old_ends[number] + gain
@@ -316,10 +325,10 @@ pub proof fn Arena.shelf_mates_lie_apart(self, one: LocalHandle, other: LocalHan
   require one != other, @blocks.has(one), @blocks.has(other)
 
   block = @blocks.at(one)
-  shelf = shelf_of(block.size, block.buffered_in)
+  shelf = block.shelf()
   claim if is_on(other, @blocks, shelf) {
     block.end() <= @blocks.at(other).offset or @blocks.at(other).end() <= block.offset
   }
 
-  prove lists(listed_on(shelf, @payloads, @buffers), @blocks, shelf)
+  prove lists(listed_on(shelf, @rosters), @blocks, shelf)
 }

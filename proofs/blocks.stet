@@ -13,12 +13,12 @@ pub proof fn Blocks.is_counted(self, handle: LocalHandle) {
   block = @at(handle)
   settled = @settled_bytes(block.group())
   claim block.size
-    <= if block.buffered_in is none { settled } else { @group_bytes(block.group()) - settled }
+    <= if block.shelf() is :payload(_) { settled } else { @group_bytes(block.group()) - settled }
 }
 
 pub proof fn Blocks.all_are_settled(self, group: Int) {
   require every handle: LocalHandle {
-    if @has(handle) and @at(handle).group() == group { @at(handle).buffered_in is none }
+    if @has(handle) and @at(handle).group() == group { @at(handle).shelf() is :payload(_) }
   }
 
   claim @settled_bytes(group) == @group_bytes(group)
@@ -43,7 +43,7 @@ pub proof fn Blocks.none_are_live(self) {
 pub proof fn Blocks.settled_are_counted(self, handles: [LocalHandle], group: Int) {
   require every handle in handles {
     if @has(handle) {
-      @at(handle).group() == group and @at(handle).buffered_in is none
+      @at(handle).group() == group and @at(handle).shelf() is :payload(_)
     }
   }
 

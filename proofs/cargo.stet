@@ -5,16 +5,16 @@ part of arena
 // Whether cargo comes from a rebuilt group's payload or buffer, and goes to room that's been left
 // for it after all of its new group's blocks.
 spec fn Plan.can_carry(self, cargo: Cargo, blocks: Blocks) -> Bool {
-  source = @before.get(cargo.holder) else return false
+  source = @before.get(cargo.shelf.group()) else return false
   old_target = @before.get(cargo.new_group) else return false
   target = @after.get(cargo.new_group) else return false
   cargo.size > 0
-    and max(@first, 1) <= min(cargo.holder, cargo.new_group)
+    and max(@first, 1) <= min(cargo.shelf.group(), cargo.new_group)
     and cargo.seam == old_target.buffer_start()
     and target.start + blocks.group_bytes(cargo.new_group) <= cargo.to
     and target.start <= cargo.to
     and cargo.to + cargo.size <= target.buffer_start()
-    and if cargo.was_buffered {
+    and if cargo.shelf is :buffer(_) {
       source.buffer_start() <= cargo.from and cargo.from + cargo.size <= source.next_offset()
     } else {
       source.start <= cargo.from and cargo.from + cargo.size <= source.buffer_start()
@@ -23,7 +23,7 @@ spec fn Plan.can_carry(self, cargo: Cargo, blocks: Blocks) -> Bool {
 
 // Returns how much of what the buffers below `number` had handed out is cargo.
 spec fn Plan.buffered_cargo(self, number: Int) -> Int {
-  if @cargo is some(cargo) and cargo.was_buffered and cargo.holder < number {
+  if @cargo is some(cargo) and cargo.shelf is :buffer(holder) and holder < number {
     cargo.size
   } else {
     0
@@ -32,8 +32,8 @@ spec fn Plan.buffered_cargo(self, number: Int) -> Int {
 
 // Where a group starts in the old layout, once cargo has been put in order.
 spec fn Plan.edge(self, number: Int, cargo: Cargo) -> Int {
-  if cargo.holder < number <= cargo.new_group { return @read_to(number) - cargo.size }
-  if cargo.new_group < number <= cargo.holder { return @read_to(number) + cargo.size }
+  if cargo.shelf.group() < number <= cargo.new_group { return @read_to(number) - cargo.size }
+  if cargo.new_group < number <= cargo.shelf.group() { return @read_to(number) + cargo.size }
   @read_to(number)
 }
 
@@ -69,7 +69,7 @@ spec fn Plan.slides(self, cargo: Cargo?, blocks: Blocks) -> Bool {
   planned = @cargo else return false
   @can_carry(planned, blocks)
     and kept == Cargo { ..planned, from: kept.from }
-    and not kept.was_buffered
+    and kept.shelf is :payload(_)
     and kept.from + kept.size <= @top
 }
 
@@ -81,8 +81,8 @@ spec fn Plan.is_in_order(self, blocks: Blocks, cargo: Cargo?) -> Bool {
       block = blocks.at(handle)
       own = block.group()
       if own < @first {
-        block.end() <= @base() and (block.buffered_in else 0) < @first
-      } else if block.buffered_in is some(holder) {
+        block.end() <= @base() and block.shelf().group() < @first
+      } else if block.shelf() is :buffer(holder) {
         holder >= @first and block.offset >= @top
       } else {
         @source_start(own, cargo) <= block.offset and block.end() <= @source_end(own, cargo)
@@ -92,8 +92,8 @@ spec fn Plan.is_in_order(self, blocks: Blocks, cargo: Cargo?) -> Bool {
 }
 
 spec fn Cargo.passes(self, block: Block) -> Bool {
-  block.buffered_in is none
-    and min(@holder, @new_group) <= block.group() <= max(@holder, @new_group)
+  block.shelf() is :payload(_)
+    and min(@shelf.group(), @new_group) <= block.group() <= max(@shelf.group(), @new_group)
     and min(@from, @seam) <= block.offset < max(@from + @size, @seam)
 }
 
@@ -116,7 +116,7 @@ spec fn Cargo.has_clear_way(self, blocks: Blocks) -> Bool {
 proof fn way_is_clear(plan: Plan, blocks: Blocks, cargo: Cargo) {
   require is_rebuilt(plan.before, plan.after, plan.first), groups_lie_apart(plan.before, plan.top)
   require plan.is_lifted(blocks), plan.can_carry(cargo, blocks)
-  require not cargo.was_buffered, is_vacant(blocks, cargo.from, cargo.size)
+  require cargo.shelf is :payload(_), is_vacant(blocks, cargo.from, cargo.size)
   claim cargo.has_clear_way(blocks)
   claim plan.base() <= min(cargo.from, cargo.seam)
     and max(cargo.from + cargo.size, cargo.seam) <= plan.top
@@ -129,7 +129,7 @@ spec fn Cargo.has_shifted(self, before: Blocks, after: Blocks, count: Int) -> Bo
     and every handle: LocalHandle {
       if before.has(handle) and @passes(before.at(handle)) and before.at(handle).group() < count {
         after.at(handle).offset == before.at(handle).offset + @displacement()
-          and after.at(handle).buffered_in is none
+          and after.at(handle).shelf() is :payload(_)
       } else {
         after.get(handle) == before.get(handle)
       }
@@ -137,16 +137,10 @@ spec fn Cargo.has_shifted(self, before: Blocks, after: Blocks, count: Int) -> Bo
 }
 
 // Making way doesn't change the blocks' order.
-proof fn shifted_are_listed(
-  cargo: Cargo,
-  payloads: [Roster],
-  buffers: [Roster],
-  before: Blocks,
-  after: Blocks,
-) {
-  require all_listed(payloads, buffers, before), cargo.has_clear_way(before)
+proof fn shifted_are_listed(cargo: Cargo, rosters: Rosters, before: Blocks, after: Blocks) {
+  require all_listed(rosters, before), cargo.has_clear_way(before)
   require cargo.has_shifted(before, after, max_groups)
-  claim all_listed(payloads, buffers, after)
+  claim all_listed(rosters, after)
 }
 
 // The swap takes each passed block's bytes to its new offset, and leaves the others' alone.
