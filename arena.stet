@@ -9,8 +9,8 @@ import ./blocks {
 }
 import ./counts { Counts }
 import ./layout {
-  Group, GroupNumber, Shelf, filled_between, filled_grows, group_of, groups_lie_apart, is_rebuilt,
-  max_groups,
+  Group, GroupNumber, Layout, Rebuild, Shelf, filled_between, filled_grows, group_of,
+  groups_lie_apart, lifted_blocks_fit, max_groups,
 }
 import ./roster {
   Positions, Roster, Rosters, Stretch, ascend, is_planned, lie_within, live_ones_ascend, total_fits,
@@ -205,39 +205,53 @@ pub fn Arena.relocate(edit self, handle: LocalHandle, offset: Size, size: Size, 
   }
 }
 
-// Moves the blocks of the groups from `first` up to where `groups` now has their payloads. Buffered
-// blocks wait from `top` up, which is above both the old layout and the new one. Any `cargo` is
-// taken along.
+// Moves the rebuilt groups' blocks from where `before` had them to where `layout` now has their
+// payloads. Any `cargo` is taken along.
 pub fn Arena.rebuild(
   edit self,
-  groups: [Group],
-  first: GroupNumber,
-  top: Size,
-  old_groups: ProofOnly<List<Group>>,
+  layout: Layout,
+  rebuild: Rebuild,
+  before: ProofOnly<Layout>,
   cargo: Cargo? = none,
 ) {
-  spec plan = Plan { before: old_groups, after: groups, first, top, cargo }
+  spec plan = Plan {
+    before: before.groups,
+    after: layout.groups,
+    first: rebuild.first,
+    old_span: rebuild.old_span,
+    top: max(rebuild.old_span, layout.span()),
+    cargo,
+  }
 
-  proved require plan.suits(self), @follows(old_groups)
+  proved require layout.region_size == @region.size, layout.groups.size == @counts.size
+  proved require layout.has_settings_of(before), plan.leads()
+  proved require plan.is_ready(@blocks), plan.has_room(@blocks)
+  proved require if cargo is some(kept) { plan.can_carry(kept, @blocks) }
   proved require if cargo is some(kept) { is_vacant(@blocks, kept.from, kept.size) }
   claim if cargo is some(kept) { kept.lies_at(kept.to, old @region, @region) }
-  claim only_repacks_from(old self, self, first)
-    and @region[..groups[first].start] == (old @region)[..groups[first].start]
-  claim every number in first..@counts.size {
+  claim only_repacks_from(old self, self, rebuild.first) and @follows(layout.groups)
+  claim @region[..plan.base()] == (old @region)[..plan.base()]
+  claim every handle: LocalHandle { @bytes(handle) == (old self).bytes(handle) }
+  claim every number in rebuild.first..@counts.size {
     @counts[number].rebuilds == (old @counts)[number].rebuilds + 1
       and @blocks.settled_bytes(number) == @blocks.group_bytes(number)
   }
 
   claim every handle: LocalHandle {
-    if @blocks.has(handle) and @blocks.at(handle).group() >= first {
+    if @blocks.has(handle) and @blocks.at(handle).group() >= rebuild.first {
       block = @blocks.at(handle)
-      start = groups[block.group()].start
+      start = layout.groups[block.group()].start
       block.shelf() is :payload(_)
         and start <= block.offset
         and block.end() <= start + @blocks.group_bytes(block.group())
     }
   }
 
+  // The payloads slide over the buffers, so the buffered blocks wait above both the old layout and
+  // the new one. The slack always leaves room for them there.
+  (groups, first) = (layout.groups, rebuild.first)
+  top = max(rebuild.old_span, layout.span())
+  proof lifted_blocks_fit(before, layout, rebuild)
   free_from = @lift_buffers(first, top, proof_only(plan))
   var ends = match cargo {
     none => @close_holes(groups, first, none, proof_only(plan))
@@ -270,7 +284,7 @@ pub fn Arena.rebuild(
 fn Arena.lift_buffers(edit self, first: GroupNumber, top: Size, plan: ProofOnly<Plan>) -> Size {
   spec was = old @blocks
 
-  proved require plan.suits(self), @follows(plan.before), first == plan.first, top == plan.top
+  proved require plan.suits(self), plan.is_ready(@blocks), first == plan.first, top == plan.top
   proved require if plan.cargo is some(cargo) { is_vacant(@blocks, cargo.from, cargo.size) }
   claim plan.is_kept(old self, self) and plan.is_lifted(@blocks)
   claim top <= result and result + plan.buffered_cargo(@counts.size) <= @region.size

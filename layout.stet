@@ -74,15 +74,16 @@ pub type Layout {
 
   // Empty blocks never get past group 0's buffer.
   claim every number, group in @groups { (group.lowest == 0) == (number == 0) }
-  claim every method {
-    @slack == old @slack and @region_size == old @region_size and @capacity == old @capacity
-  }
+  claim every method { @has_settings_of(old self) }
 
-// Where a new block goes: in a buffer, or at the end of its payload once the groups from `first` up
-// have been rebuilt.
+// Says that the groups from `first` up have been laid out afresh, so their blocks have to be moved.
+// Until they are, they lie in the old layout, which ended at `old_span`.
+pub data Rebuild { first: GroupNumber, old_span: Size }
+
+// Where a new block goes: in a buffer, or at the end of its payload after a rebuild.
 pub type Placement =
   | buffered(holder: GroupNumber, offset: Size)
-  | rebuilt(first: GroupNumber, offset: Size)
+  | rebuilt(rebuild: Rebuild, offset: Size)
 
 pub fn Layout.new(region_size: Size, slack: Slack) -> Layout {
   claim result.slack == slack and result.region_size == region_size and result.live == 0
@@ -136,9 +137,9 @@ pub fn Layout.add(edit self, size: Size) -> Placement {
           and group.filled
             == (old @groups)[number].filled + (if number == holder { size } else { 0 })
       }
-    :rebuilt(first, offset) => first == (old self).first_rebuilt(size)
-      and first <= group_of(size) < @groups.size
-      and is_rebuilt(old @groups, @groups, first)
+    :rebuilt(rebuild, offset) => rebuild.first == (old self).first_rebuilt(size)
+      and rebuild.first <= group_of(size) < @groups.size
+      and is_rebuilt(old @groups, @groups, rebuild)
       and offset + size == @groups[group_of(size)].buffer_start()
   }
 
@@ -156,17 +157,13 @@ pub fn Layout.add(edit self, size: Size) -> Placement {
     return :buffered(holder, offset)
   }
 
-  first = first_affected(@groups, own)
-  proof boundary_is_tight(old @groups, @groups, @slack, first)
-  proof @slack.less_fits(@live, @capacity, @region_size)
-  lay_out(edit @groups, first, @slack)
+  rebuild = plan_rebuild(edit @groups, own, @slack, proof_only(old self))
   proof lie_in_region(self)
-  :rebuilt(first, @groups[own].buffer_start() - size)
+  :rebuilt(rebuild, @groups[own].buffer_start() - size)
 }
 
-// Forgets `cut` bytes of a block of this size. If that takes a rebuild, it returns the first of the
-// groups that it has laid out afresh.
-pub fn Layout.remove(edit self, size: Size, shelf: Shelf, cut: Size) -> GroupNumber? {
+// Forgets `cut` bytes of a block of this size. It returns the rebuild, if that takes one.
+pub fn Layout.remove(edit self, size: Size, shelf: Shelf, cut: Size) -> Rebuild? {
   proved require @counts_bytes(size, shelf, cut), cut <= size
 
   if shelf is :payload(_) { return @remove_settled(size, cut) }
@@ -191,7 +188,7 @@ fn Layout.remove_buffered(edit self, size: Size, cut: Size) {
 }
 
 // A payload's block leaves a hole, which is recorded in a buffer if one has room.
-fn Layout.remove_settled(edit self, size: Size, cut: Size) -> GroupNumber? {
+fn Layout.remove_settled(edit self, size: Size, cut: Size) -> Rebuild? {
   proved require group_of(size) < @groups.size and cut <= @groups[group_of(size)].settled
   proved require cut <= size
   claim (result is not none) == overflows(old @groups, size.bit_width(), cut)
@@ -199,9 +196,9 @@ fn Layout.remove_settled(edit self, size: Size, cut: Size) -> GroupNumber? {
 
   // What the blocks need in order to follow.
   claim gains(old @groups, @groups, group_of(size), -cut)
-  claim (result else @groups.size) == (old self).first_rebuilt_for(group_of(size), cut)
-  claim if result is some(first) {
-    first <= group_of(size) and is_rebuilt(old @groups, @groups, first)
+  claim (result?.first else @groups.size) == (old self).first_rebuilt_for(group_of(size), cut)
+  claim if result is some(rebuild) {
+    rebuild.first <= group_of(size) and is_rebuilt(old @groups, @groups, rebuild)
   } else {
     keeps_places(old @groups, @groups) and every number, group in @groups {
       was = (old @groups)[number]
@@ -223,11 +220,7 @@ fn Layout.remove_settled(edit self, size: Size, cut: Size) -> GroupNumber? {
     return none
   }
 
-  first = first_affected(@groups, own)
-  proof boundary_is_tight(old @groups, @groups, @slack, first)
-  proof @slack.less_fits(@live, @capacity, @region_size)
-  lay_out(edit @groups, first, @slack)
-  first
+  plan_rebuild(edit @groups, own, @slack, proof_only(old self))
 }
 
 // Lengthens a block of group `own` into the buffer that it's in, or that follows its payload, which
@@ -314,14 +307,14 @@ pub fn Layout.can_buffer_before_rebuild(self, size: Size, shelf: Shelf, new_size
   buffer_with_room(@groups, group_of(smaller), smaller) is some(holder) and holder < first
 }
 
-// Trades a block for one of `new_size` in its payload, with one rebuild. It returns the first of
-// the groups that it has laid out afresh.
-pub fn Layout.replace(edit self, size: Size, shelf: Shelf, new_size: Size) -> GroupNumber {
+// Trades a block for one of `new_size` in its payload, with one rebuild.
+pub fn Layout.replace(edit self, size: Size, shelf: Shelf, new_size: Size) -> Rebuild {
   proved require @can_trade(size, shelf, new_size)
   claim @live == old @live - size + new_size and trades(old @groups, @groups, size, new_size)
-  claim result == (old self).first_rebuilt_to_move(size, new_size)
+  claim result.first == (old self).first_rebuilt_to_move(size, new_size)
   claim is_rebuilt(old @groups, @groups, result) and group_of(new_size) < @groups.size
-  claim (size == 0 or result <= group_of(size)) and (new_size == 0 or result <= group_of(new_size))
+  claim (size == 0 or result.first <= group_of(size))
+    and (new_size == 0 or result.first <= group_of(new_size))
 
   own = group_of(size)
   proof live_grows(@groups, own, @groups.size)
@@ -332,11 +325,7 @@ pub fn Layout.replace(edit self, size: Size, shelf: Shelf, new_size: Size) -> Gr
   proof live_grows(@groups, group_of(new_size), @groups.size)
   @groups[group_of(new_size)].buffered += new_size
 
-  first = first_affected(@groups, group_to_rebuild(size, new_size))
-  proof boundary_is_tight(old @groups, @groups, @slack, first)
-  proof @slack.less_fits(@live, @capacity, @region_size)
-  lay_out(edit @groups, first, @slack)
-  first
+  plan_rebuild(edit @groups, group_to_rebuild(size, new_size), @slack, proof_only(old self))
 }
 
 // Returns the lower of two sizes' groups, leaving out an empty block, which needs no room.
@@ -358,6 +347,33 @@ fn buffer_with_room(groups: [Group], own: GroupNumber, size: Size) -> GroupNumbe
   }
 
   none
+}
+
+// Lays out afresh the groups that an overflow in `own` affects. They're those of `before`, but for
+// their live bytes.
+fn plan_rebuild(
+  edit groups: [Group],
+  own: GroupNumber,
+  slack: Slack,
+  before: ProofOnly<Layout>,
+) -> Rebuild {
+  proved require own < groups.size, slack == before.slack
+  proved require keeps_groups_below(before.groups, groups, own), keeps_places(before.groups, groups)
+  proved require every number, group in groups { group.lowest == before.groups[number].lowest }
+  proved require live_below(groups, groups.size) <= before.capacity
+  claim result.first == last_boundary(before.groups, own)
+    and is_rebuilt(before.groups, groups, result)
+  claim keeps_groups_below(old groups, groups, result.first) and are_in_line(groups)
+  claim every number in result.first..groups.size {
+    is_fresh(groups[number], (old groups)[number], number, slack)
+  }
+
+  proof lie_in_region(before)
+  rebuild = Rebuild { first: first_affected(groups, own), old_span: groups[groups.size - 1].end() }
+  proof boundary_is_tight(before.groups, groups, slack, rebuild.first)
+  proof slack.less_fits(live_below(groups, groups.size), before.capacity, before.region_size)
+  lay_out(edit groups, rebuild.first, slack)
+  rebuild
 }
 
 // Returns the group at which a rebuild has to start after an overflow in `own`. Emptying a buffer
@@ -413,6 +429,11 @@ fn lay_out(edit groups: [Group], first: GroupNumber, slack: Slack) {
     groups[number] = Group { start, payload_size: live, buffer_size, settled: live, lowest: number }
     start = groups[number].end()
   }
+}
+
+// Whether two layouts are for the same slack and region.
+pub spec fn Layout.has_settings_of(self, other: Layout) -> Bool {
+  @slack == other.slack and @region_size == other.region_size and @capacity == other.capacity
 }
 
 // Whether no buffer from group `own` up has room for `size` bytes.
@@ -523,23 +544,31 @@ pub spec fn gains(before: [Group], after: [Group], own: Int, gain: Int) -> Bool 
 
 // Whether each payload and buffer is where it was, and still has room for what it held.
 pub spec fn keeps_places(before: [Group], after: [Group]) -> Bool {
-  after.size == before.size and every number, group in after {
-    was = before[number]
-    group.start == was.start
-      and group.payload_size == was.payload_size
-      and group.buffer_size == was.buffer_size
-      and group.filled >= was.filled
-      and group.lowest <= was.lowest
-  }
+  after.size == before.size and every number, group in after { group.keeps_place(before[number]) }
 }
 
-// Whether just the groups from the boundary `first` up have been laid out afresh.
-pub spec fn is_rebuilt(before: [Group], after: [Group], first: Int) -> Bool {
-  0 <= first < after.size
-    and is_boundary(before, first)
-    and keeps_groups_below(before, after, first)
-    and after[first].start == before[first].start
-    and every number in first..after.size {
+spec fn Group.keeps_place(self, was: Group) -> Bool {
+  @start == was.start
+    and @payload_size == was.payload_size
+    and @buffer_size == was.buffer_size
+    and @filled >= was.filled
+    and @lowest <= was.lowest
+}
+
+// Whether a rebuild is all that has happened to the groups.
+pub spec fn is_rebuilt(before: [Group], after: [Group], rebuild: Rebuild) -> Bool {
+  rebuild.leads(before, after) and keeps_groups_below(before, after, rebuild.first)
+}
+
+// Whether this rebuild leads from one layout to the other. The earlier groups keep their places,
+// though a resized block may have come or gone there.
+pub spec fn Rebuild.leads(self, before: [Group], after: [Group]) -> Bool {
+  @first < after.size == before.size
+    and @old_span == before[before.size - 1].end()
+    and is_boundary(before, @first)
+    and (every number in 0..@first { after[number].keeps_place(before[number]) })
+    and after[@first].start == before[@first].start
+    and every number in @first..after.size {
       group = after[number]
       group.payload_size == group.settled and group.buffered == 0 and group.recorded == 0
     }

@@ -31,14 +31,14 @@ test "a block doesn't take a smaller group's buffer, even if that has room" {
   var layout = Layout(100_000, Slack(2, 9))
   for _ in 0..100 { _ = layout.add(100) }
   expect layout.groups[7].room() >= 128
-  expect layout.add(128) is :rebuilt(8, _)
+  expect layout.add(128) is :rebuilt(rebuild, _) and rebuild.first == 8
 }
 
 test "an overflow rebuilds its own group and those above" {
   var layout = three_groups()
   _ = layout.add(10)
   before = layout.groups[7]
-  expect layout.add(150) == :rebuilt(8, 310)
+  expect layout.add(150) == :rebuilt(Rebuild { first: 8, old_span: 1430 }, 310)
   expect layout.groups[7] == before and layout.groups[10].start == 495
 }
 
@@ -46,16 +46,16 @@ test "a rebuild reaches down through each buffer that it empties" {
   var layout = three_groups()
   expect layout.add(5) is :buffered(7, _)
   expect layout.add(70) is :buffered(10, _)
-  expect layout.add(1000) is :rebuilt(3, _)
+  expect layout.add(1000) is :rebuilt(rebuild, _) and rebuild.first == 3
 }
 
 test "a hole is recorded while a buffer has room, and then closed" {
   var layout = three_groups()
   expect layout.remove(100, :payload(7), cut: 100) is none
   expect layout.span() == 1430 and layout.groups[10].room() == 0
-  expect layout.remove(200, :payload(8), cut: 200) == 7
+  expect layout.remove(200, :payload(8), cut: 200) == Rebuild { first: 7, old_span: 1430 }
   expect layout.span() == 1100
-  expect layout.remove(1000, :payload(10), cut: 1000) == 10
+  expect layout.remove(1000, :payload(10), cut: 1000) == Rebuild { first: 10, old_span: 1100 }
   expect layout.span() == 0
 }
 

@@ -18,39 +18,8 @@ fn TightHeap.shrink_in_place(edit self, local: LocalHandle, block: Block, size: 
   }
 
   proof @arena.blocks.is_counted(local)
-  cut = block.size - size
   @arena.resize(local, size)
-  spec cut_down = @arena
-  old_span = @layout.span()
-  if @layout.remove(block.size, block.shelf(), cut) is some(first) {
-    proof lifted_blocks_fit(old @layout, @layout, first)
-    prove every number, group in @layout.groups {
-      group.settled + group.buffered == @arena.blocks.group_bytes(number)
-    }
-
-    prove every number in 0..first {
-      @layout.groups[number].settled == @arena.blocks.settled_bytes(number)
-    }
-
-    @arena.rebuild(
-      @layout.groups,
-      first,
-      max(old_span, @layout.span()),
-      proof_only(old @layout.groups),
-    )
-
-    // The heap's own claims hold again, and the rebuild has changed no block's bytes.
-    prove @arena.follows(@layout.groups)
-    prove every number, group in @layout.groups {
-      group.settled == @arena.blocks.settled_bytes(number)
-    }
-
-    prove only_moves(cut_down.blocks, @arena.blocks)
-    prove every other: LocalHandle { @arena.bytes(other) == cut_down.bytes(other) }
-    prove every other: LocalHandle {
-      if other != local { @arena.bytes(other) == (old @arena).bytes(other) }
-    }
-  }
+  give_back(edit @layout, edit @arena, block, block.size - size)
 }
 
 // Whether a block ends just where a buffer's next block would begin, and that has room. It can only
@@ -104,30 +73,13 @@ fn TightHeap.move_then_rebuild(edit self, local: LocalHandle, block: Block, size
   claim @has_resized(old self, handle, size) and @crosses_rebuild(old self, rebuilt_from, handle)
 
   proof @arena.blocks.is_counted(local)
-  prove block.shelf() is :payload(_)
-  old_span = @layout.span()
-  first = @layout.remove(block.size, block.shelf(), cut: block.size) else never
-  prove first == rebuilt_from
-  proof lifted_blocks_fit(old @layout, @layout, first)
+  rebuild = @layout.remove(block.size, block.shelf(), cut: block.size) else never
   :buffered(holder, offset) = @layout.add(size) else never
-  prove holder < first
+  prove holder < rebuild.first
   proof lie_in_region(@layout)
   @arena.copy_kept(block.offset, offset, size, group_of(size))
   @arena.relocate(local, offset, size, :buffer(holder))
-
-  // The rebuild finds the earlier groups as they'll stay, and the others as they were.
-  spec found = @layout.groups[..first] + (old @layout.groups)[first..]
-  spec moved = @arena
-  proof filled_is_same(old @layout.groups, found, first, found.size)
-  prove @arena.follows(found)
-  @arena.rebuild(@layout.groups, first, max(old_span, @layout.span()), proof_only(found))
-
-  // The rebuild has changed no block's bytes.
-  prove only_moves(moved.blocks, @arena.blocks)
-  prove every other: LocalHandle { @arena.bytes(other) == moved.bytes(other) }
-  prove every other: LocalHandle {
-    if other != local { @arena.bytes(other) == (old @arena).bytes(other) }
-  }
+  @arena.rebuild(@layout, rebuild, proof_only(old @layout))
 }
 
 // Grows a block as a free and an add would, where only the add rebuilds. The block is before the
@@ -141,33 +93,12 @@ fn TightHeap.rebuild_then_move(edit self, local: LocalHandle, block: Block, size
 
   proof @arena.blocks.is_counted(local)
   _ = @layout.remove(block.size, block.shelf(), cut: block.size)
-  spec freed = @layout
-  proof boundary_stays(old @layout, freed, block.size, size)
-  old_span = @layout.span()
-  :rebuilt(first, offset) = @layout.add(size) else never
-  proof lifted_blocks_fit(freed, @layout, first)
-  @arena.rebuild(@layout.groups, first, max(old_span, @layout.span()), proof_only(freed.groups))
-
-  // The layout already counts the block at its new size, and the arena still has it as it was.
-  prove every number, group in @layout.groups {
-    added = if number == group_of(size) { size } else { 0 }
-    group.settled == @arena.blocks.settled_bytes(number) + added - block.settled_in(number)
-      and group.settled + group.buffered
-        == @arena.blocks.group_bytes(number) + added - block.size_in(number)
-  }
-
-  prove @arena.follows(@layout.groups)
-  prove @arena.blocks.get(local) == block
+  proof boundary_stays(old @layout, @layout, block.size, size)
+  :rebuilt(rebuild, offset) = @layout.add(size) else never
+  @arena.rebuild(@layout, rebuild, proof_only(old @layout))
+  proof lie_in_region(@layout)
   @arena.copy_kept(block.offset, offset, block.size, group_of(size))
   @arena.relocate(local, offset, size, :payload(group_of(size)))
-  prove every number, group in @layout.groups {
-    group.settled == @arena.blocks.settled_bytes(number)
-      and group.settled + group.buffered == @arena.blocks.group_bytes(number)
-  }
-
-  prove every other: LocalHandle {
-    if other != local { @arena.bytes(other) == (old @arena).bytes(other) }
-  }
 }
 
 // Puts a block last in its new group's payload, with one rebuild.
@@ -187,21 +118,11 @@ fn TightHeap.move_by_rebuild(edit self, local: LocalHandle, block: Block, size: 
   @arena.relocate(local, @layout.groups[0].next_offset(), 0, :buffer(0))
 
   new_group = group_of(size)
-  old_span = @layout.span()
   proof groups_ascend(size, @layout.capacity)
   seam = @layout.groups[new_group].buffer_start()
-  first = @layout.replace(block.size, block.shelf(), size)
-  proof lifted_blocks_fit(old @layout, @layout, first)
+  rebuild = @layout.replace(block.size, block.shelf(), size)
+  proof lie_in_region(@layout)
   proof @arena.blocks.settled_are_in_group(new_group)
-  prove every number, group in @layout.groups {
-    group.settled + group.buffered
-      == @arena.blocks.group_bytes(number) + (if number == new_group { size } else { 0 })
-  }
-
-  prove every number in 0..first {
-    @layout.groups[number].settled == @arena.blocks.settled_bytes(number)
-  }
-
   cargo = Cargo {
     from: block.offset,
     to: @layout.groups[new_group].buffer_start() - size,
@@ -212,22 +133,12 @@ fn TightHeap.move_by_rebuild(edit self, local: LocalHandle, block: Block, size: 
   }
 
   @arena.rebuild(
-    @layout.groups,
-    first,
-    max(old_span, @layout.span()),
-    proof_only(old @layout.groups),
+    @layout,
+    rebuild,
+    proof_only(old @layout),
     if cargo.size > 0 { cargo } else { none },
   )
-  prove every number, group in @layout.groups {
-    added = if number == new_group { size } else { 0 }
-    group.settled == @arena.blocks.settled_bytes(number) + added
-      and group.settled + group.buffered == @arena.blocks.group_bytes(number) + added
-  }
-
   if size > 0 { @arena.relocate(local, cargo.to, size, :payload(new_group)) }
-  prove every other: LocalHandle {
-    if other != local { @arena.bytes(other) == (old @arena).bytes(other) }
-  }
 }
 
 // Whether this is a handle's block, and the heap could hold it at this size.

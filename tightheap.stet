@@ -12,13 +12,10 @@ must only panic explicitly
 part resizing, proofs/tightheap
 
 import ./arena { Arena, Cargo }
-import ./blocks { Block, LocalHandle, only_moves }
+import ./blocks { Block, LocalHandle }
 import ./counts { count_is_full }
 import ./handles
-import ./layout {
-  Group, Layout, Shelf, boundary_stays, filled_is_same, group_of, groups_ascend, lie_in_region,
-  lifted_blocks_fit,
-}
+import ./layout { Group, Layout, Shelf, boundary_stays, group_of, groups_ascend, lie_in_region }
 import ./slack
 
 pub type Counts = counts.Counts
@@ -224,17 +221,7 @@ pub fn TightHeap.free(edit self, handle: Handle) -> Bool {
   local = handle.within(@id) else return false
   proof if @arena.blocks.has(local) { @arena.blocks.is_counted(local) }
   block = @arena.remove(local) else return false
-  old_span = @layout.span()
-  if @layout.remove(block.size, block.shelf(), cut: block.size) is some(first) {
-    proof lifted_blocks_fit(old @layout, @layout, first)
-    @arena.rebuild(
-      @layout.groups,
-      first,
-      max(old_span, @layout.span()),
-      proof_only(old @layout.groups),
-    )
-  }
-
+  give_back(edit @layout, edit @arena, block, block.size)
   true
 }
 
@@ -334,26 +321,27 @@ fn TightHeap.place(edit self, size: Size) -> Handle fails Refusal {
   if size > @available_bytes() { fail :no_room(size, @available_bytes()) }
   if @arena.blocks.is_full() { fail :out_of_handles }
 
-  old_span = @layout.span()
   local = match @layout.add(size) {
     :buffered(holder, offset) => {
       // The buffer is inside the region, so its new block is too.
       proof lie_in_region(@layout)
       @arena.add(offset, size, :buffer(holder))
     }
-    :rebuilt(first, offset) => {
-      proof lifted_blocks_fit(old @layout, @layout, first)
-      @arena.rebuild(
-        @layout.groups,
-        first,
-        max(old_span, @layout.span()),
-        proof_only(old @layout.groups),
-      )
+    :rebuilt(rebuild, offset) => {
+      @arena.rebuild(@layout, rebuild, proof_only(old @layout))
       @arena.add(offset, size, :payload(group_of(size)))
     }
   }
 
   Handle(@id, local)
+}
+
+// Takes `cut` bytes that a block has just lost out of the layout, and does any rebuild that their
+// hole needs. It can't be a method, since the heap's claims don't hold until it's done.
+inline fn give_back(edit layout: Layout, edit arena: Arena, block: Block, cut: Size) {
+  if layout.remove(block.size, block.shelf(), cut) is some(rebuild) {
+    arena.rebuild(layout, rebuild, proof_only(old layout))
+  }
 }
 
 spec fn Location.shelf(self) -> Shelf {

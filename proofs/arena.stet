@@ -46,18 +46,34 @@ spec data Plan {
   before: List<Group>,
   after: List<Group>,
   first: GroupNumber,
+  old_span: Size,
   top: Size,
   cargo: Cargo?,
 }
 
 spec fn Plan.suits(self, arena: Arena) -> Bool {
-  is_rebuilt(@before, @after, @first)
+  @leads()
     and groups_lie_apart(@before, @top)
     and groups_lie_apart(@after, @top)
     and @after.size == arena.counts.size
     and @top + filled_between(@before, @first, @before.size) <= arena.region.size
     and @has_room(arena.blocks)
     and if @cargo is some(cargo) { @can_carry(cargo, arena.blocks) }
+}
+
+spec fn Plan.leads(self) -> Bool {
+  Rebuild { first: @first, old_span: @old_span }.leads(@before, @after)
+}
+
+// Before the first stage, each block is where the old layout has it. A resized one may have gone
+// ahead to an earlier group of the new layout.
+spec fn Plan.is_ready(self, blocks: Blocks) -> Bool {
+  every handle: LocalHandle {
+    if blocks.has(handle) {
+      block = blocks.at(handle)
+      is_placed(block, @before) or (block.shelf().group() < @first and is_placed(block, @after))
+    }
+  }
 }
 
 // Where the rebuilt groups begin.

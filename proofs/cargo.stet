@@ -114,7 +114,7 @@ spec fn Cargo.has_clear_way(self, blocks: Blocks) -> Bool {
 }
 
 proof fn way_is_clear(plan: Plan, blocks: Blocks, cargo: Cargo) {
-  require is_rebuilt(plan.before, plan.after, plan.first), groups_lie_apart(plan.before, plan.top)
+  require plan.leads(), groups_lie_apart(plan.before, plan.top)
   require plan.is_lifted(blocks), plan.can_carry(cargo, blocks)
   require cargo.shelf is :payload(_), is_vacant(blocks, cargo.from, cargo.size)
   claim cargo.has_clear_way(blocks)

@@ -71,13 +71,11 @@ pub spec fn filled_between(groups: [Group], first: Int, count: Int) -> Int {
 }
 
 // All that the emptied buffers held fits in the region above both the old layout and the new one.
-pub proof fn lifted_blocks_fit(before: Layout, after: Layout, first: Int) {
-  count = before.groups.size
+pub proof fn lifted_blocks_fit(before: Layout, after: Layout, rebuild: Rebuild) {
+  (first, count) = (rebuild.first, before.groups.size)
 
-  require before.slack == after.slack,
-    before.region_size == after.region_size,
-    before.capacity == after.capacity
-  require is_rebuilt(before.groups, after.groups, first)
+  require after.has_settings_of(before)
+  require rebuild.leads(before.groups, after.groups)
 
   claim before.groups[count - 1].end() + filled_between(before.groups, first, count)
     <= after.region_size
@@ -95,7 +93,7 @@ pub proof fn lifted_blocks_fit(before: Layout, after: Layout, first: Int) {
     before.capacity,
     before.region_size,
   )
-  room_above_new(before.groups, after.groups, before.slack, first, count)
+  room_above_new(before.groups, after.groups, before.slack, rebuild, count)
   before.slack.halves_fit(
     after.groups[count - 1].end() + lifted,
     after.live + unrecorded(after.groups, count),
@@ -117,25 +115,31 @@ proof fn room_above_old(groups: [Group], slack: Slack, first: Int, count: Int) {
 
 // A fresh buffer takes under half of the new layout's slack, and what the old one held takes under
 // half of the old layout's.
-proof fn room_above_new(before: [Group], after: [Group], slack: Slack, first: Int, count: Int) {
+proof fn room_above_new(
+  before: [Group],
+  after: [Group],
+  slack: Slack,
+  rebuild: Rebuild,
+  count: Int,
+) {
   require are_in_line(after), buffers_are_sound(before, slack), buffers_are_sound(after, slack)
-  require is_rebuilt(before, after, first), 0 <= count <= after.size
+  require rebuild.leads(before, after), 0 <= count <= after.size
   claim slack.allows_between(
-    span: end_below(after, count) + filled_between(before, first, count),
+    span: end_below(after, count) + filled_between(before, rebuild.first, count),
     live: live_below(after, count) + unrecorded(after, count),
     other: live_below(before, count) + unrecorded(before, count),
   )
 
   if count > 0 {
-    room_above_new(before, after, slack, first, count - 1)
+    room_above_new(before, after, slack, rebuild, count - 1)
     add_group(
       slack,
-      end_below(after, count - 1) + filled_between(before, first, count - 1),
+      end_below(after, count - 1) + filled_between(before, rebuild.first, count - 1),
       live_below(after, count - 1) + unrecorded(after, count - 1),
       live_below(before, count - 1) + unrecorded(before, count - 1),
       before[count - 1],
       after[count - 1],
-      count > first,
+      count > rebuild.first,
     )
   }
 }
@@ -150,7 +154,7 @@ proof fn add_group(
   is_emptied: Bool,
 ) {
   require slack.allows_between(span, live, other), was.is_sound(slack), now.is_sound(slack)
-  require if is_emptied { now.recorded == 0 } else { now == was }
+  require if is_emptied { now.recorded == 0 } else { now.keeps_place(was) }
   claim slack.allows_between(
     span: span + now.payload_size + now.buffer_size + (if is_emptied { was.filled } else { 0 }),
     live: live + now.buffered + now.payload_size - now.recorded,
@@ -168,14 +172,6 @@ pub proof fn filled_grows(groups: [Group], first: Int, count: Int, more: Int) {
   claim filled_between(groups, first, count) <= filled_between(groups, first, more)
 
   if count < more { filled_grows(groups, first, count, more - 1) }
-}
-
-// What the buffers from `first` up have handed out doesn't depend on the earlier groups.
-pub proof fn filled_is_same(one: [Group], other: [Group], first: Int, count: Int) {
-  require keeps_groups_above(one, other, first - 1)
-  claim filled_between(one, first, count) == filled_between(other, first, count)
-
-  if count > 0 { filled_is_same(one, other, first, count - 1) }
 }
 
 // What the buffers before a rebuild take doesn't change where it starts.
