@@ -126,7 +126,7 @@ pub fn Layout.add(edit self, size: Size) -> Placement {
 
   // Otherwise it goes in the earliest of them with room, past whatever that had handed out.
   claim match result {
-    :buffered(holder, offset) => (old self).first_rebuilt(size) == @groups.size
+    :buffered(holder, offset) => (old self).groups_spared(size, size) == @groups.size
       and is_earliest(old @groups, holder, size.bit_width(), size)
       and keeps_groups_above(old @groups, @groups, holder)
       and offset == (old @groups)[holder].next_offset()
@@ -137,7 +137,7 @@ pub fn Layout.add(edit self, size: Size) -> Placement {
           and group.filled
             == (old @groups)[number].filled + (if number == holder { size } else { 0 })
       }
-    :rebuilt(rebuild, offset) => rebuild.first == (old self).first_rebuilt(size)
+    :rebuilt(rebuild, offset) => rebuild.first == (old self).groups_spared(size, size)
       and rebuild.first <= group_of(size) < @groups.size
       and is_rebuilt(old @groups, @groups, rebuild)
       and offset + size == @groups[group_of(size)].buffer_start()
@@ -196,7 +196,7 @@ fn Layout.remove_settled(edit self, size: Size, cut: Size) -> Rebuild? {
 
   // What the blocks need in order to follow.
   claim gains(old @groups, @groups, group_of(size), -cut)
-  claim (result?.first else @groups.size) == (old self).first_rebuilt_for(group_of(size), cut)
+  claim (result?.first else @groups.size) == (old self).groups_spared(size, cut)
   claim if result is some(rebuild) {
     rebuild.first <= group_of(size) and is_rebuilt(old @groups, @groups, rebuild)
   } else {
@@ -256,8 +256,8 @@ pub fn Layout.extend(edit self, own: GroupNumber, shelf: Shelf, growth: Size) {
 }
 
 // Whether the buffers have room for a block's hole, if it needs one, and then for a new block.
-pub fn Layout.can_rebuffer(self, size: Size, shelf: Shelf, new_size: Size) -> Bool {
-  claim result == @has_room_to_move(size, shelf, new_size)
+pub fn Layout.can_move_to_buffer(self, size: Size, shelf: Shelf, new_size: Size) -> Bool {
+  claim result == @suits_move_to_buffer(size, shelf, new_size)
 
   leaves_hole = shelf is :payload(_)
   hole_holder = if leaves_hole { buffer_with_room(@groups, group_of(size), size) } else { none }
@@ -271,12 +271,17 @@ pub fn Layout.can_rebuffer(self, size: Size, shelf: Shelf, new_size: Size) -> Bo
 }
 
 // Trades a block for one of `new_size` in a buffer, and returns that one's holder and offset.
-pub fn Layout.rebuffer(edit self, size: Size, shelf: Shelf, new_size: Size) -> (GroupNumber, Size) {
+pub fn Layout.move_to_buffer(
+  edit self,
+  size: Size,
+  shelf: Shelf,
+  new_size: Size,
+) -> (GroupNumber, Size) {
   spec own = group_of(size)
   spec new_group = group_of(new_size)
 
   proved require @can_trade(size, shelf, new_size)
-  proved require @has_room_to_move(size, shelf, new_size)
+  proved require @suits_move_to_buffer(size, shelf, new_size)
   claim @live == old @live - size + new_size and trades(old @groups, @groups, size, new_size)
   claim new_group <= result.0 < @groups.size and result.1 == (old @groups)[result.0].next_offset()
   claim keeps_places(old @groups, @groups) and @groups[result.0].lowest <= new_group
@@ -293,12 +298,12 @@ pub fn Layout.rebuffer(edit self, size: Size, shelf: Shelf, new_size: Size) -> (
 
 // Whether a buffer can take the smaller of a block's two sizes, before the group where a rebuild
 // for the larger would start. It takes a shrinking block, or what a growing one leaves behind.
-pub fn Layout.can_buffer_before_rebuild(self, size: Size, shelf: Shelf, new_size: Size) -> Bool {
+pub fn Layout.can_free_and_add(self, size: Size, shelf: Shelf, new_size: Size) -> Bool {
   proved require if shelf is :buffer(holder) {
     holder < @groups.size and @groups[holder].lowest <= group_of(size) <= holder
   }
 
-  claim result == @has_earlier_buffer(size, shelf, new_size)
+  claim result == @suits_free_and_add(size, shelf, new_size)
 
   smaller = min(size, new_size)
   if smaller == 0 { return false }
@@ -308,10 +313,10 @@ pub fn Layout.can_buffer_before_rebuild(self, size: Size, shelf: Shelf, new_size
 }
 
 // Trades a block for one of `new_size` in its payload, with one rebuild.
-pub fn Layout.replace(edit self, size: Size, shelf: Shelf, new_size: Size) -> Rebuild {
+pub fn Layout.move_by_rebuild(edit self, size: Size, shelf: Shelf, new_size: Size) -> Rebuild {
   proved require @can_trade(size, shelf, new_size)
   claim @live == old @live - size + new_size and trades(old @groups, @groups, size, new_size)
-  claim result.first == (old self).first_rebuilt_to_move(size, new_size)
+  claim result.first == (old self).rebuild_start(deciding_size(size, new_size))
   claim is_rebuilt(old @groups, @groups, result) and group_of(new_size) < @groups.size
   claim (size == 0 or result.first <= group_of(size))
     and (new_size == 0 or result.first <= group_of(new_size))
@@ -455,7 +460,7 @@ pub spec fn room_after_hole(groups: [Group], number: Int, own: Int, size: Int) -
 }
 
 // Whether buffers have room, first for a block's hole, if it needs one, and then for a new block.
-pub spec fn Layout.has_room_to_move(self, size: Size, shelf: Shelf, new_size: Size) -> Bool {
+pub spec fn Layout.suits_move_to_buffer(self, size: Size, shelf: Shelf, new_size: Size) -> Bool {
   own = size.bit_width()
   if shelf is :buffer(_) {
     return not overflows(@groups, new_size.bit_width(), new_size)
@@ -468,10 +473,10 @@ pub spec fn Layout.has_room_to_move(self, size: Size, shelf: Shelf, new_size: Si
 
 // Whether one of the buffers from the smaller size's group up, and before a rebuild for the larger,
 // has room for the smaller size or holds a block that grows.
-pub spec fn Layout.has_earlier_buffer(self, size: Size, shelf: Shelf, new_size: Size) -> Bool {
+pub spec fn Layout.suits_free_and_add(self, size: Size, shelf: Shelf, new_size: Size) -> Bool {
   smaller = min(size, new_size)
   smaller > 0 and any number, group in @groups {
-    smaller.bit_width() <= number < @first_rebuilt_for_larger(size, new_size)
+    smaller.bit_width() <= number < @rebuild_start(max(size, new_size))
       and (group.room() >= smaller
         or (size < new_size and shelf is :buffer(holder) and holder == number))
   }
@@ -501,26 +506,20 @@ spec fn last_boundary(groups: [Group], own: Int) -> Int {
   if own <= 0 { 0 } else if is_boundary(groups, own) { own } else { last_boundary(groups, own - 1) }
 }
 
-// Returns the first group that's rebuilt to find room for a new block or a hole of this size, or
-// the number of groups if a buffer has room.
-pub spec fn Layout.first_rebuilt(self, size: Size) -> Int {
-  @first_rebuilt_for(group_of(size), size)
+// Returns the group where a rebuild would start, if a block of this size had found no room.
+pub spec fn Layout.rebuild_start(self, size: Size) -> Int {
+  last_boundary(@groups, size.bit_width())
 }
 
-// The same, for any number of bytes that belong to group `own`.
-pub spec fn Layout.first_rebuilt_for(self, own: Int, size: Int) -> Int {
-  if overflows(@groups, own, size) { last_boundary(@groups, own) } else { @groups.size }
+// Returns how many groups aren't rebuilt when `bytes` of a block of this size, or their hole, need
+// room in a buffer. That's all of them if one has it.
+pub spec fn Layout.groups_spared(self, size: Size, bytes: Int) -> Int {
+  if overflows(@groups, group_of(size), bytes) { @rebuild_start(size) } else { @groups.size }
 }
 
-// Returns the group where a rebuild would start if the larger of two sizes had found no room.
-pub spec fn Layout.first_rebuilt_for_larger(self, size: Size, new_size: Size) -> Int {
-  last_boundary(@groups, max(size, new_size).bit_width())
-}
-
-// Returns the first group that's rebuilt when a block can't be resized in any other way.
-pub spec fn Layout.first_rebuilt_to_move(self, size: Size, new_size: Size) -> Int {
-  decider = if size == 0 or (0 < new_size < size) { new_size } else { size }
-  last_boundary(@groups, decider.bit_width())
+// Returns which of its two sizes a block's move by a rebuild starts from.
+pub spec fn deciding_size(size: Size, new_size: Size) -> Size {
+  if size == 0 or (0 < new_size < size) { new_size } else { size }
 }
 
 // Whether the groups' live bytes count a block of `new_size` in place of one of `size`.

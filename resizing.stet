@@ -1,11 +1,14 @@
-// The ways in which a block can get a new size. None of them sets the bytes that are added.
+// The ways in which a block can get a new size, by the names and in the order that README.md gives
+// them. None of them sets the bytes that are added.
+//
+// `can_…` is how the code chooses a way, and `suits_…` says the same for the claims that check it.
 
 part of tightheap
 
 // Cuts a block down within its size group, and treats the rest as a freed block's bytes.
 fn TightHeap.shrink_in_place(edit self, local: LocalHandle, block: Block, size: Size) {
   spec handle = Handle(old @id, local)
-  spec rebuilt_from = (old @layout).first_rebuilt_for(block.group(), block.size - size)
+  spec rebuilt_from = (old @layout).groups_spared(block.size, block.size - size)
 
   proved require @arena.blocks.get(local) == block,
     group_of(size) == block.group(),
@@ -50,13 +53,13 @@ fn TightHeap.move_to_buffer(edit self, local: LocalHandle, block: Block, size: S
   spec handle = Handle(old @id, local)
 
   proved require @can_resize(local, block, size)
-  proved require @layout.has_room_to_move(block.size, block.shelf(), size)
+  proved require @layout.suits_move_to_buffer(block.size, block.shelf(), size)
   claim @has_resized(old self, handle, size) and @rebuilds_nothing(old self, handle)
   claim @location(handle)?.buffered_in is not none
 
   proof @arena.blocks.is_counted(local)
   proof lie_in_region(@layout)
-  (holder, offset) = @layout.rebuffer(block.size, block.shelf(), size)
+  (holder, offset) = @layout.move_to_buffer(block.size, block.shelf(), size)
   proof lie_in_region(@layout)
   kept = min(block.size, size)
   if kept > 0 { @arena.copy_kept(block.offset, offset, kept, group_of(size)) }
@@ -65,12 +68,11 @@ fn TightHeap.move_to_buffer(edit self, local: LocalHandle, block: Block, size: S
 
 // Crops a block as a free and an add would, where only the free rebuilds. The block first leaves
 // for its buffer, which is before the rebuild, so that needn't take it along.
-fn TightHeap.move_then_rebuild(edit self, local: LocalHandle, block: Block, size: Size) {
+fn TightHeap.free_and_add_smaller(edit self, local: LocalHandle, block: Block, size: Size) {
   spec handle = Handle(old @id, local)
-  spec rebuilt_from = (old @layout).first_rebuilt_for_larger(block.size, size)
 
-  proved require @can_cross(local, block, size), size < block.size
-  claim @has_resized(old self, handle, size) and @crosses_rebuild(old self, rebuilt_from, handle)
+  proved require @needs_free_and_add(local, block, size), size < block.size
+  claim @has_resized(old self, handle, size) and @has_freed_and_added(old self, handle)
 
   proof @arena.blocks.is_counted(local)
   rebuild = @layout.remove(block.size, block.shelf(), cut: block.size) else never
@@ -84,16 +86,15 @@ fn TightHeap.move_then_rebuild(edit self, local: LocalHandle, block: Block, size
 
 // Grows a block as a free and an add would, where only the add rebuilds. The block is before the
 // rebuild, so it waits where it is until its new place is ready.
-fn TightHeap.rebuild_then_move(edit self, local: LocalHandle, block: Block, size: Size) {
+fn TightHeap.free_and_add_larger(edit self, local: LocalHandle, block: Block, size: Size) {
   spec handle = Handle(old @id, local)
-  spec rebuilt_from = (old @layout).first_rebuilt_for_larger(block.size, size)
 
-  proved require @can_cross(local, block, size), size > block.size
-  claim @has_resized(old self, handle, size) and @crosses_rebuild(old self, rebuilt_from, handle)
+  proved require @needs_free_and_add(local, block, size), size > block.size
+  claim @has_resized(old self, handle, size) and @has_freed_and_added(old self, handle)
 
   proof @arena.blocks.is_counted(local)
   _ = @layout.remove(block.size, block.shelf(), cut: block.size)
-  proof boundary_stays(old @layout, @layout, block.size, size)
+  proof boundary_stays(old @layout, @layout, size)
   :rebuilt(rebuild, offset) = @layout.add(size) else never
   @arena.rebuild(@layout, rebuild, proof_only(old @layout))
   proof lie_in_region(@layout)
@@ -104,7 +105,7 @@ fn TightHeap.rebuild_then_move(edit self, local: LocalHandle, block: Block, size
 // Puts a block last in its new group's payload, with one rebuild.
 fn TightHeap.move_by_rebuild(edit self, local: LocalHandle, block: Block, size: Size) {
   spec handle = Handle(old @id, local)
-  spec rebuilt_from = (old @layout).first_rebuilt_to_move(block.size, size)
+  spec rebuilt_from = (old @layout).rebuild_start(deciding_size(block.size, size))
 
   proved require @can_resize(local, block, size), size != block.size
   claim @has_resized(old self, handle, size)
@@ -120,7 +121,7 @@ fn TightHeap.move_by_rebuild(edit self, local: LocalHandle, block: Block, size: 
   new_group = group_of(size)
   proof groups_ascend(size, @layout.capacity)
   seam = @layout.groups[new_group].buffer_start()
-  rebuild = @layout.replace(block.size, block.shelf(), size)
+  rebuild = @layout.move_by_rebuild(block.size, block.shelf(), size)
   proof lie_in_region(@layout)
   proof @arena.blocks.settled_are_in_group(new_group)
   cargo = Cargo {
@@ -147,8 +148,8 @@ spec fn TightHeap.can_resize(self, local: LocalHandle, block: Block, size: Size)
 }
 
 // Whether a resize needs a rebuild, and a buffer before that can take the smaller size.
-spec fn TightHeap.can_cross(self, local: LocalHandle, block: Block, size: Size) -> Bool {
+spec fn TightHeap.needs_free_and_add(self, local: LocalHandle, block: Block, size: Size) -> Bool {
   @can_resize(local, block, size)
-    and not @layout.has_room_to_move(block.size, block.shelf(), size)
-    and @layout.has_earlier_buffer(block.size, block.shelf(), size)
+    and not @layout.suits_move_to_buffer(block.size, block.shelf(), size)
+    and @layout.suits_free_and_add(block.size, block.shelf(), size)
 }

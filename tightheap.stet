@@ -15,7 +15,9 @@ import ./arena { Arena, Cargo }
 import ./blocks { Block, LocalHandle }
 import ./counts { count_is_full }
 import ./handles
-import ./layout { Group, Layout, Shelf, boundary_stays, group_of, groups_ascend, lie_in_region }
+import ./layout {
+  Group, Layout, Shelf, boundary_stays, deciding_size, group_of, groups_ascend, lie_in_region,
+}
 import ./slack
 
 pub type Counts = counts.Counts
@@ -264,13 +266,13 @@ pub fn TightHeap.resize(edit self, handle: Handle, size: Size) -> Bool fails Ref
     @shrink_in_place(local, block, size)
   } else if keeps_group and @can_grow_in_place(block, growth) {
     @grow_in_place(local, block, size)
-  } else if @layout.can_rebuffer(block.size, block.shelf(), size) {
+  } else if @layout.can_move_to_buffer(block.size, block.shelf(), size) {
     @move_to_buffer(local, block, size)
-  } else if @layout.can_buffer_before_rebuild(block.size, block.shelf(), size) {
+  } else if @layout.can_free_and_add(block.size, block.shelf(), size) {
     if growth < 0 {
-      @move_then_rebuild(local, block, size)
+      @free_and_add_smaller(local, block, size)
     } else {
-      @rebuild_then_move(local, block, size)
+      @free_and_add_larger(local, block, size)
     }
   } else {
     @move_by_rebuild(local, block, size)
@@ -392,7 +394,7 @@ pub spec fn TightHeap.has_added(self, before: TightHeap, added: Handle, size: Si
     and @live_bytes() == before.live_bytes() + size
     and @block_count() == before.block_count() + 1
     and @keeps_others(before, added)
-    and @spares_groups_below(before, before.layout.first_rebuilt(size), added)
+    and @spares_groups_below(before, before.layout.groups_spared(size, size), added)
 }
 
 // Whether this heap is `before` without one of its blocks. Freeing a buffered block rebuilds
@@ -400,7 +402,7 @@ pub spec fn TightHeap.has_added(self, before: TightHeap, added: Handle, size: Si
 pub spec fn TightHeap.has_removed(self, before: TightHeap, removed: Handle) -> Bool {
   was = before.location(removed) else return false
   first = if was.buffered_in is none {
-    before.layout.first_rebuilt(was.size)
+    before.layout.groups_spared(was.size, was.size)
   } else {
     before.layout.groups.size
   }
@@ -426,13 +428,15 @@ pub spec fn TightHeap.has_resized(self, before: TightHeap, resized: Handle, size
     and @keeps_others(before, resized)
 }
 
-// Whether a resize has moved and rebuilt only what it had to. The first case that applies decides.
+// Whether a resize has moved and rebuilt only what it had to, for the first of README.md's ways
+// that applies.
 pub spec fn TightHeap.moves_no_more(self, before: TightHeap, resized: Handle, size: Size) -> Bool {
   was = before.location(resized) else return false
   holder = before.layout.groups.get(was.shelf().group()) else return false
   keeps_group = size.bit_width() == was.group
   if keeps_group and size <= was.size {
-    first = before.layout.first_rebuilt_for(was.group, was.size - size)
+    // The same size, or a shrink in place.
+    first = before.layout.groups_spared(was.size, was.size - size)
     if was.buffered_in is none and size < was.size and first < before.layout.groups.size {
       @spares_groups_below(before, first, resized)
     } else {
@@ -441,13 +445,16 @@ pub spec fn TightHeap.moves_no_more(self, before: TightHeap, resized: Handle, si
   } else if keeps_group
       and was.offset + was.size == holder.next_offset()
       and size - was.size <= holder.room() {
+    // A growth in place.
     @stays_put(before, resized)
-  } else if before.layout.has_room_to_move(was.size, was.shelf(), size) {
+  } else if before.layout.suits_move_to_buffer(was.size, was.shelf(), size) {
     @rebuilds_nothing(before, resized) and @location(resized)?.buffered_in is not none
-  } else if before.layout.has_earlier_buffer(was.size, was.shelf(), size) {
-    @crosses_rebuild(before, before.layout.first_rebuilt_for_larger(was.size, size), resized)
+  } else if before.layout.suits_free_and_add(was.size, was.shelf(), size) {
+    @has_freed_and_added(before, resized)
   } else {
-    @spares_groups_below(before, before.layout.first_rebuilt_to_move(was.size, size), resized)
+    // A move by a rebuild.
+    first = before.layout.rebuild_start(deciding_size(was.size, size))
+    @spares_groups_below(before, first, resized)
   }
 }
 
@@ -475,45 +482,17 @@ pub spec fn TightHeap.rebuilds_nothing(self, before: TightHeap, resized: Handle)
     }
 }
 
-// Whether just the groups from `first` up have been rebuilt, and the resized block has gone into an
-// earlier buffer, or come out of an earlier group. The earlier groups have the same places, their
-// other blocks haven't moved, and all that they've counted is one move of a block that has arrived.
-pub spec fn TightHeap.crosses_rebuild(
-  self,
-  before: TightHeap,
-  first: Int,
-  resized: Handle,
-) -> Bool {
+// Whether the one rebuild was that of the larger size, and the resized block has gone into a buffer
+// before that, or come out of a group before it.
+pub spec fn TightHeap.has_freed_and_added(self, before: TightHeap, resized: Handle) -> Bool {
   from = before.location(resized) else return false
   to = @location(resized) else return false
-  (if to.size < from.size {
-    to.buffered_in is some(holder) and holder < first <= from.group
-  } else {
-    to.buffered_in is none and from.group < first <= to.group
-  })
-    and @layout.groups.size == before.layout.groups.size
-    and (every number, group in @layout.groups {
-      was = before.layout.groups[number]
-      (counted, counts) = (before.arena.counts[number], @arena.counts[number])
-      if number < first {
-        group.start == was.start
-          and group.payload_size == was.payload_size
-          and group.buffer_size == was.buffer_size
-          and counts.rebuilds == counted.rebuilds
-          and if number == to.group {
-            counts.moves == counted.moves + 1
-              and counts.bytes_copied == counted.bytes_copied + to.size
-          } else {
-            counts == counted
-          }
-      } else {
-        counts.rebuilds == counted.rebuilds + 1
-      }
-    })
-    and every handle: Handle {
-      if before.location(handle) is some(was) and was.group < first and handle != resized {
-        @location(handle) == was
-      }
+  first = before.layout.rebuild_start(max(from.size, to.size))
+  @spares_all_but_arrival(before, first, resized, to)
+    and if to.size < from.size {
+      to.buffered_in is some(holder) and holder < first <= from.group
+    } else {
+      to.buffered_in is none and from.group < first <= to.group
     }
 }
 
@@ -534,28 +513,46 @@ pub spec fn TightHeap.keeps_others(self, before: TightHeap, changed: Handle) -> 
 }
 
 // Whether just the groups from `first` up have been rebuilt. The earlier ones have the same places
-// and counts, and none of their blocks has moved, except that an empty one may have been resized.
+// and counts, and no block of theirs but `changed` has moved.
 pub spec fn TightHeap.spares_groups_below(
   self,
   before: TightHeap,
   first: Int,
   changed: Handle,
 ) -> Bool {
+  @spares_all_but_arrival(before, first, changed, arrival: none)
+}
+
+// The same, except that an earlier group counts one move if `changed` has arrived in it.
+pub spec fn TightHeap.spares_all_but_arrival(
+  self,
+  before: TightHeap,
+  first: Int,
+  changed: Handle,
+  arrival: Location?,
+) -> Bool {
   @layout.groups.size == before.layout.groups.size
     and (every number, group in @layout.groups {
       was = before.layout.groups[number]
+      (counted, counts) = (before.arena.counts[number], @arena.counts[number])
       if number < first {
         group.start == was.start
           and group.payload_size == was.payload_size
           and group.buffer_size == was.buffer_size
-          and @arena.counts[number] == before.arena.counts[number]
+          and if arrival is some(to) and to.group == number {
+            counts.moves == counted.moves + 1
+              and counts.bytes_copied == counted.bytes_copied + to.size
+              and counts.rebuilds == counted.rebuilds
+          } else {
+            counts == counted
+          }
       } else {
-        @arena.counts[number].rebuilds == before.arena.counts[number].rebuilds + 1
+        counts.rebuilds == counted.rebuilds + 1
       }
     })
     and every handle: Handle {
-      if before.location(handle) is some(was) and @location(handle) is some(now) {
-        was.group >= first or now == was or (handle == changed and was.size == 0)
+      if before.location(handle) is some(was) and was.group < first and handle != changed {
+        @location(handle) == was
       }
     }
 }

@@ -175,19 +175,19 @@ pub proof fn filled_grows(groups: [Group], first: Int, count: Int, more: Int) {
 }
 
 // What the buffers before a rebuild take doesn't change where it starts.
-pub proof fn boundary_stays(before: Layout, after: Layout, size: Size, new_size: Size) {
-  first = before.first_rebuilt_for_larger(size, new_size)
+pub proof fn boundary_stays(before: Layout, after: Layout, size: Size) {
+  first = before.rebuild_start(size)
 
-  require size < new_size, after.groups.size == before.groups.size
+  require after.groups.size == before.groups.size
   require every number in first..before.groups.size {
     after.groups[number].lowest == before.groups[number].lowest
   }
 
-  require overflows(after.groups, new_size.bit_width(), new_size)
+  require overflows(after.groups, size.bit_width(), size)
 
-  claim after.first_rebuilt(new_size) == first
+  claim after.groups_spared(size, size) == first
 
   prove is_boundary(after.groups, first)
-  prove is_boundary(before.groups, last_boundary(after.groups, new_size.bit_width()))
-    or last_boundary(after.groups, new_size.bit_width()) < first
+  prove is_boundary(before.groups, last_boundary(after.groups, size.bit_width()))
+    or last_boundary(after.groups, size.bit_width()) < first
 }
