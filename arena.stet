@@ -228,38 +228,48 @@ pub fn Arena.rebuild(
   proved require plan.is_ready(@blocks), plan.has_room(@blocks)
   proved require if cargo is some(kept) { plan.can_carry(kept, @blocks) }
   proved require if cargo is some(kept) { is_vacant(@blocks, kept.from, kept.size) }
-  claim if cargo is some(kept) { kept.lies_at(kept.to, old @region, @region) }
-  claim only_repacks_from(old self, self, rebuild.first) and @follows(layout.groups)
-  claim @region[..plan.base()] == (old @region)[..plan.base()]
+  claim plan.is_done(old self, self) and @follows(layout.groups)
   claim every handle: LocalHandle { @bytes(handle) == (old self).bytes(handle) }
-  claim every number in rebuild.first..@counts.size {
-    @counts[number].rebuilds == (old @counts)[number].rebuilds + 1
-      and @blocks.settled_bytes(number) == @blocks.group_bytes(number)
-  }
 
-  claim every handle: LocalHandle {
-    if @blocks.has(handle) and @blocks.at(handle).group() >= rebuild.first {
-      block = @blocks.at(handle)
-      start = layout.groups[block.group()].start
-      block.shelf() is :payload(_)
-        and start <= block.offset
-        and block.end() <= start + @blocks.group_bytes(block.group())
-    }
+  // The totals are the same, except that all of a rebuilt group's bytes are now settled.
+  claim every number, group in layout.groups {
+    total = (old @blocks).group_bytes(number)
+    @blocks.group_bytes(number) == total
+      and if number < rebuild.first {
+        @blocks.settled_bytes(number) == (old @blocks).settled_bytes(number)
+      } else {
+        @blocks.settled_bytes(number) == total and group.buffered == 0
+      }
   }
 
   // The payloads slide over the buffers, so the buffered blocks wait above both the old layout and
   // the new one. The slack always leaves room for them there.
-  (groups, first) = (layout.groups, rebuild.first)
   top = max(rebuild.old_span, layout.span())
   proof lifted_blocks_fit(before, layout, rebuild)
-  free_from = @lift_buffers(first, top, proof_only(plan))
+  @repack(layout.groups, rebuild.first, top, cargo, proof_only(plan))
+}
+
+// Lifts the buffered blocks up to `top`, closes the payloads' holes, and sets those blocks down.
+fn Arena.repack(
+  edit self,
+  groups: [Group],
+  first: GroupNumber,
+  top: Size,
+  cargo: Cargo?,
+  plan: ProofOnly<Plan>,
+) {
+  proved require plan.suits(self), plan.is_ready(@blocks)
+  proved require groups == plan.after, first == plan.first, top == plan.top, cargo == plan.cargo
+  proved require if cargo is some(kept) { is_vacant(@blocks, kept.from, kept.size) }
+  claim plan.is_done(old self, self)
+
+  free_from = @lift_buffers(first, top, plan)
   var ends = match cargo {
-    none => @close_holes(groups, first, none, proof_only(plan))
-    some(kept) if kept.shelf is :buffer(_) =>
-      @lift_over(kept, free_from, groups, first, proof_only(plan))
+    none => @close_holes(groups, first, none, plan)
+    some(kept) if kept.shelf is :buffer(_) => @lift_over(kept, free_from, groups, first, plan)
     some(kept) => {
-      from = @pass_blocks(kept, proof_only(plan))
-      @close_holes(groups, first, Cargo { ..kept, from }, proof_only(plan))
+      from = @pass_blocks(kept, plan)
+      @close_holes(groups, first, Cargo { ..kept, from }, plan)
     }
   }
 
@@ -267,7 +277,7 @@ pub fn Arena.rebuild(
     invariant plan.is_kept(old self, self) and plan.is_settling(@blocks, ends, number)
     invariant if cargo is some(kept) { kept.lies_at(kept.to, old @region, @region) }
 
-    @set_down(number, edit ends, proof_only(plan))
+    @set_down(number, edit ends, plan)
   }
 
   prove every number in first..@counts.size {
@@ -295,7 +305,7 @@ fn Arena.lift_buffers(edit self, first: GroupNumber, top: Size, plan: ProofOnly<
   }
 
   var runs = List<Run>(), end = top
-  for number in first..@counts.size {
+  for number in first..@rosters.buffers.size {
     invariant top
       <= end
       <= top + filled_between(plan.before, first, number) - plan.buffered_cargo(number)
@@ -361,7 +371,7 @@ fn Arena.close_holes(
   claim if cargo is some(kept) { kept.lies_at(kept.to, old @region, @region) }
 
   var ends: Ends = [0; max_groups], runs = List<Run>()
-  for number in first..@counts.size {
+  for number in first..@rosters.payloads.size {
     invariant every done in first..number {
       groups[done].start <= ends[done] <= groups[done].start + was.settled_bytes(done)
     }
@@ -486,15 +496,27 @@ pub spec fn Arena.has_changed(
   size: Size,
   shelf: Shelf,
 ) -> Bool {
-  block = @blocks.get(handle) else return false
+  changes_entry(before.blocks, @blocks, handle, offset, size, shelf)
+    and @region == before.region
+    and @counts == before.counts
+}
+
+// The same, of just the table.
+pub spec fn changes_entry(
+  before: Blocks,
+  after: Blocks,
+  handle: LocalHandle,
+  offset: Size,
+  size: Size,
+  shelf: Shelf,
+) -> Bool {
+  block = after.get(handle) else return false
   block.offset == offset
     and block.size == size
     and block.shelf() == shelf
-    and only_changes(before.blocks, @blocks, handle)
-    and totals_trade(before.blocks, @blocks, handle)
-    and @blocks.count == before.blocks.count
-    and @region == before.region
-    and @counts == before.counts
+    and only_changes(before, after, handle)
+    and totals_trade(before, after, handle)
+    and after.count == before.count
 }
 
 // Whether the same blocks are live and hold the same bytes, and the groups below `first` have their

@@ -26,8 +26,41 @@ fn Cargo.displacement(self) -> Int {
   if @goes_up() { -@size } else { @size }
 }
 
+// Gives a block a new size, and copies the bytes that it keeps straight to a place that's ready for
+// it, after the others on a shelf.
+pub fn Arena.move_resized(edit self, handle: LocalHandle, offset: Size, size: Size, shelf: Shelf) {
+  spec was = (old @blocks).at(handle)
+  spec kept_size = min(was.size, size)
+
+  proved require @blocks.has(handle),
+    offset + size <= @region.size,
+    shelf.can_hold(size, @counts.size)
+  proved require is_last(handle, @blocks, shelf, offset),
+    kept_size == 0 or is_vacant(@blocks, offset, kept_size)
+  claim changes_entry(old @blocks, @blocks, handle, offset, size, shelf)
+    and @region.size == old @region.size
+  claim @region[offset..offset + kept_size] == (old @region)[was.offset..was.offset + kept_size]
+  claim every other: LocalHandle {
+    if other != handle { @bytes(other) == (old self).bytes(other) }
+  }
+
+  claim @counts.size == old @counts.size and every number, counts in @counts {
+    counted = (old @counts)[number]
+    if number == group_of(size) and kept_size > 0 {
+      counts.has_one_more_move(counted, kept_size)
+    } else {
+      counts == counted
+    }
+  }
+
+  block = @blocks.get(handle) else never
+  kept = min(block.size, size)
+  if kept > 0 { @copy_kept(block.offset, offset, kept, group_of(size)) }
+  @relocate(handle, offset, size, shelf)
+}
+
 // Copies kept bytes to a place that no block has.
-pub fn Arena.copy_kept(edit self, from: Size, to: Size, size: Size, group: GroupNumber) {
+fn Arena.copy_kept(edit self, from: Size, to: Size, size: Size, group: GroupNumber) {
   proved require from + size <= @region.size, to + size <= @region.size, group < @counts.size
   proved require is_vacant(@blocks, to, size)
   claim identical(@blocks, old @blocks) and keeps_bytes(@blocks, old @region, @blocks, @region)

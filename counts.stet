@@ -17,5 +17,12 @@ internal fn Counts.add_rebuild(edit self) {
   @rebuilds = @rebuilds.checked_add(1) else count_is_full()
 }
 
+// Whether these are the counts `before`, and one move of this many bytes.
+internal spec fn Counts.has_one_more_move(self, before: Counts, size: Int) -> Bool {
+  @moves == before.moves + 1
+    and @bytes_copied == before.bytes_copied + size
+    and @rebuilds == before.rebuilds
+}
+
 // This is the only panic that a heap's calls can reach. It takes decades of copying.
 pub fn count_is_full() -> never { panic("a size group's count has passed 2^63") }

@@ -162,56 +162,42 @@ pub fn Layout.add(edit self, size: Size) -> Placement {
   :rebuilt(rebuild, @groups[own].buffer_start() - size)
 }
 
-// Forgets `cut` bytes of a block of this size. It returns the rebuild, if that takes one.
+// Forgets `cut` bytes of a block of this size. In a payload they leave a hole, which is recorded in
+// a buffer, or else takes a rebuild. In a buffer their room stays taken, and so is its own record.
 pub fn Layout.remove(edit self, size: Size, shelf: Shelf, cut: Size) -> Rebuild? {
   proved require @counts_bytes(size, shelf, cut), cut <= size
-
-  if shelf is :payload(_) { return @remove_settled(size, cut) }
-  @remove_buffered(size, cut)
-  none
-}
-
-// A buffered block's room stays taken, and so is its own record.
-fn Layout.remove_buffered(edit self, size: Size, cut: Size) {
-  proved require group_of(size) < @groups.size and cut <= @groups[group_of(size)].buffered
-  claim @live == old @live - cut
-  claim gains(old @groups, @groups, group_of(size), -cut) and keeps_places(old @groups, @groups)
-  claim every number, group in @groups {
-    was = (old @groups)[number]
-    group.settled == was.settled and group.filled == was.filled and group.room() == was.room()
-  }
-
-  claim keeps_groups_above(old @groups, @groups, group_of(size))
-
-  @live -= cut
-  @groups[group_of(size)].buffered -= cut
-}
-
-// A payload's block leaves a hole, which is recorded in a buffer if one has room.
-fn Layout.remove_settled(edit self, size: Size, cut: Size) -> Rebuild? {
-  proved require group_of(size) < @groups.size and cut <= @groups[group_of(size)].settled
-  proved require cut <= size
-  claim (result is not none) == overflows(old @groups, size.bit_width(), cut)
-  claim @live == old @live - cut
+  claim (result is not none)
+    == (shelf is :payload(_) and overflows(old @groups, size.bit_width(), cut))
+  claim @live == old @live - cut and gains(old @groups, @groups, group_of(size), -cut)
 
   // What the blocks need in order to follow.
-  claim gains(old @groups, @groups, group_of(size), -cut)
-  claim (result?.first else @groups.size) == (old self).groups_spared(size, cut)
   claim if result is some(rebuild) {
-    rebuild.first <= group_of(size) and is_rebuilt(old @groups, @groups, rebuild)
+    rebuild.first == (old self).rebuild_start(size)
+      and rebuild.first <= group_of(size)
+      and is_rebuilt(old @groups, @groups, rebuild)
   } else {
     keeps_places(old @groups, @groups) and every number, group in @groups {
       was = (old @groups)[number]
-      group.buffered == was.buffered
-        and group.filled == was.filled
-        and group.room() == room_after_hole(old @groups, number, group_of(size), cut)
-        and (group.lowest == was.lowest or is_earliest(old @groups, number, group_of(size), cut))
+      group.filled == was.filled
+        and if shelf is :buffer(_) {
+          group.settled == was.settled and group.room() == was.room() and group.lowest == was.lowest
+        } else {
+          group.buffered == was.buffered
+            and group.room() == room_after_hole(old @groups, number, group_of(size), cut)
+            and (group.lowest == was.lowest
+              or is_earliest(old @groups, number, group_of(size), cut))
+        }
     }
   }
 
   own = group_of(size)
   proof live_grows(@groups, own, @groups.size)
   @live -= cut
+  if shelf is :buffer(_) {
+    @groups[own].buffered -= cut
+    return none
+  }
+
   @groups[own].settled -= cut
   if buffer_with_room(@groups, own, cut) is some(holder) {
     edit group = @groups[holder]
@@ -310,6 +296,55 @@ pub fn Layout.can_free_and_add(self, size: Size, shelf: Shelf, new_size: Size) -
   first = first_affected(@groups, group_of(max(size, new_size)))
   if size < new_size and shelf is :buffer(holder) { return holder < first }
   buffer_with_room(@groups, group_of(smaller), smaller) is some(holder) and holder < first
+}
+
+// Trades a block in a payload for a smaller one, where only its hole takes a rebuild. It returns
+// that, and the holder and offset of the new block.
+pub fn Layout.free_and_add_smaller(
+  edit self,
+  size: Size,
+  shelf: Shelf,
+  new_size: Size,
+) -> (Rebuild, GroupNumber, Size) {
+  proved require @needs_free_and_add(size, shelf, new_size), new_size < size
+  claim @live == old @live - size + new_size and trades(old @groups, @groups, size, new_size)
+  claim result.0.first == (old self).rebuild_start(size) and result.0.leads(old @groups, @groups)
+  claim group_of(new_size) <= result.1 < result.0.first <= group_of(size)
+  claim result.2 == (old @groups)[result.1].next_offset()
+    and @groups[result.1].next_offset() == result.2 + new_size
+  claim @groups[result.1].lowest <= group_of(new_size)
+  claim every number in 0..result.0.first {
+    @groups[number].settled == (old @groups)[number].settled
+  }
+
+  rebuild = @remove(size, shelf, cut: size) else never
+  :buffered(holder, offset) = @add(new_size) else never
+  (rebuild, holder, offset)
+}
+
+// Trades a block for a larger one, where only that takes a rebuild. It returns the rebuild, and the
+// new block's offset at the end of its payload.
+pub fn Layout.free_and_add_larger(
+  edit self,
+  size: Size,
+  shelf: Shelf,
+  new_size: Size,
+) -> (Rebuild, Size) {
+  proved require @needs_free_and_add(size, shelf, new_size), new_size > size
+  claim @live == old @live - size + new_size and trades(old @groups, @groups, size, new_size)
+  claim result.0.first == (old self).rebuild_start(new_size)
+    and result.0.leads(old @groups, @groups)
+  claim group_of(size) < result.0.first <= group_of(new_size) < @groups.size
+  claim result.1 + new_size == @groups[group_of(new_size)].buffer_start()
+  claim every number in 0..result.0.first {
+    hole = if shelf is :payload(_) and number == group_of(size) { size } else { 0 }
+    @groups[number].settled == (old @groups)[number].settled - hole
+  }
+
+  _ = @remove(size, shelf, cut: size)
+  proof boundary_stays(old self, self, new_size)
+  :rebuilt(rebuild, offset) = @add(new_size) else never
+  (rebuild, offset)
 }
 
 // Trades a block for one of `new_size` in its payload, with one rebuild.
@@ -480,6 +515,16 @@ pub spec fn Layout.suits_free_and_add(self, size: Size, shelf: Shelf, new_size: 
       and (group.room() >= smaller
         or (size < new_size and shelf is :buffer(holder) and holder == number))
   }
+}
+
+// Whether a resize needs a rebuild, and a buffer before that can take the smaller size.
+pub spec fn Layout.needs_free_and_add(self, size: Size, shelf: Shelf, new_size: Size) -> Bool {
+  @can_trade(size, shelf, new_size)
+    and (if shelf is :buffer(holder) {
+      @groups.get(holder) is some(group) and group.lowest <= group_of(size) <= holder
+    })
+    and not @suits_move_to_buffer(size, shelf, new_size)
+    and @suits_free_and_add(size, shelf, new_size)
 }
 
 // Whether at least `bytes` are counted here for blocks of this size, on this kind of shelf.

@@ -23,6 +23,7 @@ fn TightHeap.shrink_in_place(edit self, local: LocalHandle, block: Block, size: 
   proof @arena.blocks.is_counted(local)
   @arena.resize(local, size)
   give_back(edit @layout, edit @arena, block, block.size - size)
+  prove leaves_others_below(old @arena.blocks, @arena.blocks, local, rebuilt_from)
 }
 
 // Whether a block ends just where a buffer's next block would begin, and that has room. It can only
@@ -61,9 +62,7 @@ fn TightHeap.move_to_buffer(edit self, local: LocalHandle, block: Block, size: S
   proof lie_in_region(@layout)
   (holder, offset) = @layout.move_to_buffer(block.size, block.shelf(), size)
   proof lie_in_region(@layout)
-  kept = min(block.size, size)
-  if kept > 0 { @arena.copy_kept(block.offset, offset, kept, group_of(size)) }
-  @arena.relocate(local, offset, size, :buffer(holder))
+  @arena.move_resized(local, offset, size, :buffer(holder))
 }
 
 // Crops a block as a free and an add would, where only the free rebuilds. The block first leaves
@@ -75,13 +74,12 @@ fn TightHeap.free_and_add_smaller(edit self, local: LocalHandle, block: Block, s
   claim @has_resized(old self, handle, size) and @has_freed_and_added(old self, handle)
 
   proof @arena.blocks.is_counted(local)
-  rebuild = @layout.remove(block.size, block.shelf(), cut: block.size) else never
-  :buffered(holder, offset) = @layout.add(size) else never
-  prove holder < rebuild.first
   proof lie_in_region(@layout)
-  @arena.copy_kept(block.offset, offset, size, group_of(size))
-  @arena.relocate(local, offset, size, :buffer(holder))
+  (rebuild, holder, offset) = @layout.free_and_add_smaller(block.size, block.shelf(), size)
+  proof lie_in_region(@layout)
+  @arena.move_resized(local, offset, size, :buffer(holder))
   @arena.rebuild(@layout, rebuild, proof_only(old @layout))
+  prove leaves_others_below(old @arena.blocks, @arena.blocks, local, rebuild.first)
 }
 
 // Grows a block as a free and an add would, where only the add rebuilds. The block is before the
@@ -93,13 +91,13 @@ fn TightHeap.free_and_add_larger(edit self, local: LocalHandle, block: Block, si
   claim @has_resized(old self, handle, size) and @has_freed_and_added(old self, handle)
 
   proof @arena.blocks.is_counted(local)
-  _ = @layout.remove(block.size, block.shelf(), cut: block.size)
-  proof boundary_stays(old @layout, @layout, size)
-  :rebuilt(rebuild, offset) = @layout.add(size) else never
+  (rebuild, offset) = @layout.free_and_add_larger(block.size, block.shelf(), size)
   @arena.rebuild(@layout, rebuild, proof_only(old @layout))
+  prove @arena.blocks.get(local) == block
+  prove counts_ahead(@layout, @arena.blocks, local, size)
   proof lie_in_region(@layout)
-  @arena.copy_kept(block.offset, offset, block.size, group_of(size))
-  @arena.relocate(local, offset, size, :payload(group_of(size)))
+  @arena.move_resized(local, offset, size, :payload(group_of(size)))
+  prove leaves_others_below(old @arena.blocks, @arena.blocks, local, rebuild.first)
 }
 
 // Puts a block last in its new group's payload, with one rebuild.
@@ -124,6 +122,15 @@ fn TightHeap.move_by_rebuild(edit self, local: LocalHandle, block: Block, size: 
   rebuild = @layout.move_by_rebuild(block.size, block.shelf(), size)
   proof lie_in_region(@layout)
   proof @arena.blocks.settled_are_in_group(new_group)
+  prove every number, group in @layout.groups {
+    group.settled + group.buffered
+      == @arena.blocks.group_bytes(number) + (if number == new_group { size } else { 0 })
+  }
+
+  prove every number in 0..rebuild.first {
+    @layout.groups[number].settled == @arena.blocks.settled_bytes(number)
+  }
+
   cargo = Cargo {
     from: block.offset,
     to: @layout.groups[new_group].buffer_start() - size,
@@ -139,7 +146,12 @@ fn TightHeap.move_by_rebuild(edit self, local: LocalHandle, block: Block, size: 
     proof_only(old @layout),
     if cargo.size > 0 { cargo } else { none },
   )
+  prove @arena.blocks.get(local)?.size == 0
+  prove counts_ahead(@layout, @arena.blocks, local, size)
+  spec rebuilt = @arena.blocks
   if size > 0 { @arena.relocate(local, cargo.to, size, :payload(new_group)) }
+  proof blocks_catch_up(@layout, rebuilt, @arena.blocks, local, size)
+  prove leaves_others_below(old @arena.blocks, @arena.blocks, local, rebuild.first)
 }
 
 // Whether this is a handle's block, and the heap could hold it at this size.

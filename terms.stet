@@ -106,9 +106,7 @@ pub spec fn TightHeap.spares_all_but_arrival(
           and group.payload_size == was.payload_size
           and group.buffer_size == was.buffer_size
           and if arrival is some(to) and to.group == number {
-            counts.moves == counted.moves + 1
-              and counts.bytes_copied == counted.bytes_copied + to.size
-              and counts.rebuilds == counted.rebuilds
+            counts.has_one_more_move(counted, to.size)
           } else {
             counts == counted
           }

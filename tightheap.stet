@@ -12,12 +12,10 @@ must only panic explicitly
 part resizing, terms, proofs/tightheap
 
 import ./arena { Arena, Cargo }
-import ./blocks { Block, LocalHandle }
+import ./blocks { Block, Blocks, LocalHandle, totals_trade }
 import ./counts { count_is_full }
 import ./handles
-import ./layout {
-  Group, Layout, Shelf, boundary_stays, deciding_size, group_of, groups_ascend, lie_in_region,
-}
+import ./layout { Group, Layout, Shelf, deciding_size, group_of, groups_ascend, lie_in_region }
 import ./slack
 
 pub type Counts = counts.Counts
@@ -351,6 +349,15 @@ fn TightHeap.place(edit self, size: Size) -> Handle fails Refusal {
 // Takes `cut` bytes that a block has just lost out of the layout, and does any rebuild that their
 // hole needs. It can't be a method, since the heap's claims don't hold until it's done.
 inline fn give_back(edit layout: Layout, edit arena: Arena, block: Block, cut: Size) {
+  proved require layout.region_size == arena.region.size, layout.groups.size == arena.counts.size
+  proved require arena.follows(layout.groups),
+    layout.counts_bytes(block.size, block.shelf(), cut),
+    cut <= block.size
+  proved require every number, group in layout.groups {
+    lost = if number == block.group() { cut } else { 0 }
+    group.settled + group.buffered == arena.blocks.group_bytes(number) + lost
+  }
+
   if layout.remove(block.size, block.shelf(), cut) is some(rebuild) {
     arena.rebuild(layout, rebuild, proof_only(old layout))
   }

@@ -143,6 +143,28 @@ spec fn Plan.is_settling(self, blocks: Blocks, ends: Ends, waiting: Int) -> Bool
     }
 }
 
+// After the last stage, the rebuilt groups' blocks are all packed in their payloads, and each of
+// those groups has counted one rebuild.
+spec fn Plan.is_done(self, before: Arena, after: Arena) -> Bool {
+  only_repacks_from(before, after, @first)
+    and @base() <= after.region.size
+    and after.region[..@base()] == before.region[..@base()]
+    and (if @cargo is some(kept) { kept.lies_at(kept.to, before.region, after.region) })
+    and (every number in @first..after.counts.size {
+      after.counts[number].rebuilds == before.counts[number].rebuilds + 1
+        and after.blocks.settled_bytes(number) == after.blocks.group_bytes(number)
+    })
+    and every handle: LocalHandle {
+      if after.blocks.has(handle) and after.blocks.at(handle).group() >= @first {
+        block = after.blocks.at(handle)
+        @after.get(block.group()) is some(group)
+          and block.shelf() is :payload(_)
+          and group.start <= block.offset
+          and block.end() <= group.start + after.blocks.group_bytes(block.group())
+      }
+    }
+}
+
 spec fn listed_on(shelf: Shelf, rosters: Rosters) -> [LocalHandle] {
   match shelf {
     :payload(number) => if 0 <= number < rosters.payloads.size {

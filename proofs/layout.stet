@@ -175,7 +175,7 @@ pub proof fn filled_grows(groups: [Group], first: Int, count: Int, more: Int) {
 }
 
 // What the buffers before a rebuild take doesn't change where it starts.
-pub proof fn boundary_stays(before: Layout, after: Layout, size: Size) {
+proof fn boundary_stays(before: Layout, after: Layout, size: Size) {
   first = before.rebuild_start(size)
 
   require after.groups.size == before.groups.size

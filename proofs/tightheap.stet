@@ -28,3 +28,45 @@ proof fn pair_lies_apart(heap: TightHeap, one: LocalHandle, other: LocalHandle) 
   lie_in_region(heap.layout)
   heap.arena.shelf_mates_lie_apart(one, other)
 }
+
+// Whether the layout's totals are the blocks', except that it already counts one of them as settled
+// at its new size.
+spec fn counts_ahead(layout: Layout, blocks: Blocks, resized: LocalHandle, size: Size) -> Bool {
+  block = blocks.get(resized) else return false
+  every number, group in layout.groups {
+    added = if number == group_of(size) { size } else { 0 }
+    group.settled == blocks.settled_bytes(number) + added - block.settled_in(number)
+      and group.settled + group.buffered
+        == blocks.group_bytes(number) + added - block.size_in(number)
+  }
+}
+
+// The totals agree again once that block has its new size.
+proof fn blocks_catch_up(
+  layout: Layout,
+  before: Blocks,
+  after: Blocks,
+  resized: LocalHandle,
+  size: Size,
+) {
+  require counts_ahead(layout, before, resized, size), totals_trade(before, after, resized)
+  require after.at(resized).size == size, size == 0 or after.at(resized).shelf() is :payload(_)
+  claim every number, group in layout.groups {
+    group.settled == after.settled_bytes(number)
+      and group.settled + group.buffered == after.group_bytes(number)
+  }
+}
+
+// Whether the blocks of the groups below `first` are where they were, but for the resized one.
+spec fn leaves_others_below(
+  before: Blocks,
+  after: Blocks,
+  resized: LocalHandle,
+  first: Int,
+) -> Bool {
+  every other: LocalHandle {
+    if other != resized and before.has(other) and before.at(other).group() < first {
+      after.get(other) == before.get(other)
+    }
+  }
+}
