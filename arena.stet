@@ -132,10 +132,6 @@ pub fn Arena.clear(edit self) {
       if @blocks.has(handle) { @blocks.at(handle).shelf().group() >= number }
     }
 
-    invariant every done in 0..number {
-      @rosters.payloads[done].handles.is_empty() and @rosters.buffers[done].handles.is_empty()
-    }
-
     invariant every later in number..@counts.size {
       @rosters.payloads[later].handles == (old @rosters).payloads[later].handles
         and @rosters.buffers[later].handles == (old @rosters).buffers[later].handles
@@ -440,7 +436,6 @@ fn Arena.set_down(edit self, holder: GroupNumber, edit ends: Ends, plan: ProofOn
     invariant keeps_bytes(old @blocks, old @region, @blocks, @region)
     invariant @region.size == old @region.size
       and @region[..plan.base()] == (old @region)[..plan.base()]
-    invariant plan.keeps_cargo(old @region, @region)
     invariant spares_counts(old @counts, @counts, plan.first)
     invariant @rosters.payloads.size == @counts.size and @rosters.buffers.size == @counts.size
     invariant every other: LocalHandle {

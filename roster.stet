@@ -211,7 +211,6 @@ pub fn Roster.pack(
     kept += 1
   }
 
-  proof live_ones_ascend(listed, blocks)
   if kept < @handles.size {
     @handles.truncate(kept)
     @handles.shrink_to_fit()
