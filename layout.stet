@@ -306,6 +306,7 @@ pub fn Layout.free_and_add_smaller(
   shelf: Shelf,
   new_size: Size,
 ) -> (Rebuild, GroupNumber, Size) {
+  proved require @can_trade(size, shelf, new_size)
   proved require @needs_free_and_add(size, shelf, new_size), new_size < size
   claim @live == old @live - size + new_size and trades(old @groups, @groups, size, new_size)
   claim result.0.first == (old self).rebuild_start(size) and result.0.leads(old @groups, @groups)
@@ -330,6 +331,7 @@ pub fn Layout.free_and_add_larger(
   shelf: Shelf,
   new_size: Size,
 ) -> (Rebuild, Size) {
+  proved require @can_trade(size, shelf, new_size)
   proved require @needs_free_and_add(size, shelf, new_size), new_size > size
   claim @live == old @live - size + new_size and trades(old @groups, @groups, size, new_size)
   claim result.0.first == (old self).rebuild_start(new_size)
@@ -519,12 +521,11 @@ pub spec fn Layout.suits_free_and_add(self, size: Size, shelf: Shelf, new_size: 
 
 // Whether a resize needs a rebuild, and a buffer before that can take the smaller size.
 pub spec fn Layout.needs_free_and_add(self, size: Size, shelf: Shelf, new_size: Size) -> Bool {
-  @can_trade(size, shelf, new_size)
-    and (if shelf is :buffer(holder) {
-      @groups.get(holder) is some(group) and group.lowest <= group_of(size) <= holder
-    })
-    and not @suits_move_to_buffer(size, shelf, new_size)
+  not @suits_move_to_buffer(size, shelf, new_size)
     and @suits_free_and_add(size, shelf, new_size)
+    and if shelf is :buffer(holder) {
+      @groups.get(holder) is some(group) and group.lowest <= group_of(size) <= holder
+    }
 }
 
 // Whether at least `bytes` are counted here for blocks of this size, on this kind of shelf.

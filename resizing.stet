@@ -1,7 +1,7 @@
 // The ways in which a block can get a new size, by the names and in the order that README.md gives
 // them. None of them sets the bytes that are added.
 //
-// `can_…` is how the code chooses a way, and `suits_…` says the same for the claims that check it.
+// Where a `can_` function chooses a way, the claims check it against a `suits_` one of their own.
 
 part of tightheap
 
@@ -70,7 +70,8 @@ fn TightHeap.move_to_buffer(edit self, local: LocalHandle, block: Block, size: S
 fn TightHeap.free_and_add_smaller(edit self, local: LocalHandle, block: Block, size: Size) {
   spec handle = Handle(old @id, local)
 
-  proved require @needs_free_and_add(local, block, size), size < block.size
+  proved require @can_resize(local, block, size), size < block.size
+  proved require @layout.needs_free_and_add(block.size, block.shelf(), size)
   claim @has_resized(old self, handle, size) and @has_freed_and_added(old self, handle)
 
   proof @arena.blocks.is_counted(local)
@@ -87,16 +88,19 @@ fn TightHeap.free_and_add_smaller(edit self, local: LocalHandle, block: Block, s
 fn TightHeap.free_and_add_larger(edit self, local: LocalHandle, block: Block, size: Size) {
   spec handle = Handle(old @id, local)
 
-  proved require @needs_free_and_add(local, block, size), size > block.size
+  proved require @can_resize(local, block, size), size > block.size
+  proved require @layout.needs_free_and_add(block.size, block.shelf(), size)
   claim @has_resized(old self, handle, size) and @has_freed_and_added(old self, handle)
 
   proof @arena.blocks.is_counted(local)
   (rebuild, offset) = @layout.free_and_add_larger(block.size, block.shelf(), size)
   @arena.rebuild(@layout, rebuild, proof_only(old @layout))
   prove @arena.blocks.get(local) == block
-  prove counts_ahead(@layout, @arena.blocks, local, size)
+  prove counts_ahead(@layout, @arena.blocks, local, size, @layout.groups.size)
   proof lie_in_region(@layout)
+  spec rebuilt = @arena.blocks
   @arena.move_resized(local, offset, size, :payload(group_of(size)))
+  proof blocks_catch_up(@layout, rebuilt, @arena.blocks, local, size)
   prove leaves_others_below(old @arena.blocks, @arena.blocks, local, rebuild.first)
 }
 
@@ -122,15 +126,7 @@ fn TightHeap.move_by_rebuild(edit self, local: LocalHandle, block: Block, size: 
   rebuild = @layout.move_by_rebuild(block.size, block.shelf(), size)
   proof lie_in_region(@layout)
   proof @arena.blocks.settled_are_in_group(new_group)
-  prove every number, group in @layout.groups {
-    group.settled + group.buffered
-      == @arena.blocks.group_bytes(number) + (if number == new_group { size } else { 0 })
-  }
-
-  prove every number in 0..rebuild.first {
-    @layout.groups[number].settled == @arena.blocks.settled_bytes(number)
-  }
-
+  prove counts_ahead(@layout, @arena.blocks, local, size, rebuild.first)
   cargo = Cargo {
     from: block.offset,
     to: @layout.groups[new_group].buffer_start() - size,
@@ -147,7 +143,7 @@ fn TightHeap.move_by_rebuild(edit self, local: LocalHandle, block: Block, size: 
     if cargo.size > 0 { cargo } else { none },
   )
   prove @arena.blocks.get(local)?.size == 0
-  prove counts_ahead(@layout, @arena.blocks, local, size)
+  prove counts_ahead(@layout, @arena.blocks, local, size, @layout.groups.size)
   spec rebuilt = @arena.blocks
   if size > 0 { @arena.relocate(local, cargo.to, size, :payload(new_group)) }
   proof blocks_catch_up(@layout, rebuilt, @arena.blocks, local, size)
@@ -157,11 +153,4 @@ fn TightHeap.move_by_rebuild(edit self, local: LocalHandle, block: Block, size: 
 // Whether this is a handle's block, and the heap could hold it at this size.
 spec fn TightHeap.can_resize(self, local: LocalHandle, block: Block, size: Size) -> Bool {
   @arena.blocks.get(local) == block and size - block.size <= @available_bytes()
-}
-
-// Whether a resize needs a rebuild, and a buffer before that can take the smaller size.
-spec fn TightHeap.needs_free_and_add(self, local: LocalHandle, block: Block, size: Size) -> Bool {
-  @can_resize(local, block, size)
-    and not @layout.suits_move_to_buffer(block.size, block.shelf(), size)
-    and @layout.suits_free_and_add(block.size, block.shelf(), size)
 }

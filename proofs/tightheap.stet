@@ -30,12 +30,19 @@ proof fn pair_lies_apart(heap: TightHeap, one: LocalHandle, other: LocalHandle) 
 }
 
 // Whether the layout's totals are the blocks', except that it already counts one of them as settled
-// at its new size.
-spec fn counts_ahead(layout: Layout, blocks: Blocks, resized: LocalHandle, size: Size) -> Bool {
+// at its new size. Until a rebuild is done, the groups from `first` up have yet to settle.
+spec fn counts_ahead(
+  layout: Layout,
+  blocks: Blocks,
+  resized: LocalHandle,
+  size: Size,
+  first: Int,
+) -> Bool {
   block = blocks.get(resized) else return false
   every number, group in layout.groups {
     added = if number == group_of(size) { size } else { 0 }
-    group.settled == blocks.settled_bytes(number) + added - block.settled_in(number)
+    (number >= first
+        or group.settled == blocks.settled_bytes(number) + added - block.settled_in(number))
       and group.settled + group.buffered
         == blocks.group_bytes(number) + added - block.size_in(number)
   }
@@ -49,7 +56,8 @@ proof fn blocks_catch_up(
   resized: LocalHandle,
   size: Size,
 ) {
-  require counts_ahead(layout, before, resized, size), totals_trade(before, after, resized)
+  require counts_ahead(layout, before, resized, size, layout.groups.size),
+    totals_trade(before, after, resized)
   require after.at(resized).size == size, size == 0 or after.at(resized).shelf() is :payload(_)
   claim every number, group in layout.groups {
     group.settled == after.settled_bytes(number)
