@@ -95,6 +95,8 @@ fn TightHeap.free_and_add_larger(edit self, local: LocalHandle, block: Block, si
   proof @arena.blocks.is_counted(local)
   (rebuild, offset) = @layout.free_and_add_larger(block.size, block.shelf(), size)
   @arena.rebuild(@layout, rebuild, proof_only(old @layout))
+
+  // The layout already counts the block at its new size, and the arena still has it as it was.
   prove @arena.blocks.get(local) == block
   prove counts_ahead(@layout, @arena.blocks, local, size, @layout.groups.size)
   proof lie_in_region(@layout)
@@ -142,6 +144,8 @@ fn TightHeap.move_by_rebuild(edit self, local: LocalHandle, block: Block, size: 
     proof_only(old @layout),
     if cargo.size > 0 { cargo } else { none },
   )
+
+  // The cargo has arrived, so the block can have its bytes back.
   prove @arena.blocks.get(local)?.size == 0
   prove counts_ahead(@layout, @arena.blocks, local, size, @layout.groups.size)
   spec rebuilt = @arena.blocks

@@ -113,9 +113,9 @@ pub fn Model.resize(edit self, id: Int, size: Int) -> Bool {
 
   keeps_group = size_group(size) == size_group(was.size)
   if keeps_group and size < was.size {
-    @shrink(was, now)
-  } else if not (keeps_group and @grow(was, now)) and not @move_to_buffer(was, now) {
-    if @has_earlier_buffer(was, now) { @free_and_add(was, now) } else { @move_by_rebuild(was, now) }
+    @shrink_in_place(was, now)
+  } else if not (keeps_group and @grow_in_place(was, now)) and not @move_to_buffer(was, now) {
+    if @can_free_and_add(was, now) { @free_and_add(was, now) } else { @move_by_rebuild(was, now) }
   }
 
   true
@@ -131,7 +131,7 @@ fn Model.substitute(edit self, was: Item, items: [Item]) {
   }
 }
 
-fn Model.shrink(edit self, was: Item, now: Item) {
+fn Model.shrink_in_place(edit self, was: Item, now: Item) {
   own = size_group(was.size)
   cut = Item { id: nobody, size: was.size - now.size }
   @substitute(was, [now, cut])
@@ -141,7 +141,7 @@ fn Model.shrink(edit self, was: Item, now: Item) {
 }
 
 // It tries every buffer, and returns false if the block can't grow into any.
-fn Model.grow(edit self, was: Item, now: Item) -> Bool {
+fn Model.grow_in_place(edit self, was: Item, now: Item) -> Bool {
   spot = @spots()[was.id]
   growth = now.size - was.size
   for number in 0..@groups.size {
@@ -174,7 +174,7 @@ fn Model.move_to_buffer(edit self, was: Item, now: Item) -> Bool {
 }
 
 // Whether a buffer can take the smaller size, before where a rebuild for the larger would start.
-fn Model.has_earlier_buffer(self, was: Item, now: Item) -> Bool {
+fn Model.can_free_and_add(self, was: Item, now: Item) -> Bool {
   (smaller, larger) = (min(was.size, now.size), max(was.size, now.size))
   smaller > 0 and any number in size_group(smaller)..@first_rebuilt(size_group(larger)) {
     group = @groups[number]
