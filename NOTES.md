@@ -13,17 +13,12 @@
 10. When a buffer before the rebuild can take the smaller of a block's two sizes, a resize copies only what a free and an add would, plus the kept bytes once.
 
 ## Other rules
-- The region's size is fixed when the heap is made.
-- A move is counted for the block's own size group, wherever it was buffered. A resized block that keeps no bytes counts no move.
-- The span runs to the end of the last buffer, so it counts buffers' unused room too. It's 0 when no bytes are live.
+- The span is 0 when no bytes are live.
 - A slack above 100% is allowed.
-- A block may be empty. Empty blocks are group 0, take no room, and are reported as in that group's buffer.
-- Offsets aren't aligned.
+- Empty blocks are group 0, take no room, and are reported as in that group's buffer.
 - A block that's freed while in a buffer keeps its room there until a rebuild, and needs no other record. So freeing it never starts one.
 - A rebuild keeps the order of a payload's blocks, and puts buffered ones after them, and then any resized block that goes last. A payload's block that's already in place isn't copied or counted, and nor is the new block that set the rebuild off.
+- A resized block that keeps no bytes counts no move.
 - A group's count of rebuilds includes those that passed over it while it was empty.
 - Where a resize's rebuild starts, and whether an earlier buffer can take the block, go by the buffers as they were before the call.
 - A buffer's next block begins after all the room that it has given to blocks, including freed and cut-off bytes. Recorded holes use up a buffer's room, but don't move that point.
-- Bytes that are freed or cut off aren't wiped, but no call can read them.
-- A heap can't be copied.
-- While one block is being written, no other can be read. To fill one from another, `copy` the source's bytes first.
