@@ -69,16 +69,25 @@ fn TightHeap.move_to_buffer(edit self, local: LocalHandle, block: Block, size: S
 // for its buffer, which is before the rebuild, so that needn't take it along.
 fn TightHeap.free_and_add_smaller(edit self, local: LocalHandle, block: Block, size: Size) {
   spec handle = Handle(old @id, local)
+  spec rebuilt_from = (old @layout).rebuild_start(block.size)
 
   proved require @can_resize(local, block, size), size < block.size
   proved require @layout.needs_free_and_add(block.size, block.shelf(), size)
-  claim @has_resized(old self, handle, size) and @has_freed_and_added(old self, handle)
+  claim @has_resized(old self, handle, size)
+    and @has_freed_and_added(old self, rebuilt_from, handle)
 
   proof @arena.blocks.is_counted(local)
   proof lie_in_region(@layout)
   (rebuild, holder, offset) = @layout.free_and_add_smaller(block.size, block.shelf(), size)
   proof lie_in_region(@layout)
   @arena.move_resized(local, offset, size, :buffer(holder))
+
+  // The block has arrived, so the totals agree, but for what the rebuild has yet to settle.
+  prove every number, group in @layout.groups {
+    group.settled + group.buffered == @arena.blocks.group_bytes(number)
+      and (number >= rebuild.first or group.settled == @arena.blocks.settled_bytes(number))
+  }
+
   @arena.rebuild(@layout, rebuild, proof_only(old @layout))
   prove leaves_others_below(old @arena.blocks, @arena.blocks, local, rebuild.first)
 }
@@ -87,10 +96,12 @@ fn TightHeap.free_and_add_smaller(edit self, local: LocalHandle, block: Block, s
 // rebuild, so it waits where it is until its new place is ready.
 fn TightHeap.free_and_add_larger(edit self, local: LocalHandle, block: Block, size: Size) {
   spec handle = Handle(old @id, local)
+  spec rebuilt_from = (old @layout).rebuild_start(size)
 
   proved require @can_resize(local, block, size), size > block.size
   proved require @layout.needs_free_and_add(block.size, block.shelf(), size)
-  claim @has_resized(old self, handle, size) and @has_freed_and_added(old self, handle)
+  claim @has_resized(old self, handle, size)
+    and @has_freed_and_added(old self, rebuilt_from, handle)
 
   proof @arena.blocks.is_counted(local)
   (rebuild, offset) = @layout.free_and_add_larger(block.size, block.shelf(), size)

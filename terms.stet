@@ -156,7 +156,7 @@ pub spec fn TightHeap.moves_no_more(self, before: TightHeap, resized: Handle, si
   } else if before.layout.suits_move_to_buffer(was.size, was.shelf(), size) {
     @rebuilds_nothing(before, resized) and @location(resized)?.buffered_in is not none
   } else if before.layout.suits_free_and_add(was.size, was.shelf(), size) {
-    @has_freed_and_added(before, resized)
+    @has_freed_and_added(before, before.layout.rebuild_start(max(was.size, size)), resized)
   } else {
     // A move by a rebuild.
     first = before.layout.rebuild_start(deciding_size(was.size, size))
@@ -188,12 +188,16 @@ pub spec fn TightHeap.rebuilds_nothing(self, before: TightHeap, resized: Handle)
     }
 }
 
-// Whether the one rebuild was that of the larger size, and the resized block has gone into a buffer
-// before that, or come out of a group before it.
-pub spec fn TightHeap.has_freed_and_added(self, before: TightHeap, resized: Handle) -> Bool {
+// Whether just the groups from `first` up have been rebuilt, and the resized block has gone into an
+// earlier buffer, or come out of an earlier group.
+pub spec fn TightHeap.has_freed_and_added(
+  self,
+  before: TightHeap,
+  first: Int,
+  resized: Handle,
+) -> Bool {
   from = before.location(resized) else return false
   to = @location(resized) else return false
-  first = before.layout.rebuild_start(max(from.size, to.size))
   @spares_all_but_arrival(before, first, resized, to)
     and if to.size < from.size {
       to.buffered_in is some(holder) and holder < first <= from.group
