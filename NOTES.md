@@ -11,6 +11,7 @@
 8. A call that's refused changes nothing. A resize is refused only if its growth doesn't fit, and shrinking a block, freeing a live one or clearing the heap never is.
 9. After a clear, no block is live, the span is 0 and the whole capacity is available. The heap then places, counts and refuses exactly as a new one would, except that retired handle slots stay retired.
 10. When a buffer before the rebuild can take the smaller of a block's two sizes, a resize copies only what a free and an add would, plus the kept bytes once.
+11. I can add the package to a new program, on a machine that has never seen it, and nothing is reported as unproved. So no proof may depend on proofs/found/ or on a cache, or only just be found.
 
 ## Other rules
 - The span is 0 when no bytes are live.
