@@ -23,7 +23,7 @@ fn TightHeap.shrink_in_place(edit self, local: LocalHandle, block: Block, size: 
   proof @arena.blocks.is_counted(local)
   @arena.resize(local, size)
   give_back(edit @layout, edit @arena, block, block.size - size)
-  prove leaves_others_below(old @arena.blocks, @arena.blocks, local, rebuilt_from)
+  proof others_are_spared(old self, self, local, rebuilt_from)
 }
 
 // Whether a block ends just where a buffer's next block would begin, and that has room. It can only
@@ -83,13 +83,20 @@ fn TightHeap.free_and_add_smaller(edit self, local: LocalHandle, block: Block, s
   @arena.move_resized(local, offset, size, :buffer(holder))
 
   // The block has arrived, so the totals agree, but for what the rebuild has yet to settle.
-  prove every number, group in @layout.groups {
-    group.settled + group.buffered == @arena.blocks.group_bytes(number)
-      and (number >= rebuild.first or group.settled == @arena.blocks.settled_bytes(number))
+  proof crop_is_counted(old self, @layout.groups, @arena.blocks, local, size, rebuild.first)
+  prove is_placed(@arena.blocks.at(local), @layout.groups)
+  prove every other: LocalHandle {
+    if other != local and @arena.blocks.has(other) {
+      is_placed(@arena.blocks.at(other), old @layout.groups)
+    }
   }
 
+  spec arrived = @arena
   @arena.rebuild(@layout, rebuild, proof_only(old @layout))
-  prove leaves_others_below(old @arena.blocks, @arena.blocks, local, rebuild.first)
+  prove @arena.blocks.get(local) == arrived.blocks.get(local)
+  proof rebuild_spares_others(old @arena, arrived, @arena, local, rebuild.first)
+  proof others_are_spared(old self, self, local, rebuild.first)
+  proof crop_is_free_and_add(old self, arrived, self, local, rebuild)
 }
 
 // Grows a block as a free and an add would, where only the add rebuilds. The block is before the
@@ -114,7 +121,7 @@ fn TightHeap.free_and_add_larger(edit self, local: LocalHandle, block: Block, si
   spec rebuilt = @arena.blocks
   @arena.move_resized(local, offset, size, :payload(group_of(size)))
   proof blocks_catch_up(@layout, rebuilt, @arena.blocks, local, size)
-  prove leaves_others_below(old @arena.blocks, @arena.blocks, local, rebuild.first)
+  proof others_are_spared(old self, self, local, rebuild.first)
 }
 
 // Puts a block last in its new group's payload, with one rebuild.
@@ -162,7 +169,7 @@ fn TightHeap.move_by_rebuild(edit self, local: LocalHandle, block: Block, size: 
   spec rebuilt = @arena.blocks
   if size > 0 { @arena.relocate(local, cargo.to, size, :payload(new_group)) }
   proof blocks_catch_up(@layout, rebuilt, @arena.blocks, local, size)
-  prove leaves_others_below(old @arena.blocks, @arena.blocks, local, rebuild.first)
+  proof others_are_spared(old self, self, local, rebuild.first)
 }
 
 // Whether this is a handle's block, and the heap could hold it at this size.

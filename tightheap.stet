@@ -11,11 +11,13 @@ must only panic explicitly
 
 part resizing, terms, proofs/tightheap
 
-import ./arena { Arena, Cargo }
-import ./blocks { Block, Blocks, LocalHandle, totals_trade }
+import ./arena { Arena, Cargo, is_placed, only_repacks_from }
+import ./blocks { Block, Blocks, LocalHandle, only_changes, totals_trade }
 import ./counts { count_is_full }
 import ./handles
-import ./layout { Group, Layout, Shelf, deciding_size, group_of, groups_ascend, lie_in_region }
+import ./layout {
+  Group, Layout, Rebuild, Shelf, deciding_size, group_of, groups_ascend, lie_in_region, trades,
+}
 import ./slack
 
 pub type Counts = counts.Counts

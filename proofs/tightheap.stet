@@ -65,16 +65,111 @@ proof fn blocks_catch_up(
   }
 }
 
-// Whether the blocks of the groups below `first` are where they were, but for the resized one.
-spec fn leaves_others_below(
-  before: Blocks,
-  after: Blocks,
-  resized: LocalHandle,
-  first: Int,
-) -> Bool {
+// Whether every other block has the bytes that it had, and its place too if its group is below
+// `first`, and no freed handle has come back.
+spec fn spares_others(before: Arena, after: Arena, changed: LocalHandle, first: Int) -> Bool {
   every other: LocalHandle {
-    if other != resized and before.has(other) and before.at(other).group() < first {
-      after.get(other) == before.get(other)
+    (other == changed or after.bytes(other) == before.bytes(other))
+      and (not before.blocks.has_freed(other) or after.blocks.has_freed(other))
+      and if other != changed
+          and before.blocks.has(other)
+          and before.blocks.at(other).group() < first {
+            after.blocks.get(other) == before.blocks.get(other)
+          }
+  }
+}
+
+// That's so after a change to one block, and then a rebuild from `first` up.
+proof fn rebuild_spares_others(
+  before: Arena,
+  between: Arena,
+  after: Arena,
+  changed: LocalHandle,
+  first: Int,
+) {
+  require only_changes(before.blocks, between.blocks, changed)
+  require every other: LocalHandle {
+    if other != changed { between.bytes(other) == before.bytes(other) }
+  }
+
+  require only_repacks_from(between, after, first)
+  require every handle: LocalHandle { after.bytes(handle) == between.bytes(handle) }
+  claim spares_others(before, after, changed, first)
+}
+
+// A caller then sees the same, through its own handles.
+proof fn others_are_spared(before: TightHeap, after: TightHeap, changed: LocalHandle, first: Int) {
+  handle = Handle(before.id, changed)
+
+  require after.id == before.id, spares_others(before.arena, after.arena, changed, first)
+
+  claim after.keeps_others(before, handle)
+  claim every other: Handle {
+    if before.location(other) is some(was) and was.group < first and other != handle {
+      after.location(other) == was
     }
   }
+}
+
+// The totals agree once a cropped block is in a buffer, except that the groups from `first` up have
+// yet to settle.
+proof fn crop_is_counted(
+  before: TightHeap,
+  groups: [Group],
+  blocks: Blocks,
+  cropped: LocalHandle,
+  size: Size,
+  first: Int,
+) {
+  require before.arena.blocks.has(cropped), totals_trade(before.arena.blocks, blocks, cropped)
+
+  (was, now) = (before.arena.blocks.at(cropped), blocks.at(cropped))
+
+  require now.size == size, now.shelf() is :buffer(_), first <= was.group()
+  require trades(before.layout.groups, groups, was.size, size)
+  require every number in 0..first {
+    groups[number].settled == before.layout.groups[number].settled
+  }
+
+  claim every number, group in groups {
+    group.settled + group.buffered == blocks.group_bytes(number)
+      and (number >= first or group.settled == blocks.settled_bytes(number))
+  }
+}
+
+// A cropped block that has arrived in a buffer before the rebuild is left there, with its one move.
+proof fn crop_is_free_and_add(
+  before: TightHeap,
+  arrived: Arena,
+  after: TightHeap,
+  cropped: LocalHandle,
+  rebuild: Rebuild,
+) {
+  require after.id == before.id, before.arena.blocks.has(cropped), arrived.blocks.has(cropped)
+
+  (was, now) = (before.arena.blocks.at(cropped), arrived.blocks.at(cropped))
+
+  require now.size < was.size
+  require now.shelf() is :buffer(holder) and now.group() <= holder < rebuild.first <= was.group()
+  require arrived.counts.size == before.arena.counts.size
+    and every number, counts in arrived.counts {
+      counted = before.arena.counts[number]
+      if number == now.group() {
+        counts.has_one_more_move(counted, now.size)
+      } else {
+        counts == counted
+      }
+    }
+
+  require rebuild.leads(before.layout.groups, after.layout.groups)
+  require only_repacks_from(arrived, after.arena, rebuild.first)
+  require every number in rebuild.first..after.arena.counts.size {
+    after.arena.counts[number].rebuilds == arrived.counts[number].rebuilds + 1
+  }
+
+  require spares_others(before.arena, after.arena, cropped, rebuild.first)
+
+  claim after.has_freed_and_added(before, rebuild.first, Handle(before.id, cropped))
+
+  others_are_spared(before, after, cropped, rebuild.first)
 }
