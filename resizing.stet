@@ -22,6 +22,8 @@ fn TightHeap.shrink_in_place(edit self, local: LocalHandle, block: Block, size: 
 
   proof @arena.blocks.is_counted(local)
   @arena.resize(local, size)
+  proof still_follows(old @arena, @arena, @layout.groups, local)
+  prove totals_gain(old @arena.blocks, @arena.blocks, block.size, block.shelf(), size - block.size)
   give_back(edit @layout, edit @arena, block, block.size - size)
   proof others_are_spared(old self, self, local, rebuilt_from)
 }
@@ -47,6 +49,7 @@ fn TightHeap.grow_in_place(edit self, local: LocalHandle, block: Block, size: Si
   proof lie_apart_from(self, handle)
   @layout.extend(group_of(size), block.shelf(), size - block.size)
   @arena.resize(local, size)
+  proof still_follows(old @arena, @arena, @layout.groups, local)
 }
 
 // Moves a block to where a new one would go, as if it had first been freed.
@@ -63,6 +66,7 @@ fn TightHeap.move_to_buffer(edit self, local: LocalHandle, block: Block, size: S
   (holder, offset) = @layout.move_to_buffer(block.size, block.shelf(), size)
   proof lie_in_region(@layout)
   @arena.move_resized(local, offset, size, :buffer(holder))
+  proof others_are_spared(old self, self, local, @layout.groups.size)
 }
 
 // Crops a block as a free and an add would, where only the free rebuilds. The block first leaves
@@ -139,6 +143,9 @@ fn TightHeap.move_by_rebuild(edit self, local: LocalHandle, block: Block, size: 
 
   // The block sits out the rebuild as an empty one, and the bytes that it keeps go as cargo.
   @arena.relocate(local, @layout.groups[0].next_offset(), 0, :buffer(0))
+  proof still_follows(old @arena, @arena, @layout.groups, local)
+  prove block.size == 0 or is_vacant(@arena.blocks, block.offset, block.size)
+  spec emptied = @arena
 
   new_group = group_of(size)
   proof groups_ascend(size, @layout.capacity)
@@ -166,9 +173,11 @@ fn TightHeap.move_by_rebuild(edit self, local: LocalHandle, block: Block, size: 
   // The cargo has arrived, so the block can have its bytes back.
   prove @arena.blocks.get(local)?.size == 0
   prove counts_ahead(@layout, @arena.blocks, local, size, @layout.groups.size)
-  spec rebuilt = @arena.blocks
+  proof rebuild_spares_others(old @arena, emptied, @arena, local, rebuild.first)
+  spec rebuilt = @arena
   if size > 0 { @arena.relocate(local, cargo.to, size, :payload(new_group)) }
-  proof blocks_catch_up(@layout, rebuilt, @arena.blocks, local, size)
+  proof still_follows(rebuilt, @arena, @layout.groups, local)
+  proof blocks_catch_up(@layout, rebuilt.blocks, @arena.blocks, local, size)
   proof others_are_spared(old self, self, local, rebuild.first)
 }
 

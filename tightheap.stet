@@ -11,8 +11,8 @@ must only panic explicitly
 
 part resizing, terms, proofs/tightheap
 
-import ./arena { Arena, Cargo, is_placed, only_repacks_from }
-import ./blocks { Block, Blocks, LocalHandle, only_changes, totals_trade }
+import ./arena { Arena, Cargo, is_placed, is_vacant, only_repacks_from }
+import ./blocks { Block, Blocks, LocalHandle, only_changes, totals_gain, totals_trade }
 import ./counts { count_is_full }
 import ./handles
 import ./layout {
@@ -223,7 +223,14 @@ pub fn TightHeap.free(edit self, handle: Handle) -> Bool {
   local = handle.within(@id) else return false
   proof if @arena.blocks.has(local) { @arena.blocks.is_counted(local) }
   block = @arena.remove(local) else return false
+  spec rebuilt_from = if block.shelf() is :payload(_) {
+    @layout.groups_spared(block.size, block.size)
+  } else {
+    @layout.groups.size
+  }
+
   give_back(edit @layout, edit @arena, block, block.size)
+  proof others_are_spared(old self, self, local, rebuilt_from)
   true
 }
 
@@ -278,10 +285,13 @@ pub fn TightHeap.resize(edit self, handle: Handle, size: Size) -> Bool fails Ref
     @move_by_rebuild(local, block, size)
   }
 
+  prove @moves_no_more(old self, handle, size)
   if growth > 0 {
+    spec unfilled = self
     proof lie_apart_from(self, handle)
     edit bytes = @bytes(handle) else never
     bytes[block.size..].fill(0)
+    proof filling_moves_nothing(old self, unfilled, self, handle, size)
   }
 
   true
@@ -337,11 +347,19 @@ fn TightHeap.place(edit self, size: Size) -> Handle fails Refusal {
     :buffered(holder, offset) => {
       // The buffer is inside the region, so its new block is too.
       proof lie_in_region(@layout)
-      @arena.add(offset, size, :buffer(holder))
+      added = @arena.add(offset, size, :buffer(holder))
+      proof still_follows(old @arena, @arena, @layout.groups, added)
+      proof others_are_spared(old self, self, added, @layout.groups.size)
+      prove @has_added(old self, Handle(@id, added), size)
+      added
     }
     :rebuilt(rebuild, offset) => {
       @arena.rebuild(@layout, rebuild, proof_only(old @layout))
-      @arena.add(offset, size, :payload(group_of(size)))
+      spec rebuilt = @arena
+      added = @arena.add(offset, size, :payload(group_of(size)))
+      proof still_follows(rebuilt, @arena, @layout.groups, added)
+      proof others_are_spared(old self, self, added, rebuild.first)
+      added
     }
   }
 
@@ -358,6 +376,14 @@ inline fn give_back(edit layout: Layout, edit arena: Arena, block: Block, cut: S
   proved require every number, group in layout.groups {
     lost = if number == block.group() { cut } else { 0 }
     group.settled + group.buffered == arena.blocks.group_bytes(number) + lost
+      and group.settled
+        == arena.blocks.settled_bytes(number)
+          + (if block.shelf() is :payload(_) { lost } else { 0 })
+  }
+
+  claim every number, group in layout.groups {
+    group.settled == arena.blocks.settled_bytes(number)
+      and group.settled + group.buffered == arena.blocks.group_bytes(number)
   }
 
   if layout.remove(block.size, block.shelf(), cut) is some(rebuild) {

@@ -173,3 +173,25 @@ proof fn crop_is_free_and_add(
 
   others_are_spared(before, after, cropped, rebuild.first)
 }
+
+// The blocks still follow the groups after one of them changes, if that one does.
+proof fn still_follows(before: Arena, after: Arena, groups: [Group], changed: LocalHandle) {
+  require before.follows(groups), only_changes(before.blocks, after.blocks, changed)
+  require if after.blocks.has(changed) { is_placed(after.blocks.at(changed), groups) }
+  claim after.follows(groups)
+}
+
+// What a resize has moved doesn't depend on the region's bytes.
+proof fn filling_moves_nothing(
+  before: TightHeap,
+  unfilled: TightHeap,
+  after: TightHeap,
+  resized: Handle,
+  size: Size,
+) {
+  require unfilled.moves_no_more(before, resized, size)
+  require after.id == unfilled.id, identical(after.layout, unfilled.layout)
+  require identical(after.arena.blocks, unfilled.arena.blocks),
+    after.arena.counts == unfilled.arena.counts
+  claim after.moves_no_more(before, resized, size)
+}
