@@ -203,6 +203,7 @@ pub fn Layout.remove(edit self, size: Size, shelf: Shelf, cut: Size) -> Rebuild?
     edit group = @groups[holder]
     group.recorded += cut
     group.lowest = min(group.lowest, own)
+    proof hole_is_recorded(old @groups, @groups, own, holder, cut)
     return none
   }
 
@@ -406,6 +407,7 @@ fn plan_rebuild(
   claim result.first == last_boundary(before.groups, own)
     and is_rebuilt(before.groups, groups, result)
   claim keeps_groups_below(old groups, groups, result.first) and are_in_line(groups)
+  claim holes_are_recorded(groups)
   claim every number in result.first..groups.size {
     is_fresh(groups[number], (old groups)[number], number, slack)
   }
@@ -415,6 +417,7 @@ fn plan_rebuild(
   proof boundary_is_tight(before.groups, groups, slack, rebuild.first)
   proof slack.less_fits(live_below(groups, groups.size), before.capacity, before.region_size)
   lay_out(edit groups, rebuild.first, slack)
+  proof holes_stay_recorded(before.groups, groups, rebuild.first)
   rebuild
 }
 

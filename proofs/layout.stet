@@ -191,3 +191,61 @@ proof fn boundary_stays(before: Layout, after: Layout, size: Size) {
   prove is_boundary(before.groups, last_boundary(after.groups, size.bit_width()))
     or last_boundary(after.groups, size.bit_width()) < first
 }
+
+// Whether a hole in group `own`'s payload has been recorded in `holder`'s buffer, and no other.
+spec fn records_hole(before: [Group], after: [Group], own: Int, holder: Int, size: Int) -> Bool {
+  0 <= own <= holder < after.size == before.size and every number, group in after {
+    was = before[number]
+    group.payload_size == was.payload_size
+      and group.settled == was.settled - (if number == own { size } else { 0 })
+      and group.recorded == was.recorded + (if number == holder { size } else { 0 })
+  }
+}
+
+// A buffer that records a hole is tied to the hole's group, so no boundary comes between them.
+proof fn hole_is_recorded(before: [Group], after: [Group], own: Int, holder: Int, size: Int) {
+  require holes_are_recorded(before), keeps_places(before, after)
+  require records_hole(before, after, own, holder, size), after[holder].lowest <= own
+  claim holes_are_recorded(after)
+
+  prove every count in 0..=after.size {
+    own < count <= holder or unrecorded(after, count) == unrecorded(before, count)
+  } by {
+    hole_counts_until_recorded(before, after, own, holder, size, count)
+  }
+}
+
+proof fn hole_counts_until_recorded(
+  before: [Group],
+  after: [Group],
+  own: Int,
+  holder: Int,
+  size: Int,
+  count: Int,
+) {
+  require records_hole(before, after, own, holder, size), 0 <= count <= after.size
+  claim unrecorded(after, count)
+    == unrecorded(before, count) + (if own < count <= holder { size } else { 0 })
+
+  if count > 0 {
+    hole_counts_until_recorded(before, after, own, holder, size, count - 1)
+  }
+}
+
+// Whether the groups from `first` up have no holes, and no records of any.
+spec fn have_no_holes(groups: [Group], first: Int) -> Bool {
+  every number, group in groups {
+    number < first or (group.payload_size == group.settled and group.recorded == 0)
+  }
+}
+
+// A rebuild starts at a boundary, so the holes that it leaves keep their records.
+proof fn holes_stay_recorded(before: [Group], after: [Group], first: Int) {
+  require holes_are_recorded(before), is_boundary(before, first), 0 <= first < before.size
+  require keeps_groups_below(before, after, first), have_no_holes(after, first)
+  claim holes_are_recorded(after)
+
+  prove every count in 0..=after.size {
+    unrecorded(after, count) == unrecorded(before, min(count, first))
+  }
+}
