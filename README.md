@@ -188,6 +188,8 @@ Later runs took up to three times as long, so measure on your own machine. To bu
 
 The bookkeeping's size, the average copying, and the time of a clear and of a resize that's a free and an add are tested on sample loads. It isn't proved that a handle slot lasts for 2^31 blocks, but tests show that slots are reused, and that one is retired at the end of its count. No test makes a call fail with `:out_of_handles`, since that takes 2^32 blocks.
 
+One script adds the package to a new program, with an empty cache. Another checks that every proof is found without the saved ones, and by a short search, since `stet add` has to find them again. slow/use_package.sh takes a few minutes, so you run it by hand, from this folder. It tries an upgrade, this page's two examples, a caller's own claim and a release.
+
 ## Finding your way in the code
 | Files | What they hold |
 |-|-|
@@ -197,6 +199,6 @@ The bookkeeping's size, the average copying, and the time of a clear and of a re
 | arena.stet, cargo.stet, slide.stet | The region, and the copying that follows those decisions. |
 | handles.stet, blocks.stet, roster.stet, counts.stet | The bookkeeping. |
 | proofs/ | The lemmas, and the proofs that Stet has saved. |
-| tests/, test/ | The tests with the plain version, and the scripts that run at full size. |
+| tests/, test/, slow/ | The tests with the plain version, and the scripts that run at full size or try the package as a new user would. |
 
 NOTES.md has the rules that any change has to keep.
